@@ -1,0 +1,159 @@
+// Reads the fiddly pieces of Markdown: a link's address, a link definition and an HTML tag. Each
+// function takes the text and where the piece would start, and returns none if it isn't there.
+import unicode
+
+pub data Address { url: Text, end: Int }
+pub data Definition { label: Text, url: Text, end: Int }
+
+pub const space = ascii_set(" \t\r\n")
+pub const punctuation = ascii_set_where(c => c is '!'..='/' | ':'..='@' | '['..='`' | '{'..='~')
+
+const blank = ascii_set(" \t\r")
+const name_part = ascii_set_where(c => c.is_letter() or c.is_digit() or c is '-' | '_' | ':' | '.')
+const value_part = ascii_set_where(c => c > ' ' and c is not '"' | '\'' | '=' | '<' | '>' | '`')
+
+pub fn is_escape(text: [u8], at: Int) -> Bool {
+  text[at] == '\\' and text.get(at + 1) is some(next) and punctuation.has(next)
+}
+
+fn unescaped(text: [u8]) -> Text {
+  var plain = List<u8>(), at = 0
+  while at < text.size {
+    if is_escape(text, at) { at += 1 }
+    plain.push(text[at])
+    at += 1
+  }
+
+  plain.utf8_lossy()
+}
+
+// Returns the position after the `closer` that matches the opening byte at `start`. They don't
+// nest.
+fn after_pair(text: [u8], start: Int, closer: u8) -> Int? {
+  var at = start + 1
+  while text.get(at) is some(byte) {
+    if byte == closer { return at + 1 }
+    if byte == text[start] { return none }
+    at += if is_escape(text, at) { 2 } else { 1 }
+  }
+
+  none
+}
+
+fn address(text: [u8], start: Int) -> Address? {
+  if text.get(start) == '<' {
+    end = try after_pair(text, start, '>')
+    if text[start..end].has('\n') { return none }
+    return Address { url: unescaped(text[start + 1..end - 1]), end }
+  }
+
+  var at = start, depth = 0
+  while text.get(at) is some(byte) and byte > ' ' and (byte != ')' or depth > 0) {
+    if byte == '(' { depth += 1 } else if byte == ')' { depth -= 1 }
+    if depth > 32 { return none }  // As in CommonMark's own parser, which this keeps linear.
+    at += if is_escape(text, at) { 2 } else { 1 }
+  }
+
+  if depth > 0 { return none }
+  Address { url: unescaped(text[start..at]), end: at }
+}
+
+// Returns the position after the quoted title that follows an address.
+fn after_title(text: [u8], address_end: Int) -> Int? {
+  start = text.skip(address_end, space)
+  opener = try text.get(start)
+  if start == address_end or opener is not '"' | '\'' | '(' { return none }
+  after_pair(text, start, if opener == '(' { ')' } else { opener })
+}
+
+// Reads `(url "title")`.
+pub fn inline_address(text: [u8], start: Int) -> Address? {
+  if text.get(start) != '(' { return none }
+  found = try address(text, text.skip(start + 1, space))
+  closer = text.skip(after_title(text, found.end) else found.end, space)
+  if text.get(closer) != ')' { return none }
+  Address { url: found.url, end: closer + 1 }
+}
+
+// Returns the position after `[label]`.
+pub fn after_label(text: [u8], start: Int) -> Int? {
+  if text.get(start) == '[' { after_pair(text, start, ']') } else { none }
+}
+
+// Labels that differ only in case or spacing name the same definition.
+pub fn label_key(label: [u8]) -> Text {
+  unicode.name_key(label.utf8_lossy().words().list().join(" "))
+}
+
+fn line_end(text: [u8], start: Int) -> Int? {
+  end = text.skip(start, blank)
+  if text.get(end) is none | some('\n') { end } else { none }
+}
+
+// Reads `[label]: url "title"`. A footnote looks the same, but its text is prose.
+pub fn definition(text: [u8], start: Int) -> Definition? {
+  colon = try after_label(text, start)
+  if text.get(colon) != ':' or text[start + 1] == '^' { return none }
+  url_start = text.skip(colon + 1, space)
+  found = try address(text, url_start)
+  label = label_key(text[start + 1..colon - 1])
+  if found.end == url_start or label.is_empty() { return none }
+
+  titled_end = if after_title(text, found.end) is some(at) { line_end(text, at) } else { none }
+  Definition { label, url: found.url, end: try (titled_end else line_end(text, found.end)) }
+}
+
+// Returns the position after `<scheme:address>` or `<name@host>`.
+pub fn after_autolink(text: [u8], start: Int) -> Int? {
+  rest = text[start + 1..]
+  inside = rest[..try rest.find_where(byte => byte <= ' ' or byte is '<' | '>')]
+  is_url = inside.span(name_part).has(':') and inside[0].is_letter()
+  is_mail = inside.has('@') and not inside.has('`')
+  if rest[inside.size] == '>' and (is_url or is_mail) { start + inside.size + 2 } else { none }
+}
+
+pub fn tag_name(text: [u8], start: Int) -> [u8] { text[start + 1..text.skip(start + 1, name_part)] }
+
+// Returns the position after `<name attribute="value">` or `</name>`.
+pub fn after_tag(text: [u8], start: Int) -> Int? {
+  name_start = if text.get(start + 1) == '/' { start + 2 } else { start + 1 }
+  if not (try text.get(name_start)).is_letter() { return none }
+  var at = text.skip(name_start, name_part)
+  loop {
+    at = text.skip(at, space)
+    if text[at..].starts_with(">") { return at + 1 }
+    if text[at..].starts_with("/>") { return at + 2 }
+    if not name_part.has(try text.get(at)) { return none }
+
+    at = text.skip(text.skip(at, name_part), space)
+    if text.get(at) == '=' {
+      at = text.skip(at + 1, space)
+      quote = try text.get(at)
+      at = if quote is '"' | '\'' {
+        at + 2 + (try text[at + 1..].find(quote))
+      } else {
+        text.skip(at, value_part)
+      }
+    }
+  }
+}
+
+test "a link's address" {
+  expect inline_address("(a(1).md) b", 0) == Address { url: "a(1).md", end: 9 }
+  expect inline_address(`( <a b.md> "t)" )`, 0) == Address { url: "a b.md", end: 17 }
+  expect inline_address(`(a\).md)`, 0)?.url == "a).md"
+  expect inline_address(each("(a b.md)", "(a", "a)", "(<a)"), 0) is none
+}
+
+test "a definition" {
+  expect definition("[My  Note]:\n a.md 'title'\nb", 0)
+    == Definition { label: "my note", url: "a.md", end: 25 }
+  expect definition(each("[a]: b c", "[^1]: a", "[a]:", "[]: a", "[a] b"), 0) is none
+}
+
+test "tags and autolinks" {
+  expect after_tag(`<a href="x>y" b c=d> e`, 0) == 20
+  expect after_tag(each("<3>", "<a, b>", "<a b='>", "<"), 0) is none
+  expect after_autolink("<https://a.example> b", 0) == 19
+  expect after_autolink(each("<b>", "<a: b>", "<>"), 0) is none
+}
