@@ -1,0 +1,229 @@
+// Reads the inside of one block: finds its links, and says what each byte is to a reader.
+import ./blocks { run_size }
+import ./syntax { space }
+
+pub type Role =
+  | prose   // Shown, and free to become a link.
+  | fixed   // Shown, but not to be touched, like code or a link's words.
+  | gap     // Markup that's shown as a space.
+  | hidden  // Other markup.
+
+pub type Destination = url(Text) | wiki(Text)
+pub data Link { start: Int, end: Int, destination: Destination }
+
+// `roles` has an item for each byte of the block.
+pub data Inline { roles: List<Role>, links: List<Link> }
+
+// A `[`, or a run of emphasis marks, that's waiting to be closed.
+data Opener { start: Int, size: Int }
+
+const emphasis_marks = ascii_set("*_~=")
+
+const verbatim_tags: List<Text> = [
+  "a", "code", "kbd", "pre", "samp", "script", "style", "tt", "var",
+]
+
+type Scanner {
+  text: [u8],
+  roles: List<Role>,
+  links: List<Link> = [],
+  brackets: List<Opener> = [],
+  emphasis: Map<u8, List<Opener>> = Map(),
+  // The outermost pairs of brackets so far.
+  bracketed: List<(Int, Int)> = [],
+  // Links don't nest, so a bracket before this position can't open one.
+  last_link_start: Int = 0,
+  // What the rest of the text is known to lack, so that many openers don't each search for it.
+  lacks: Set<Text> = Set(),
+}
+
+fn Scanner.mark(edit self, start: Int, end: Int, role: Role) -> Int {
+  for at in start..end { @roles[at] = role }
+  end
+}
+
+fn Scanner.find(edit self, start: Int, closer: Str) -> Int? {
+  if @lacks.has(closer) { return none }
+  for at in start..@text.size {
+    if @text[at..].starts_with_no_case_ascii(closer) { return at }
+  }
+
+  @lacks.add(closer)
+  none
+}
+
+// Each of the `read_` methods takes where something starts, and returns where to go on.
+fn Scanner.read_code(edit self, start: Int) -> Int {
+  size = run_size(@text[start..])
+  var at = start + size
+  while @text[at..].find('`') is some(offset) {
+    closer = at + offset
+    at = closer + run_size(@text[closer..])
+    if at - closer == size {
+      _ = @mark(start, at, :hidden)
+      _ = @mark(start + size, closer, :fixed)
+      return at
+    }
+  }
+
+  @mark(start, start + size, :fixed)
+}
+
+fn Scanner.read_angle(edit self, start: Int) -> Int {
+  if @text[start..].starts_with("<!--") and @find(start + 2, "-->") is some(closer) {
+    return @mark(start, closer + 3, :hidden)
+  }
+
+  if syntax.after_autolink(@text, start) is some(end) {
+    _ = @mark(start, end, :hidden)
+    _ = @mark(start + 1, end - 1, :fixed)
+    return end
+  }
+
+  end = syntax.after_tag(@text, start) else return @mark(start, start + 1, :fixed)
+  name = syntax.tag_name(@text, start).lower_ascii().utf8_lossy()
+  _ = @mark(start, end, if name == "br" { :gap } else { :hidden })
+  if verbatim_tags.has(name) and @find(end, "</{name}>") is some(closer) {
+    return @mark(end, closer, :fixed)
+  }
+
+  end
+}
+
+// Reads `[[name#heading|words]]`.
+fn Scanner.read_wiki_link(edit self, opener: Opener) -> Int? {
+  start = opener.start + opener.size + 1
+  if @text.get(start - 1) != '[' { return none }
+  closer = start + (try @text[start..].find_where(byte => byte is '[' | ']' | '\n' | '`'))
+  if not @text[closer..].starts_with("]]") { return none }
+
+  name_end = start + @text[start..closer].find_or_end('|')
+  name = @text[start..name_end].trim_end_chars("\\").utf8_lossy()  // In a table, it's `\|`.
+
+  // With an address after it, as in `[[1]](url)`, it's an ordinary link.
+  if syntax.inline_address(@text, closer + 2) is not none { return none }
+
+  @links.push(Link { start: opener.start, end: closer + 2, destination: :wiki(name) })
+  _ = @mark(opener.start, closer + 2, :hidden)
+  _ = @mark(if name_end < closer { name_end + 1 } else { start }, closer, :fixed)
+  closer + 2
+}
+
+fn Scanner.read_opener(edit self, opener: Opener) -> Int {
+  if @read_wiki_link(opener) is some(end) { return end }
+  @brackets.push(opener)
+  @mark(opener.start, opener.start + opener.size, :fixed)
+}
+
+// Returns the address of the link whose words end at `closer`, if they are a link's.
+fn address_after(
+  text: [u8],
+  opener: Opener,
+  closer: Int,
+  definitions: Map<Text, Text>,
+) -> syntax.Address? {
+  if syntax.inline_address(text, closer + 1) is some(address) { return address }
+  end = syntax.after_label(text, closer + 1) else closer + 1
+  label_start = if end > closer + 3 { closer + 1 } else { opener.start + opener.size - 1 }
+  label_end = try syntax.after_label(text, label_start)
+  url = try definitions.get(syntax.label_key(text[label_start + 1..label_end - 1]))
+  syntax.Address { url, end }
+}
+
+fn Scanner.read_closer(edit self, closer: Int, definitions: Map<Text, Text>) -> Int {
+  var end = @mark(closer, closer + 1, :fixed)
+  opener = @brackets.pop() else return end
+  is_image = opener.size == 2
+  can_link = is_image or opener.start >= @last_link_start
+  if can_link and address_after(@text, opener, closer, definitions) is some(address) {
+    _ = @mark(opener.start, opener.start + opener.size, :hidden)
+    end = @mark(closer, address.end, :hidden)
+    @links.push(Link { start: opener.start, end, destination: :url(address.url) })
+    if not is_image { @last_link_start = opener.start }
+  } else if @text[opener.start + opener.size] == '^' and not @text[opener.start..closer].has(' ') {
+    _ = @mark(opener.start + opener.size - 1, end, :hidden)  // It refers to a footnote.
+  }
+
+  // Brackets that aren't a link here may be one to another viewer, so they're left alone too. That
+  // includes an address with spaces in it.
+  var guarded_end = end
+  if end == closer + 1 and @text.get(end) == '(' and @find(end, ")") is some(at) {
+    guarded_end = at
+  }
+
+  while @bracketed.last() is some((start, inner_end)) and start > opener.start {
+    guarded_end = max(guarded_end, inner_end)
+    _ = @bracketed.pop()
+  }
+
+  @bracketed.push((opener.start, guarded_end))
+  end
+}
+
+fn is_in_word(byte: u8?) -> Bool {
+  byte is some(b) and (b.is_letter() or b.is_digit() or b >= 0x80)
+}
+
+// Marks that pair up are hidden. This is simpler than CommonMark's rule, and errs toward pairing.
+fn Scanner.read_emphasis(edit self, start: Int) -> Int {
+  mark = @text[start]
+  end = start + run_size(@text[start..])
+  (before, after) = (@text.get(start - 1), @text.get(end))
+  if mark == '_' and is_in_word(before) and is_in_word(after) { return end }
+  if mark == '=' and end - start != 2 { return end }
+
+  _ = @mark(start, end, :fixed)
+  var at = start
+  edit openers = @emphasis.get_or_insert(mark, [])
+  can_close = before is some(byte) and not space.has(byte)
+  while can_close and at < end and openers.pop() is some(opener) {
+    size = min(opener.size, end - at)
+    for offset in 0..size {
+      @roles[opener.start + opener.size - 1 - offset] = :hidden
+      @roles[at + offset] = :hidden
+    }
+
+    at += size
+    if size < opener.size { openers.push(Opener { ..opener, size: opener.size - size }) }
+  }
+
+  can_open = after is some(byte) and not space.has(byte)
+  if can_open and at < end { openers.push(Opener { start: at, size: end - at }) }
+  end
+}
+
+fn Scanner.read_next(edit self, at: Int, definitions: Map<Text, Text>) -> Int {
+  match @text[at] {
+    '\\' if syntax.is_escape(@text, at) => @mark(@mark(at, at + 1, :hidden), at + 2, :fixed)
+    '\\' if @text.get(at + 1) is some('\r' | '\n') => @mark(at, at + 1, :gap)
+    '\\' | '|' | '$' => @mark(at, at + 1, :fixed)
+    '`' => @read_code(at)
+    '<' => @read_angle(at)
+    '[' => @read_opener(Opener { start: at, size: 1 })
+    '!' if @text.get(at + 1) == '[' => @read_opener(Opener { start: at, size: 2 })
+    ']' => @read_closer(at, definitions)
+    byte if emphasis_marks.has(byte) => @read_emphasis(at)
+    else => at + 1
+  }
+}
+
+// Takes what's still prose in a range out of the linker's reach.
+pub fn Inline.fix(edit self, start: Int, end: Int) {
+  for edit role in @roles[start..end] {
+    if role == :prose { role = :fixed }
+  }
+}
+
+// `definitions` has the address for each label's key.
+pub fn scan(text: [u8], definitions: Map<Text, Text>) -> Inline {
+  var scanner = Scanner { text, roles: List.filled(text.size, Role.prose) }, at = 0
+  while at < text.size { at = scanner.read_next(at, definitions) }
+
+  var found = Inline { roles: scanner.roles, links: scanner.links }, done = 0
+  for (start, end) in scanner.bracketed {
+    if end > done { found.fix(max(start, done), end) }
+    done = max(done, end)
+  }
+
+  found
+}
