@@ -1,0 +1,96 @@
+// A Markdown text as a reader sees it: passages of visible words, with their links.
+import ./blocks { Block, Kind }
+import ./extensions
+import ./inline { Link, Role }
+import ./syntax
+
+// A paragraph, a heading or a table's row.
+pub data Passage {
+  block: Block,
+  // How many headings there are up to here.
+  section: Int,
+  // The text without its markup.
+  shown: Text,
+  // Their positions are in `shown`.
+  links: List<Link>,
+}
+
+pub data Document {
+  // What each byte of the text is to a reader.
+  roles: List<Role>,
+  passages: List<Passage> = [],
+  tags: List<Text> = [],
+  unclosed: Int?,
+}
+
+// Returns the position in the text of each byte that a block shows.
+pub fn origins(roles: [Role], block: Block) -> List<Int> {
+  var found = List<Int>()
+  for at in block.start..block.end {
+    if roles[at] != :hidden { found.push(at) }
+  }
+
+  found
+}
+
+// Returns the link definitions, and moves each paragraph's start past those that begin it.
+fn take_definitions(text: [u8], edit found: List<Block>) -> Map<Text, Text> {
+  var definitions = Map<Text, Text>()
+  for edit block in found {
+    if block.kind != :paragraph { continue }
+    while syntax.definition(text[..block.end], block.start) is some(definition) {
+      _ = definitions.get_or_insert(definition.label, definition.url)
+      block.start = text[..block.end].skip(definition.end, syntax.space)
+    }
+  }
+
+  definitions
+}
+
+fn allows_new_links(kind: Kind, text: Str) -> Bool {
+  match kind {
+    :paragraph => true
+    // Viewers disagree about where code is if a backtick has no partner in its own cell.
+    :table_row => text.split('|').all(cell => cell.count("`") % 2 == 0)
+    :heading(_) | :html => false
+  }
+}
+
+fn Document.add(edit self, block: Block, text: Str, definitions: Map<Text, Text>) {
+  var found = inline.scan(text, definitions)
+  @tags.append(extensions.protect(text, edit found))
+  if not allows_new_links(block.kind, text) { found.fix(0, text.size) }
+  for at, role in found.roles { @roles[block.start + at] = role }
+
+  places = origins(@roles, block)
+  shown = places.map(at => if @roles[at] == :gap { ' ' } else { text[at - block.start] })
+  links = found.links.map(link => Link {
+    start: places.partition_point(at => at < block.start + link.start),
+    end: places.partition_point(at => at < block.start + link.end),
+    destination: link.destination,
+  })
+
+  previous = @passages.last()?.section else 0
+  section = if block.kind is :heading(_) { previous + 1 } else { previous }
+  @passages.push(Passage {
+    block,
+    section,
+    shown: shown.into_text() else panic("markup never splits a character"),
+    links,
+  })
+}
+
+// Reads the text from `start`, which is just after any front matter.
+pub fn parse(text: Str, start: Int) -> Document {
+  var layout = blocks.layout(text, start)
+  definitions = take_definitions(layout.unquoted, edit layout.blocks)
+  var document = Document { roles: List.filled(text.size, Role.hidden), unclosed: layout.unclosed }
+  for block in layout.blocks {
+    if block.kind == :html { continue }
+    source =
+      layout.unquoted[block.start..block.end].utf8() else panic("a block is whole characters")
+    document.add(block, source, definitions)
+  }
+
+  document
+}

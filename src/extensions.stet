@@ -1,0 +1,79 @@
+// Finds what plain Markdown calls prose but a link would break: tags, bare addresses, math and
+// character references.
+import unicode
+import ./inline { Inline }
+import ./syntax { space }
+
+const reference_part = ascii_set_where(c => c.is_letter() or c.is_digit() or c == '#')
+
+fn is_tag_part(c: Char) -> Bool {
+  c is '_' | '-' | '/' or unicode.category(c).label[0] is 'L' | 'M' | 'N'
+}
+
+// Returns the name in `#name`. A number, as in `#1`, isn't a tag.
+fn tag_at(text: Str, at: Int) -> Str? {
+  if text.bytes.get(at - 1) is some(before) and not space.has(before) { return none }
+  (name, _) = unicode.split_prefix_where(text[at + 1..], is_tag_part)
+  if name.bytes.all(byte => byte.is_digit()) { none } else { name }
+}
+
+fn protect_addresses(text: [u8], edit found: Inline) {
+  var start = 0
+  while start < text.size {
+    end = start + text[start..].find_in_or_end(space)
+    for at in start..end {
+      rest = text[at..end]
+      if found.roles[at] == :prose and (rest.starts_with("://") or rest.starts_with("www.")) {
+        found.fix(start, end)
+        break
+      }
+    }
+
+    start = end + 1
+  }
+}
+
+// Math is `$$x$$`, or `$x$` with no space just inside, so that "$5 or $6" is still prose.
+fn protect_math(text: [u8], edit found: Inline) {
+  var opener: Int? = none, is_display = false, at = 0
+  while text[at..].find('$') is some(offset) {
+    start = at + offset
+    is_double = text.get(start + 1) == '$'
+    at = start + (if is_double { 2 } else { 1 })
+    if text.get(start - 1) == '\\' { continue }
+    if opener is some(from) and (if is_display { is_double } else { not space.has(text[start - 1]) }) {
+      found.fix(from, at)
+      (opener, is_display) = (none, false)
+    } else if not is_display and (is_double or (text.get(at) is some(next) and not space.has(next))) {
+      (opener, is_display) = (start, is_double)
+    }
+  }
+}
+
+// A task's box or a callout's kind isn't part of the sentence after it.
+fn hide_leading_marker(text: [u8], edit found: Inline) {
+  end = syntax.after_label(text, 0) else return
+  is_marker = (end == 3 and text[1] is ' ' | 'x' | 'X') or text[1] == '!'
+  if is_marker and found.roles[0] == :fixed { for edit role in found.roles[..end] { role = :hidden } }
+}
+
+// Protects them all, and returns the tags.
+pub fn protect(text: Str, edit found: Inline) -> List<Text> {
+  protect_addresses(text, edit found)
+  protect_math(text, edit found)
+  hide_leading_marker(text, edit found)
+
+  var tags = List<Text>()
+  for at, byte in text.bytes {
+    if found.roles[at] != :prose { continue }
+    if byte == '#' and tag_at(text, at) is some(name) {
+      tags.push(name)
+      found.fix(at, at + 1 + name.size)
+    } else if byte == '&' {
+      end = text.bytes.skip(at + 1, reference_part)
+      if text.get(end) == ';' { found.fix(at, end + 1) }
+    }
+  }
+
+  tags
+}
