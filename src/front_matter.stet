@@ -1,0 +1,128 @@
+// Reads the fields at the top of a note: YAML between `---` lines, or TOML between `+++` lines. It
+// knows as much of them as a title, aliases and tags need, which is strings and lists of strings.
+
+pub data FrontMatter {
+  // Where the rest of the note starts.
+  end: Int,
+  // Each key is in lower case. A lone string counts as a list of one.
+  fields: Map<Text, List<Text>> = Map(),
+}
+
+const byte_order_mark = "\u{feff}"
+const separators = ascii_set(":=")
+const list_ends = ascii_set(",]")
+const item_gaps = ascii_set(", \t\r\n")
+
+// Splits a quoted string from what follows it.
+fn quoted(text: Str) -> (Text, Str)? {
+  quote = try text.get(0)
+  if quote is not '"' | '\'' { return none }
+  var value = List<u8>(), at = 1
+  while text.get(at) is some(byte) {
+    is_escape = if quote == '"' { byte == '\\' } else { text.bytes[at..].starts_with("''") }
+    if byte == quote and not is_escape { return (value.utf8_lossy(), text[at + 1..]) }
+    if is_escape { at += 1 }
+    value.push(try text.get(at))
+    at += 1
+  }
+
+  none
+}
+
+fn string(text: Str) -> Text {
+  if quoted(text) is some((value, _)) { return value }
+  plain = text.cut_text(" # ").0.trim()
+  if plain is "~" | "null" { "" } else { plain }
+}
+
+// Reads `a, "b, c"]`.
+fn bracketed_items(text: Str) -> List<Text> {
+  var items = List<Text>(), rest = text.trim_start_chars(item_gaps)
+  while not rest.is_empty() and not rest.starts_with("]") {
+    if quoted(rest) is some((value, after)) {
+      items.push(value)
+      rest = after.trim_start_chars(item_gaps)
+    } else {
+      end = rest.bytes.find_in_or_end(list_ends)
+      items.push(string(rest[..end]))
+      rest = rest[end..].trim_start_chars(item_gaps)
+    }
+  }
+
+  items
+}
+
+// `lines` are what follows a key, up to the next one.
+fn values(lines: [Str]) -> List<Text> {
+  filled = lines.filter(line => not line.is_empty())
+  first = filled.first() else return []
+  if lines[0].is_empty() and first.starts_with("-") {
+    return filled.filter_map(line => line.strip_prefix("- ").map(item => string(item.trim())))
+  }
+
+  is_folded = first is ">" | ">-" | "|" | "|-"
+  joined = filled[if is_folded { 1 } else { 0 }..].join(" ")
+  if joined.strip_prefix("[") is some(items) { bracketed_items(items) } else { [string(joined)] }
+}
+
+fn fields(text: Str) -> Map<Text, List<Text>> {
+  var entries = List<(Str, List<Str>)>()
+  for line in text.lines() {
+    if line.trim().starts_with("#") { continue }
+    if line.cut_in(separators) is (key, some(value)) and key.get(0) is not some(' ' | '\t' | '-') {
+      entries.push((key.trim(), [value.trim()]))
+    } else if not entries.is_empty() {
+      entries[entries.size - 1].1.push(line.trim())
+    }
+  }
+
+  Map.of(entries, ((key, lines)) => (key.lower_ascii(), values(lines).filter(value => not value.is_blank())))
+}
+
+pub fn parse(text: Str) -> FrontMatter {
+  start = if text.starts_with(byte_order_mark) { byte_order_mark.size } else { 0 }
+  lines = text[start..].split_inclusive('\n')
+  opener = lines.first()?.trim_end() else ""
+  if opener is not "---" | "+++" { return FrontMatter { end: start } }
+
+  body_start = start + lines[0].size
+  var at = body_start
+  for line in lines[1..] {
+    if line.trim_end() == opener or (opener == "---" and line.trim_end() == "...") {
+      return FrontMatter { end: at + line.size, fields: fields(text[body_start..at]) }
+    }
+
+    at += line.size
+  }
+
+  FrontMatter { end: start }
+}
+
+// Returns the values of all these keys.
+pub fn FrontMatter.values(self, keys: [Str]) -> List<Text> {
+  var found = List<Text>()
+  for key in keys { if @fields.get(key) is some(items) { found.extend(items) } }
+  found
+}
+
+test "the ways to write a list" {
+  field = each(
+    `a: [b, "c, d", 'e''f']`,
+    "A:\r\n  - b # why\r\n  # none\r\n  - \"c, d\"\r\n  -\r\n  - e'f",
+    "a:\n- b\n- c, d\n- e'f",
+    "a: [\n  b,\n  'c, d', e'f\n]",
+  )
+  expect parse("---\n{field}\nz: y\n---\n").values(["a"]) == ["b", "c, d", "e'f"]
+}
+
+test "the ways to write a string" {
+  field = each("a: C# in: depth", `a: "C\# in: depth"`, "a: >-\n  C# in:\n  depth")
+  expect parse("---\n{field}\n...\n").values(["a"]) == ["C# in: depth"]
+  expect parse("+++\na = \"b\"\n+++").values(["a"]) == ["b"]
+  expect parse("---\na:\nb: null\nc: []\n---").values(["a", "b", "c"]) == []
+}
+
+test "where the rest starts" {
+  expect parse("\u{feff}---\na: b\n---\nc").end == 16
+  expect parse(each("", "a\n---\nb\n---\n", "---\na: b\n")).end == 0
+}
