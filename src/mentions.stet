@@ -1,0 +1,84 @@
+// Finds the notes' names in visible text.
+import ./note { Note }
+import ./words
+
+pub type Names {
+  // For each name's key, the positions of the notes that have it.
+  pub readonly owners: Map<Text, List<Int>> = Map(),
+  // Each key, cut after each of its tokens, so that a search can stop early.
+  prefixes: Set<Text> = Set(),
+}
+
+pub data Mention { start: Int, end: Int, key: Text }
+
+pub fn Names.new(notes: [Note]) -> Names {
+  var names = Names {}
+  for index, note in notes {
+    for name in note.names { names.add(name, index) }
+  }
+
+  names
+}
+
+fn Names.add(edit self, name: Str, owner: Int) {
+  var key = ""
+  for token in words.tokens(name) {
+    token.add_to(edit key)
+    @prefixes.add(key)
+  }
+
+  if not key.is_empty() { _ = @owners.get_or_insert(key, []).push_unique(owner) }
+}
+
+fn Names.find_overlapping(self, text: Str) -> List<Mention> {
+  tokens = words.tokens(text)
+  var found = List<Mention>(), key = ""
+  for index, first in tokens {
+    key.clear()
+    for last in tokens[index..] {
+      last.add_to(edit key)
+      if not @prefixes.has(key) { break }
+      if @owners.has(key) {
+        found.push(Mention { start: first.start, end: last.end, key })
+      }
+    }
+  }
+
+  found
+}
+
+// Returns the mentions in order. Where two overlap, the longer name wins, or else the earlier one.
+pub fn Names.find(self, text: Str) -> List<Mention> {
+  var candidates = @find_overlapping(text)
+  candidates.sort_by_int(mention => -mention.key.char_count())
+
+  var chosen = List<Mention>(), is_taken = List.filled(text.size, false)
+  for mention in take candidates {
+    if is_taken[mention.start..mention.end].has(true) { continue }
+    for at in mention.start..mention.end { is_taken[at] = true }
+    chosen.push(mention)
+  }
+
+  chosen.sort_by_int(mention => mention.start)
+  chosen
+}
+
+fn found(titles: [Str], text: Str) -> Text {
+  names = Names(titles.map(title => Note("{title}.md", "")))
+  names.find(text).map(mention => text[mention.start..mention.end]).join("|")
+}
+
+test "only whole words match, in any case and across a line's end" {
+  expect found(["Art", "Deep sea"], "Party artful ART's art-house deep\n  sea") == "ART|deep\n  sea"
+}
+
+test "the longer name wins, even if it starts later" {
+  titles: List<Str> = ["New York", "York", "York Minster", "New"]
+  expect found(titles, "New York and York") == "New York|York"
+  expect found(titles, "new York Minster") == "new|York Minster"
+  expect found(["a b", "b c"], "a b c") == "a b"
+}
+
+test "a note that has a name twice isn't its own namesake" {
+  expect Names([Note("Mars.md", "# MARS"), Note("x/mars.md", "")]).owners["mars"] == [0, 1]
+}

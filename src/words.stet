@@ -1,0 +1,72 @@
+// Splits visible text into words and symbols. A mention has to start and end where they do.
+import unicode
+
+// `key` is the same for spellings that differ only in case or in how they were typed.
+pub data Token { start: Int, end: Int, key: Text, follows_space: Bool }
+
+pub fn is_word_char(c: Char) -> Bool {
+  if Int(c) < 0x80 { return c is 'a'..='z' | 'A'..='Z' | '0'..='9' | '_' }
+  unicode.category(c).label[0] is 'L' | 'M' | 'N'
+}
+
+// Chinese and Japanese have no spaces, so a name in them can start at any of these characters.
+fn stands_alone(c: Char) -> Bool { Int(c) >= 0x80 and unicode.script(c) is :han | :hiragana }
+
+fn is_word_part(c: Char?) -> Bool { c is some(char) and is_word_char(char) and not stands_alone(char) }
+
+fn char_at(text: Str, at: Int) -> Char? { text.bytes.decode_char(at)?.0 }
+
+// Words such as "Node.js", "e-mail", "don't" and "C++" are whole. In "Mars's", "Mars" is.
+fn continues_word(text: Str, at: Int, c: Char) -> Bool {
+  next = char_at(text, at + c.utf8_size())
+  match c {
+    '+' | '#' => true
+    '-' | '.' | '/' | '@' | '&' | '\\' => is_word_part(next)
+    '\'' | '’' if next is some('s' | 'S') => is_word_part(char_at(text, at + c.utf8_size() + 1))
+    '\'' | '’' => is_word_part(next)
+    else => is_word_part(c)
+  }
+}
+
+fn folded(word: Str) -> Text {
+  if word.is_ascii() { word.lower_ascii() } else { unicode.name_key(word).replace("’", "'") }
+}
+
+pub fn tokens(text: Str) -> List<Token> {
+  var found = List<Token>(), at = 0, follows_space = false
+  while char_at(text, at) is some(first) {
+    start = at
+    at += first.utf8_size()
+    if is_word_part(first) {
+      while char_at(text, at) is some(c) and continues_word(text, at, c) { at += c.utf8_size() }
+    }
+
+    if not first.is_space() {
+      found.push(Token { start, end: at, key: folded(text[start..at]), follows_space })
+    }
+
+    follows_space = first.is_space()
+  }
+
+  found
+}
+
+// Adds the token to the key of the phrase before it.
+pub fn Token.add_to(self, edit phrase: Text) {
+  if @follows_space and not phrase.is_empty() { phrase.push(' ') }
+  phrase.add(@key)
+}
+
+// Two names with the same key are the same name.
+pub fn key(name: Str) -> Text {
+  var phrase = ""
+  for token in tokens(name) { token.add_to(edit phrase) }
+  phrase
+}
+
+fn split(text: Str) -> Text { tokens(text).map(token => token.key).join("|") }
+
+expect split("Node.js, e-mail don't C++ a_b. End.") == "node.js|,|e-mail|don't|c++|a_b|.|end|."
+expect split("Mars’s 'moons' O'Shea") == "mars|'|s|'|moons|'|o'shea"
+expect split("在北京用Rust") == "在|北|京|用|rust"
+expect key(" CAFE\u{301}\u{a0}de\n  Flore! ") == "café de flore!"
