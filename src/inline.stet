@@ -1,6 +1,7 @@
 // Reads the inside of one block: finds its links, and says what each byte is to a reader.
 import ./blocks { run_size }
 import ./syntax { space }
+import ./words
 
 pub type Role =
   | prose   // Shown, and free to become a link.
@@ -17,7 +18,7 @@ pub data Inline { roles: List<Role>, links: List<Link> }
 // A `[`, or a run of emphasis marks, that's waiting to be closed.
 data Opener { start: Int, size: Int }
 
-const emphasis_marks = ascii_set("*_~=")
+pub const emphasis_marks = ascii_set("*_~=")
 
 const verbatim_tags: List<Text> = [
   "a", "code", "kbd", "pre", "samp", "script", "style", "tt", "var",
@@ -160,8 +161,11 @@ fn Scanner.read_closer(edit self, closer: Int, definitions: Map<Text, Text>) -> 
   end
 }
 
-fn is_in_word(byte: u8?) -> Bool {
-  byte is some(b) and (b.is_letter() or b.is_digit() or b >= 0x80)
+// Says whether the byte at `at` is part of a letter or a digit.
+fn is_in_word(text: [u8], at: Int) -> Bool {
+  var start = at
+  while text.get(start) is some(0x80..=0xbf) { start -= 1 }
+  text.decode_char(start) is some((c, _)) and words.is_word_char(c)
 }
 
 // Marks that pair up are hidden. This is simpler than CommonMark's rule, and errs toward pairing.
@@ -169,7 +173,7 @@ fn Scanner.read_emphasis(edit self, start: Int) -> Int {
   mark = @text[start]
   end = start + run_size(@text[start..])
   (before, after) = (@text.get(start - 1), @text.get(end))
-  if mark == '_' and is_in_word(before) and is_in_word(after) { return end }
+  if mark == '_' and is_in_word(@text, start - 1) and is_in_word(@text, end) { return end }
   if mark == '=' and end - start != 2 { return end }
 
   _ = @mark(start, end, :fixed)

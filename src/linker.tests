@@ -1,0 +1,89 @@
+fn library(text: Str) -> Collection {
+  Collection([
+    Note("Diary.md", text),
+    Note("Mars.md", "---\naliases: [Red planet]\n---\n"),
+    Note("Mars rover.md", ""),
+    Note("Today.md", ""),
+    Note("北京.md", ""),
+    Note("a/Mercury.md", "#space"),
+    Note("b/Mercury.md", "#metal"),
+    Note("Mercury rising.md", ""),
+    Note("b/Mercury rising.md", ""),
+  ])
+}
+
+fn linked(text: Str) -> Text {
+  all = library(text)
+  (with_links(all, 0, propose(all, 0, Set()).links) else panic("the check failed")).text
+}
+
+test "the first mention in each section is linked, by any of the note's names" {
+  expect linked("MARS, Mars.\n\nMars\n# Mars\nThe red planet, Mars")
+    == "[MARS](Mars.md), Mars.\n\nMars\n# Mars\nThe [red planet](Mars.md), Mars"
+}
+
+test "a section that has the link gets no other" {
+  text = each("Mars and [it](Mars.md)", "Mars [[red planet]]", "# [[Mars]]\nMars")
+  expect linked(text) == text
+}
+
+test "a longer name isn't cut up, even where it isn't linked" {
+  expect linked("Mars rover, Mars rover") == "[Mars rover](Mars%20rover.md), Mars rover"
+  text = each("*Mars* rover", "[Mars](x.html) rover", "#space Mercury rising")
+  expect linked(text) == text
+}
+
+test "a mention may be wrapped or emphasized" {
+  expect linked("> Mars\r\n> rover") == "> [Mars\r\n> rover](Mars%20rover.md)"
+  expect linked("(**Mars**) “_北京_”") == "(**[Mars](Mars.md)**) “_[北京](北京.md)_”"
+}
+
+test "what's left alone" {
+  text = each(
+    "`Mars`",
+    "```\nMars\n```",
+    "    Mars",
+    "[Mars](https://a.example)",
+    "![Mars](a.png)",
+    "[[x|Mars]]",
+    "[x]: Mars",
+    "https://a.example/?q=Mars",
+    "<a href=x>Mars</a>",
+    "<!-- Mars -->",
+    "#Mars",
+    "@Mars",
+    "$Mars$",
+    "Wow!Mars",
+    "\\Mars",
+    "[Mars",
+    "**Mars**ian",
+    "在**北京**的",
+    "---\nx: Mars\n---\n",
+    "my diary",
+    "today",
+  )
+  expect linked(text) == text
+}
+
+test "a mention in code doesn't use up the section's link" {
+  expect linked("`Mars` Mars") == "`Mars` [Mars](Mars.md)"
+}
+
+test "tags choose between namesakes, and a tie is reported once" {
+  expect linked("Mercury #metal") == "[Mercury](b/Mercury.md) #metal"
+  expect propose(library(each("Mercury mercury", "Mercury #metal #space")), 0, Set())
+    == Proposal { links: [], ties: [Tie { start: 0, end: 7, owners: [5, 6] }] }
+}
+
+test "a word that most notes use isn't linked" {
+  count = each(9, 10)
+  all = Collection(
+    [Note("Meeting.md", "")] + List.filled_by(count, i => Note("n{i}.md", "A meeting"))
+  )
+  expect propose(all, 1, Set()).links.size == (if count == 9 { 1 } else { 0 })
+}
+
+test "the check refuses a link that would come out as a picture" {
+  expect with_links(library("!Mars"), 0, [Candidate { section: 0, target: 1, start: 1, end: 5 }])
+    is none
+}
