@@ -41,10 +41,12 @@ fn protect_math(text: [u8], edit found: Inline) {
     is_double = text.get(start + 1) == '$'
     at = start + (if is_double { 2 } else { 1 })
     if text.get(start - 1) == '\\' { continue }
-    if opener is some(from) and (if is_display { is_double } else { not space.has(text[start - 1]) }) {
+    if opener is some(from)
+        and (if is_display { is_double } else { not space.has(text[start - 1]) }) {
       found.fix(from, at)
       (opener, is_display) = (none, false)
-    } else if not is_display and (is_double or (text.get(at) is some(next) and not space.has(next))) {
+    } else if not is_display
+        and (is_double or (text.get(at) is some(next) and not space.has(next))) {
       (opener, is_display) = (start, is_double)
     }
   }
@@ -54,7 +56,9 @@ fn protect_math(text: [u8], edit found: Inline) {
 fn hide_leading_marker(text: [u8], edit found: Inline) {
   end = syntax.after_label(text, 0) else return
   is_marker = (end == 3 and text[1] is ' ' | 'x' | 'X') or text[1] == '!'
-  if is_marker and found.roles[0] == :fixed { for edit role in found.roles[..end] { role = :hidden } }
+  if is_marker and found.roles[0] == :fixed {
+    for edit role in found.roles[..end] { role = :hidden }
+  }
 }
 
 // Protects them all, and returns the tags.

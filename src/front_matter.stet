@@ -76,7 +76,10 @@ fn fields(text: Str) -> Map<Text, List<Text>> {
     }
   }
 
-  Map.of(entries, ((key, lines)) => (key.lower_ascii(), values(lines).filter(value => not value.is_blank())))
+  Map.of(
+    entries,
+    ((key, lines)) => (key.lower_ascii(), values(lines).filter(value => not value.is_blank())),
+  )
 }
 
 pub fn parse(text: Str) -> FrontMatter {
@@ -101,7 +104,10 @@ pub fn parse(text: Str) -> FrontMatter {
 // Returns the values of all these keys.
 pub fn FrontMatter.values(self, keys: [Str]) -> List<Text> {
   var found = List<Text>()
-  for key in keys { if @fields.get(key) is some(items) { found.extend(items) } }
+  for key in keys {
+    if @fields.get(key) is some(items) { found.extend(items) }
+  }
+
   found
 }
 

@@ -12,7 +12,9 @@ pub fn is_word_char(c: Char) -> Bool {
 // Chinese and Japanese have no spaces, so a name in them can start at any of these characters.
 fn stands_alone(c: Char) -> Bool { Int(c) >= 0x80 and unicode.script(c) is :han | :hiragana }
 
-fn is_word_part(c: Char?) -> Bool { c is some(char) and is_word_char(char) and not stands_alone(char) }
+fn is_word_part(c: Char?) -> Bool {
+  c is some(char) and is_word_char(char) and not stands_alone(char)
+}
 
 fn char_at(text: Str, at: Int) -> Char? { text.bytes.decode_char(at)?.0 }
 

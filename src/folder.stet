@@ -1,0 +1,35 @@
+// Reads and saves the notes in a folder.
+import file_changes { Snapshot }
+import io
+import ./note
+import ./plan { Change, File, Problem }
+
+// Nothing can be changed safely until these are mended.
+pub data Unusable { problems: List<Problem> }
+
+fn is_hidden(path: Str) -> Bool { note.file_name(path).starts_with(".") }
+
+// Returns the notes in order of their paths. One that can't be read might be a namesake or hold a
+// link, so the others can't be linked without it.
+pub fn read_notes(folder: Path) -> List<File> {
+  var files = List<File>(), problems = List<Problem>()
+  for entry in io.walk(folder, below => not is_hidden(below)) {
+    is_note = note.without_extension(entry.name) is not none and not is_hidden(entry.name)
+    if not is_note or entry.stat.kind != :file { continue }
+    text = io.read_text(entry.path) catch e {
+      problems.push(Problem { path: entry.name, message: "can't be read: {e.reason}" })
+      continue
+    }
+
+    files.push(File { path: entry.name, text })
+  }
+
+  if not problems.is_empty() { fail Unusable { problems } }
+  files
+}
+
+// Replaces the whole note at once, and fails if it has been edited since it was read.
+pub fn save(folder: Path, change: Change) {
+  path = folder.inside(change.path) else panic("a path from a listing is inside its folder")
+  Snapshot { bytes: change.before.bytes }.replace_if_unchanged(path, change.after)
+}

@@ -1,0 +1,46 @@
+// Words what a run did.
+import printf
+import ./plan { Plan, Problem }
+
+fn summary(done: Plan, is_dry_run: Bool) -> Text {
+  links = done.changes.sum(change => change.links.size).with_noun("link", "links")
+  notes = "{done.changes.size} of {done.note_count.with_noun("note", "notes")}"
+  if is_dry_run {
+    "Would add {links} and change {notes}."
+  } else {
+    "Added {links} and changed {notes}."
+  }
+}
+
+// Paths and words come from the notes, so they mustn't be able to control the terminal.
+fn printable(lines: [Text]) -> Text {
+  lines.map(line => printf.replace_control_chars(line) + "\n").join("")
+}
+
+pub fn describe(done: Plan, is_dry_run: Bool) -> Text {
+  var lines = List<Text>()
+  for change in done.changes {
+    for link in change.links {
+      lines.push("{change.path}: \"{link.words}\" -> {link.target}")
+    }
+  }
+
+  for tie in done.ties {
+    choices = tie.namesakes.join(" or ")
+    lines.push("{tie.path}:{tie.line}: \"{tie.words}\" stays unlinked: it could be {choices}")
+  }
+
+  if not done.too_common.is_empty() {
+    lines.push("Too common to link: {done.too_common.join(", ")}")
+  }
+
+  lines.push(summary(done, is_dry_run))
+  printable(lines)
+}
+
+pub fn describe_problems(problems: [Problem]) -> Text {
+  printable(problems.map(problem => {
+    place = if problem.line is some(line) { "{problem.path}:{line}" } else { problem.path }
+    "linknotes: {place}: {problem.message}"
+  }))
+}
