@@ -1,0 +1,111 @@
+// Writes a note's linked-from section, and takes it out again to leave the note's own text.
+import ./blocks { Block }
+import ./excerpt
+import ./front_matter
+import ./inline
+import ./note
+
+const start_marker = "<!-- linked-from:start -->"
+const heading = "## Linked from"
+const end_marker = "<!-- linked-from:end -->"
+
+pub data Entry { title: Text, address: Text, sentence: Text }
+
+// Each of these leaves it unclear which lines are the user's own.
+pub table Fault | message: Str {
+  no_start      | "a linked-from section ends here, but its start marker is missing"
+  no_end        | "a linked-from section starts here, but its end marker is missing"
+  foreign_line  | "this line would be lost: move it out of the linked-from section"
+}
+
+pub data Damage { line: Int, fault: Fault }
+
+// The lines of a section, with its last line ending.
+data Span { start: Int, end: Int }
+
+fn line_ending(text: Str) -> Str {
+  if text.cut('\n').0.ends_with("\r") { "\r\n" } else { "\n" }
+}
+
+// Returns the note with a section at its end, unless there's nothing to list.
+pub fn attach(own: Str, entries: [Entry]) -> Text {
+  if entries.is_empty() { return own }
+  var lines: List<Text> = [start_marker, heading, ""]
+  for entry in entries {
+    link = "- [{excerpt.escaped(entry.title)}]({entry.address})"
+    lines.push(
+      if entry.sentence.is_empty() { link } else { "{link}: {excerpt.escaped(entry.sentence)}" }
+    )
+  }
+
+  lines.push(end_marker)
+  ending = line_ending(own)
+  gap = if own.is_empty() { 0 } else if own.ends_with("\n") { 1 } else { 2 }
+  "{own}{ending.repeat(gap)}{lines.join(ending)}{ending}"
+}
+
+// A formatter may have changed the bullets, or added blank lines.
+fn is_generated(line: Str) -> Bool {
+  if line.is_empty() or line == heading { return true }
+  ("-" | "*" | "+", some(item)) = line.cut(' ') else return false
+  entry = item.trim_start()
+  inline.scan(entry, Map()).links
+    .any(link => link.start == 0 and entry.get(link.end) is none | some(':'))
+}
+
+fn damage(text: Str, at: Int, fault: Fault) -> Damage {
+  Damage { line: note.line_number(text, at), fault }
+}
+
+// A marker in a code block, a quote or a list is just the user's text.
+fn is_marker(text: Str, block: Block, marker: Str) -> Bool {
+  before = text[..block.start]
+  block.kind == :html
+    and (before is "" | "\u{feff}" or before.ends_with("\n"))
+    and text[block.start..block.end].trim_end() == marker
+}
+
+fn find_all(text: Str) -> List<Span> {
+  var found = List<Span>(), open: Block? = none
+  for block in blocks.layout(text, front_matter.parse(text).end).blocks {
+    if is_marker(text, block, start_marker) {
+      if open is not none { break }
+      open = block
+    } else if is_marker(text, block, end_marker) {
+      first = open.take() else fail damage(text, block.start, :no_start)
+      var at = first.end
+      for line in text[at..block.start].split_inclusive('\n') {
+        if not is_generated(line.trim_end()) { fail damage(text, at, :foreign_line) }
+        at += line.size
+      }
+
+      last_line = text[block.start..].cut('\n').0
+      found.push(Span { start: first.start, end: min(block.start + last_line.size + 1, text.size) })
+    }
+  }
+
+  if open is some(first) { fail damage(text, first.start, :no_end) }
+  found
+}
+
+// Joins the text before a section to what the user has typed after it.
+fn rejoin(before: Str, after: Str, ending: Str) -> Text {
+  above = if before.ends_with("\n{ending}") { before.trim_suffix(ending) } else { before }
+  below = after.trim_prefix(ending)
+  first_line = below.lines().first_where(line => not line.is_blank()) else return above
+  if above.is_empty() { return below }
+
+  // With nothing between them, indented code would become part of a list above it.
+  divider = if first_line[0] is ' ' | '\t' { "<!-- -->{ending}{ending}" } else { "" }
+  "{above}{ending}{divider}{below}"
+}
+
+// Returns the note without its linked-from section. Notes that were merged may have several.
+pub fn own_text(text: Str) -> Text {
+  var own = Text(text)
+  for span in find_all(text).reversed() {
+    own = rejoin(own[..span.start], own[span.end..], line_ending(text[span.start..]))
+  }
+
+  own
+}
