@@ -2,10 +2,7 @@
 import file_changes { Snapshot }
 import io
 import ./note
-import ./plan { Change, File, Problem }
-
-// Nothing can be changed safely until these are mended.
-pub data Unusable { problems: List<Problem> }
+import ./plan { Change, File, Problem, Unusable }
 
 fn is_hidden(path: Str) -> Bool { note.file_name(path).starts_with(".") }
 

@@ -10,7 +10,8 @@ import ./words
 // The only way that a file is changed is to replace it whole, if it's still as it was read.
 claim never uses files except [files.read, io.lock, file_changes.Snapshot.replace_if_unchanged]
 
-// Links the Markdown notes in a folder to the notes that they mention.
+// Links the Markdown notes in a folder to the notes that they mention, and ends each note with a
+// list of those that link to it.
 data Options {
   folder: cli.File,
   dry_run: Bool,     // say what would change, and change nothing
@@ -60,7 +61,7 @@ fn main() -> u8 {
   options = cli.read<Options>("linknotes") catch e { return cli.report(e) }
   done = run(options) catch e {
     return match e {
-      folder.Unusable(unusable) => print_problems(unusable.problems)
+      plan.Unusable(unusable) => print_problems(unusable.problems)
       io.Error(error) => io.report(1, "linknotes: {error}")
     }
   }

@@ -19,15 +19,28 @@ fn with_notes(scene: fn()) {
 
 const details = """
   Diary.md: "Mars" -> space/Mars.md
+  space/Mars.md: linked from 1 note
   Diary.md:1: "Mercury" stays unlinked: it could be metals/Mercury.md or space/Mercury.md
   Too common to link: today
+  """
+
+const mars_with_section = """
+  It is red.
+
+  <!-- linked-from:start -->
+  ## Linked from
+
+  - [Diary](../Diary.md): Saw Mars and Mercury today.
+  <!-- linked-from:end -->
+
   """
 
 test "a run links the notes, and no other files" with scenarios {
   with_notes(() => {
     expect run_command("notes")
-      == CommandResult { stdout: "{details}\nAdded 1 link and changed 1 of 5 notes.\n" }
+      == CommandResult { stdout: "{details}\nAdded 1 link and changed 2 of 5 notes.\n" }
     expect read_file("notes/Diary.md") == "Saw [Mars](space/Mars.md) and Mercury today.\n"
+    expect read_file("notes/space/Mars.md") == mars_with_section
     expect read_file("notes/.trash/Mars.md") == "Diary"
     expect read_file("notes/.draft.md") == "Mars" and read_file("notes/list.txt") == "Mars"
     expect run_command("notes/").stdout.ends_with("Added 0 links and changed 0 of 5 notes.\n")
@@ -37,7 +50,7 @@ test "a run links the notes, and no other files" with scenarios {
 test "a dry run changes nothing" with scenarios {
   with_notes(() => {
     expect run_command("notes -n")
-      == CommandResult { stdout: "{details}\nWould add 1 link and change 1 of 5 notes.\n" }
+      == CommandResult { stdout: "{details}\nWould add 1 link and change 2 of 5 notes.\n" }
     expect read_file("notes/Diary.md") == diary
   })
 }
@@ -57,6 +70,15 @@ test "a note that can't be read stops the run before it changes anything" with s
       stderr: "linknotes: old.md: can't be read: it isn't UTF-8 text\n",
     }
 
+    expect read_file("notes/Diary.md") == diary
+  })
+}
+
+test "so does a damaged section" with scenarios {
+  with_notes(() => {
+    write_file("notes/space/Mars.md", mars_with_section.replace("- [", "Mine.\n- ["))
+    message = "space/Mars.md:6: this line would be lost: move it out of the linked-from section"
+    expect run_command("notes") == CommandResult { exit_code: 1, stderr: "linknotes: {message}\n" }
     expect read_file("notes/Diary.md") == diary
   })
 }

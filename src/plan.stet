@@ -1,15 +1,31 @@
 // Works out how each file of a folder should change. It reads and writes nothing itself.
+import ./addresses
+import ./backlinks { Backlink }
 import ./collection { Collection }
+import ./excerpt
 import ./linker
 import ./note { Note }
+import ./section
 
 // `path` is relative to the folder of notes.
 pub data File { path: Text, text: Text }
 
 pub data NewLink { words: Text, target: Text }
-pub data Change { path: Text, before: Text, after: Text, links: List<NewLink> }
+
+pub data Change {
+  path: Text,
+  before: Text,
+  after: Text,
+  links: List<NewLink>,
+  // How many notes its linked-from section lists.
+  source_count: Int,
+}
+
 pub data Tie { path: Text, line: Int, words: Text, namesakes: List<Text> }
 pub data Problem { path: Text, line: Int? = none, message: Text }
+
+// Nothing can be changed safely until these are mended.
+pub data Unusable { problems: List<Problem> }
 
 pub data Plan {
   note_count: Int,
@@ -56,18 +72,65 @@ fn Plan.link(edit self, all: Collection, index: Int, skipped: Set<Text>) -> Link
   Linked { note: linked, links }
 }
 
+// Everything is decided from the notes' own text, so nothing in a generated section can count.
+fn own_notes(files: [File]) -> List<Note> {
+  var notes = List<Note>(), problems = List<Problem>()
+  for file in files {
+    own = section.own_text(file.text) catch damage {
+      problems.push(Problem { path: file.path, line: damage.line, message: damage.fault.message })
+      continue
+    }
+
+    notes.push(Note(file.path, own))
+  }
+
+  if not problems.is_empty() { fail Unusable { problems } }
+  notes
+}
+
+fn entry(target: Note, source: Note, backlink: Backlink) -> section.Entry {
+  link = backlink.reference
+  section.Entry {
+    title: source.title,
+    address: addresses.between(target.path, source.path),
+    sentence: excerpt.sentence(source.document.passages[link.passage].shown, link.start, link.end),
+  }
+}
+
+// Returns what a note's linked-from section should list.
+fn Plan.entries(
+  edit self,
+  linked: [Linked],
+  index: Int,
+  incoming: [Backlink],
+) -> List<section.Entry> {
+  target = linked[index].note
+  if target.document.unclosed is some(at) and not incoming.is_empty() {
+    message = "this block is never closed, so a linked-from section can't follow it"
+    @problems.push(Problem { path: target.path, line: note.line_number(target.text, at), message })
+    return []
+  }
+
+  incoming.map(backlink => entry(target, linked[backlink.source].note, backlink))
+}
+
 // `skipped` has the keys of the names that aren't to be linked.
 pub fn make(files: [File], skipped: Set<Text> = Set()) -> Plan {
-  all = Collection(files.map(file => Note(file.path, file.text)))
+  all = Collection(own_notes(files))
   var plan = Plan { note_count: files.size, too_common: all.too_common.keys().sorted() }
+  linked = List.filled_by(files.size, index => plan.link(all, index, skipped))
+  incoming = backlinks.invert(linked.map(each => all.references(each.note)))
   for index, file in files {
-    linked = plan.link(all, index, skipped)
-    if linked.note.text == file.text { continue }
+    entries = plan.entries(linked, index, incoming[index])
+    after = section.attach(linked[index].note.text, entries)
+    if after == file.text { continue }
+    links = linked[index].links
     plan.changes.push(Change {
       path: file.path,
       before: file.text,
-      after: linked.note.text,
-      links: linked.links,
+      after,
+      links,
+      source_count: entries.size,
     })
   }
 

@@ -23,6 +23,10 @@ pub fn describe(done: Plan, is_dry_run: Bool) -> Text {
     for link in change.links {
       lines.push("{change.path}: \"{link.words}\" -> {link.target}")
     }
+
+    if change.source_count > 0 or change.links.is_empty() {
+      lines.push("{change.path}: linked from {change.source_count.with_noun("note", "notes")}")
+    }
   }
 
   for tie in done.ties {

@@ -1,0 +1,68 @@
+fn applied(files: [File]) -> List<File> {
+  changes = make(files).changes
+  files.map(file => File {
+    path: file.path,
+    text: changes.first_where(change => change.path == file.path)?.after else file.text,
+  })
+}
+
+fn files_of(notes: [(Str, Str)]) -> List<File> { notes.map(((path, text)) => File { path, text }) }
+
+// Returns the entries of a linked-from section.
+fn listed(file: File) -> List<Text> {
+  (_, some(rest)) = file.text.cut_last_text("## Linked from") else return []
+  rest.lines().filter(line => line.starts_with("- ")).map(line => Text(line))
+}
+
+test "a section lists the notes that link here in any way, and no others" {
+  files = applied(files_of([
+    ("Mars.md", "[[Mars]]"),
+    ("a/Plain.md", "# Plain *words*\nOne. We saw **Mars** rise. Mars set."),
+    ("Wiki.md", "- [ ] Visit [[mars#Moons|the moons]]"),
+    ("Ref.md", "See [it].\n\n[it]: Mars.md"),
+    ("Code.md", "`[[Mars]]`\n\n    [Mars](Mars.md)\n\n[unused]: Mars.md"),
+  ]))
+  expect listed(files[0]) == [
+    "- [Plain words](a/Plain.md): We saw Mars rise.",
+    "- [Wiki](Wiki.md): Visit the moons",
+    "- [Ref](Ref.md): See it.",
+  ]
+}
+
+test "what's in a section never counts as a link, a mention or a tag" {
+  once = applied(files_of([
+    ("Diary.md", "Mars, Venus, `[[Venus]]` #space"),
+    ("Mars.md", "Mercury\n"),
+    ("Venus.md", ""),
+    ("a/Mercury.md", "#space"),
+    ("b/Mercury.md", ""),
+  ]))
+  expect listed(once[1]) == [`- [Diary](Diary.md): Mars, Venus, \[\[Venus\]\] \#space`]
+
+  // Even a section whose links and tags aren't escaped.
+  var edited = copy once
+  edited[1].text = once[1].text.replace("\\", "")
+  expect applied(edited) == once
+  expect listed(once[0]) == [] and listed(once[2]).size == 1 and listed(once[3]) == []
+}
+
+test "a section follows its links as they change, and goes with the last one" {
+  var files = applied(files_of([("Diary.md", "Mars"), ("Mars.md", "Red.\n")]))
+  files[0].text = "I like [Mars](Mars.md)."
+  files[1].text += "Added to my diary.\n"
+  files = applied(files)
+  expect files[1].text.starts_with("Red.\n\nAdded to my [diary](Diary.md).\n\n<!--")
+  expect listed(files[1]) == ["- [Diary](Diary.md): I like Mars."]
+
+  expect applied(files[1..])[0].text == "Red.\n\nAdded to my [diary](Diary.md).\n"
+}
+
+test "a section is never written into code that isn't closed" {
+  planned =
+    make(files_of([("Diary.md", "Mars"), ("Mars.md", "Red.\n```\ncode\n"), ("Pluto.md", "```")]))
+  expect planned.changes.map(change => change.path) == ["Diary.md"]
+  expect planned.problems.map(problem => (problem.path[..], problem.line else 0))
+    == [("Mars.md", 2)]
+}
+
+expect make([]) == Plan { note_count: 0 }
