@@ -1,3 +1,5 @@
+import ./model { Page, Script }
+
 fn applied(files: [File]) -> List<File> {
   changes = make(files).changes
   files.map(file => File {
@@ -66,3 +68,50 @@ test "a section is never written into code that isn't closed" {
 }
 
 expect make([]) == Plan { note_count: 0 }
+
+test "matches the model" (script: Script) {
+  expected = Page.all.map(page => model.after(script, page))
+  expect applied(Page.all.map(page => model.before(script, page))) == expected
+  expect make(expected).changes == []
+}
+
+const scraps: List<Text> = [
+  "Mars ", "Mars rover", " rover", " ", "    ", "\t", "\n", "\r\n", "\n\n", "> ", "- ", "1. ", "# ",
+]
+  + `Mars 北京 é # [ ] ]( ( ) ! < > <a> </a> <!-- --> * ** _ ~~ == \ --- | -|- $ : ^ & " .`.words()
+    .map(word => Text(word))
+  + ["`", "```"]
+
+type Jumble = List<u8> where it.size <= 60
+
+fn jumbled(picks: Jumble) -> Text { picks.map(pick => scraps[Int(pick) % scraps.size]).join("") }
+
+test "in any jumble of Markdown, only links are added, and only once" (a: Jumble, b: Jumble) {
+  files = files_of([
+    ("1.md", jumbled(a)),
+    ("Mars.md", jumbled(b)),
+    ("Mars rover.md", ""),
+    ("北京.md", "Mars"),
+  ])
+  expect make(files).problems.all(problem => problem.message.contains("never closed"))
+
+  once = applied(files)
+  expect make(once).changes == []
+
+  // A heading gives the note a title, and so perhaps a section, with a blank line before it.
+  (own, generated) = once[0].text.cut_text("<!-- linked-from:start")
+  var unlinked = Text(own)
+  for path in ["Mars.md", "Mars%20rover.md", "北京.md"] {
+    while unlinked.cut_text("]({path})") is (before, some(after)) {
+      (outside, words) = before.cut_last('[')
+      unlinked = "{outside}{words else panic("a link has an opening bracket")}{after}"
+    }
+  }
+
+  gap = unlinked.strip_prefix(files[0].text)
+  expect if generated is none {
+    gap == ""
+  } else {
+    gap is some("\n" | "\n\n" | "\r\n" | "\r\n\r\n")
+  }
+}
