@@ -1,5 +1,6 @@
 // Finds the blocks of a Markdown text, by CommonMark's rules for quotes, lists, code and HTML, and
 // GitHub's for tables. Code blocks aren't listed, so nothing that works on blocks can touch them.
+import ./syntax
 
 pub type Kind = paragraph | heading(level: Int) | table_row | html
 
@@ -121,6 +122,11 @@ fn is_table_divider(rest: [u8]) -> Bool {
   rest.has('|') and rest.has('-') and rest.all(byte => byte is '|' | '-' | ':' | ' ' | '\t')
 }
 
+fn cell_count(row: [u8]) -> Int {
+  cells = row.replace(`\|`, "").trim().utf8_lossy()
+  cells.trim_prefix("|").trim_suffix("|").count("|") + 1
+}
+
 fn heading(line: Line) -> Block? {
   rest = line.rest().trim_end()
   level = run_size(rest)
@@ -144,10 +150,7 @@ fn opening_fence(line: Line) -> Open? {
 
 fn opening_html(rest: [u8], is_in_paragraph: Bool) -> Open? {
   tag = (try rest.strip_prefix("<")).trim_end().lower_ascii()
-  if tag.starts_with("!--") { return :html("-->") }
-  if tag.starts_with("![cdata[") { return :html("]]>") }
-  if tag.starts_with("?") { return :html("?>") }
-  if tag.starts_with("!") and tag.get(1) is some('a'..='z') { return :html(">") }
+  if syntax.comment_closer(rest) is some(closer) { return :html(closer) }
 
   named = tag.strip_prefix("/") else tag[..]
   name = try named.span(tag_name).utf8()
@@ -164,6 +167,8 @@ type Reader {
   unquoted: List<u8>,
   containers: List<Container> = [],
   open: Open = :nothing,
+  // The last line was a list marker and nothing else, so a blank line will end that item.
+  is_item_empty: Bool = false,
 }
 
 fn Reader.begin(edit self, kind: Kind, line: Line) {
@@ -207,9 +212,12 @@ fn Reader.read_underline(edit self, line: Line) -> Bool {
   }
 
   if not is_table_divider(line.rest()) or line.rest().starts_with("- ") { return false }
-  if line.text[above.start..above.end].find_last('\n') is some(offset) {
-    header = Block { kind: :table_row, start: above.start + offset + 1, end: above.end }
-    above.end = header.start - 1
+  start = above.end
+    - (line.text[above.start..above.end].cut_last('\n').1?.size else above.end - above.start)
+  if cell_count(line.text[start..above.end]) != cell_count(line.rest()) { return false }
+  if start > above.start {
+    header = Block { kind: :table_row, start, end: above.end }
+    above.end = start - 1
     @blocks.push(header)
   } else {
     above.kind = :table_row
@@ -246,6 +254,9 @@ fn Reader.read_opener(edit self, line: Line) -> Bool {
 
 fn Reader.read_line(edit self, take line: Line) {
   line.advance(0)
+  if @is_item_empty and line.rest().is_empty() { _ = @containers.pop() }
+  @is_item_empty = false
+
   var depth = 0
   while depth < @containers.size and line.continues(@containers[depth]) { depth += 1 }
   if depth == @containers.size {
@@ -260,6 +271,7 @@ fn Reader.read_line(edit self, take line: Line) {
     @containers.push(container)
     depth += 1
     @open = :nothing
+    @is_item_empty = container is :item(_) and line.rest().is_empty()
   }
 
   if not @read_opener(line) {

@@ -31,6 +31,7 @@ test "code blocks aren't listed" {
   expect outline("    a\n\n\tb\nc\n    d") == "p(c\n    d)"
   expect outline("- a\n\n      b\n\n    c\n-     d") == "p(a) p(c)"
   expect outline("> ~~~\n> a\nb\n1. ```\n   c\n\n   d\n   ```\n   e") == "p(b) p(e)"
+  expect outline("*\n\n    a\n*\n    b") == "p(b)"
   expect outline("$$\na\n\nb\n$$\n```c``` d") == "p(```c``` d)"
 }
 
@@ -45,6 +46,10 @@ test "HTML blocks" {
 test "each row of a table is a block" {
   expect outline("a\nb | c\n--|--\nd | e\nf | g\n\nh")
     == "p(a) row(b | c) row(d | e) row(f | g) p(h)"
+}
+
+test "a divider with another number of cells doesn't make a table" {
+  expect outline("`a\n-|-\nb`") == "p(`a\n-|-\nb`)"
 }
 
 test "a block that's never closed is noticed" {

@@ -1,7 +1,7 @@
 // Reads the inside of one block: finds its links, and says what each byte is to a reader.
 import ./blocks { run_size }
-import ./syntax { space }
-import ./words
+import ./emphasis { Run }
+import ./syntax
 
 pub type Role =
   | prose   // Shown, and free to become a link.
@@ -15,10 +15,8 @@ pub data Link { start: Int, end: Int, destination: Destination }
 // `roles` has an item for each byte of the block.
 pub data Inline { roles: List<Role>, links: List<Link> }
 
-// A `[`, or a run of emphasis marks, that's waiting to be closed.
+// A `[` or a `![` that's waiting to be closed.
 data Opener { start: Int, size: Int }
-
-pub const emphasis_marks = ascii_set("*_~=")
 
 const verbatim_tags: List<Text> = [
   "a", "code", "kbd", "pre", "samp", "script", "style", "tt", "var",
@@ -29,13 +27,13 @@ type Scanner {
   roles: List<Role>,
   links: List<Link> = [],
   brackets: List<Opener> = [],
-  emphasis: Map<u8, List<Opener>> = Map(),
-  // The outermost pairs of brackets so far.
-  bracketed: List<(Int, Int)> = [],
+  runs: List<Run> = [],
+  // Ranges whose words can't be linked, such as those in brackets. They may overlap.
+  guarded: List<(Int, Int)> = [],
   // Links don't nest, so a bracket before this position can't open one.
   last_link_start: Int = 0,
-  // What the rest of the text is known to lack, so that many openers don't each search for it.
-  lacks: Set<Text> = Set(),
+  // Where each closer was last found, so that many openers don't each search for it.
+  searches: Map<Text, Int?> = Map(),
 }
 
 fn Scanner.mark(edit self, start: Int, end: Int, role: Role) -> Int {
@@ -44,13 +42,20 @@ fn Scanner.mark(edit self, start: Int, end: Int, role: Role) -> Int {
 }
 
 fn Scanner.find(edit self, start: Int, closer: Str) -> Int? {
-  if @lacks.has(closer) { return none }
-  for at in start..@text.size {
-    if @text[at..].starts_with_no_case_ascii(closer) { return at }
+  if @searches.get(closer) is some(known)
+      and (known is none or (known is some(at) and at >= start)) {
+    return known
   }
 
-  @lacks.add(closer)
-  none
+  var found: Int? = none
+  for at in start..@text.size {
+    if not @text[at..].starts_with_no_case_ascii(closer) { continue }
+    found = at
+    break
+  }
+
+  @searches[closer] = found
+  found
 }
 
 // Each of the `read_` methods takes where something starts, and returns where to go on.
@@ -71,8 +76,9 @@ fn Scanner.read_code(edit self, start: Int) -> Int {
 }
 
 fn Scanner.read_angle(edit self, start: Int) -> Int {
-  if @text[start..].starts_with("<!--") and @find(start + 2, "-->") is some(closer) {
-    return @mark(start, closer + 3, :hidden)
+  if syntax.comment_closer(@text[start..]) is some(closer)
+      and @find(start + 2, closer) is some(at) {
+    return @mark(start, at + closer.size, :hidden)
   }
 
   if syntax.after_autolink(@text, start) is some(end) {
@@ -85,7 +91,7 @@ fn Scanner.read_angle(edit self, start: Int) -> Int {
   name = syntax.tag_name(@text, start).lower_ascii().utf8_lossy()
   _ = @mark(start, end, if name == "br" { :gap } else { :hidden })
   if verbatim_tags.has(name) and @find(end, "</{name}>") is some(closer) {
-    return @mark(end, closer, :fixed)
+    @guarded.push((end, closer))
   }
 
   end
@@ -147,53 +153,16 @@ fn Scanner.read_closer(edit self, closer: Int, definitions: Map<Text, Text>) -> 
 
   // Brackets that aren't a link here may be one to another viewer, so they're left alone too. That
   // includes an address with spaces in it.
-  var guarded_end = end
-  if end == closer + 1 and @text.get(end) == '(' and @find(end, ")") is some(at) {
-    guarded_end = at
-  }
-
-  while @bracketed.last() is some((start, inner_end)) and start > opener.start {
-    guarded_end = max(guarded_end, inner_end)
-    _ = @bracketed.pop()
-  }
-
-  @bracketed.push((opener.start, guarded_end))
+  has_address = end == closer + 1 and @text.get(end) == '('
+  @guarded.push((opener.start, if has_address { @find(end, ")") else end } else { end }))
   end
 }
 
-// Says whether the byte at `at` is part of a letter or a digit.
-fn is_in_word(text: [u8], at: Int) -> Bool {
-  var start = at
-  while text.get(start) is some(0x80..=0xbf) { start -= 1 }
-  text.decode_char(start) is some((c, _)) and words.is_word_char(c)
-}
-
-// Marks that pair up are hidden. This is simpler than CommonMark's rule, and errs toward pairing.
-fn Scanner.read_emphasis(edit self, start: Int) -> Int {
-  mark = @text[start]
-  end = start + run_size(@text[start..])
-  (before, after) = (@text.get(start - 1), @text.get(end))
-  if mark == '_' and is_in_word(@text, start - 1) and is_in_word(@text, end) { return end }
-  if mark == '=' and end - start != 2 { return end }
-
-  _ = @mark(start, end, :fixed)
-  var at = start
-  edit openers = @emphasis.get_or_insert(mark, [])
-  can_close = before is some(byte) and not space.has(byte)
-  while can_close and at < end and openers.pop() is some(opener) {
-    size = min(opener.size, end - at)
-    for offset in 0..size {
-      @roles[opener.start + opener.size - 1 - offset] = :hidden
-      @roles[at + offset] = :hidden
-    }
-
-    at += size
-    if size < opener.size { openers.push(Opener { ..opener, size: opener.size - size }) }
-  }
-
-  can_open = after is some(byte) and not space.has(byte)
-  if can_open and at < end { openers.push(Opener { start: at, size: end - at }) }
-  end
+fn Scanner.read_run(edit self, start: Int) -> Int {
+  run = Run { start, end: start + run_size(@text[start..]) }
+  if emphasis.is_plain_text(@text, run) { return run.end }
+  @runs.push(run)
+  @mark(start, run.end, :fixed)
 }
 
 fn Scanner.read_next(edit self, at: Int, definitions: Map<Text, Text>) -> Int {
@@ -206,7 +175,7 @@ fn Scanner.read_next(edit self, at: Int, definitions: Map<Text, Text>) -> Int {
     '[' => @read_opener(Opener { start: at, size: 1 })
     '!' if @text.get(at + 1) == '[' => @read_opener(Opener { start: at, size: 2 })
     ']' => @read_closer(at, definitions)
-    byte if emphasis_marks.has(byte) => @read_emphasis(at)
+    '*' | '_' | '~' | '=' => @read_run(at)
     else => at + 1
   }
 }
@@ -223,8 +192,12 @@ pub fn scan(text: [u8], definitions: Map<Text, Text>) -> Inline {
   var scanner = Scanner { text, roles: List.filled(text.size, Role.prose) }, at = 0
   while at < text.size { at = scanner.read_next(at, definitions) }
 
+  pairing = emphasis.pair(text, scanner.runs)
+  for run in pairing.paired { _ = scanner.mark(run.start, run.end, :hidden) }
+
   var found = Inline { roles: scanner.roles, links: scanner.links }, done = 0
-  for (start, end) in scanner.bracketed {
+  for position in pairing.bound { found.fix(position, position + 1) }
+  for (start, end) in scanner.guarded.sorted() {
     if end > done { found.fix(max(start, done), end) }
     done = max(done, end)
   }

@@ -22,7 +22,7 @@ fn destinations(text: Str) -> List<Destination> {
 test "code spans" {
   expect seen("a `b` ``c ` d`` e ` f") == "a B C ` D e ` f"
   expect seen("\\`a` b`") == "`a B"
-  expect destinations("`[a](b.md)` <code>[[c]]</code>") == []
+  expect destinations("`[a](b.md)` ``[[c]]``") == []
 }
 
 test "links of each kind" {
@@ -52,6 +52,10 @@ test "brackets are left alone even if they aren't a link" {
 test "HTML" {
   expect seen(`a<br>b <i title="c">d</i> <A href=x>e</A> <!-- f --> <x:g> 1 < h`)
     == "a    b d E  X:G 1 < h"
+}
+
+test "code that starts in an HTML element may end after it" {
+  expect seen("<a>`</a>b` c <!d e>") == "</A>B c "
 }
 
 test "emphasis is hidden only where it pairs up" {

@@ -2,11 +2,9 @@
 import ./addresses
 import ./collection { Collection }
 import ./document { Passage }
-import ./inline { emphasis_marks }
 import ./mentions { Mention }
 import ./namesakes
 import ./note { Note }
-import ./words
 import ./wrapping { Wrap }
 
 // A mention that could become a link. `start..end` is in the note's text.
@@ -20,19 +18,13 @@ pub data Proposal { links: List<Candidate>, ties: List<Tie> }
 // After one of these, the words are part of something else, or a `[` would be, as in `![`.
 const binds_forward = ascii_set(`!\[]^$@./#&<`)
 
-fn is_word(c: Char?) -> Bool { c is some(char) and words.is_word_char(char) }
-
-fn is_emphasis(byte: u8?) -> Bool { byte is some(mark) and emphasis_marks.has(mark) }
-
 // Says whether brackets around `start..end` would be read as a link, and change nothing near it.
 fn has_room(writer: Note, passage: Passage, mention: Mention, start: Int, end: Int) -> Bool {
-  var before = passage.shown[..mention.start], after = passage.shown[mention.end..]
-  if before.bytes.last() is some(byte) and binds_forward.has(byte) { return false }
+  if passage.shown.get(mention.start - 1) is some(byte) and binds_forward.has(byte) { return false }
   if writer.text.get(start - 1) == ']' or writer.text[start] is '^' | '!' { return false }
 
-  // Emphasis marks between a letter and a bracket would stop working, and so become visible.
-  not (is_emphasis(writer.text.get(start - 1)) and is_word(before.next_back()))
-    and not (is_emphasis(writer.text.get(end)) and is_word(after.next_char()))
+  // An underscore inside a word would become an emphasis mark.
+  [start - 1, end].all(at => writer.text.get(at) != '_' or writer.document.roles[at] != :prose)
 }
 
 spec fn is_same_link(a: Candidate, b: Candidate) -> Bool {

@@ -57,6 +57,9 @@ test "what's left alone" {
     "\\Mars",
     "[Mars",
     "**Mars**ian",
+    "Mars*) a*",
+    "Mars_~ a_",
+    "北京_a b_",
     "在**北京**的",
     "---\nx: Mars\n---\n",
     "my diary",

@@ -112,6 +112,14 @@ pub fn after_autolink(text: [u8], start: Int) -> Int? {
   if rest[inside.size] == '>' and (is_url or is_mail) { start + inside.size + 2 } else { none }
 }
 
+// If the text starts with a comment, a declaration or the like, returns what will end it.
+pub fn comment_closer(text: [u8]) -> Text? {
+  if text.starts_with("<!--") { return "-->" }
+  if text.starts_with("<![CDATA[") { return "]]>" }
+  if text.starts_with("<?") { return "?>" }
+  if text.starts_with("<!") and text.get(2) is some(next) and next.is_letter() { ">" } else { none }
+}
+
 pub fn tag_name(text: [u8], start: Int) -> [u8] { text[start + 1..text.skip(start + 1, name_part)] }
 
 // Returns the position after `<name attribute="value">` or `</name>`.
