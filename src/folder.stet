@@ -25,8 +25,25 @@ pub fn read_notes(folder: Path) -> List<File> {
   files
 }
 
+fn path_in(folder: Path, name: Str) -> Path {
+  folder.inside(name) else panic("a path from a listing is inside its folder")
+}
+
+// An earlier run may have been killed before its last save reached the disk. This run will see no
+// reason to save that note again, so it syncs each folder.
+pub fn settle(folder: Path, files: [File]) {
+  var synced = Set<Text>()
+  for file in files {
+    if synced.add(file.path.trim_suffix(note.file_name(file.path))) {
+      io.sync_parent(path_in(folder, file.path))
+    }
+  }
+}
+
 // Replaces the whole note at once, and fails if it has been edited since it was read.
 pub fn save(folder: Path, change: Change) {
-  path = folder.inside(change.path) else panic("a path from a listing is inside its folder")
-  Snapshot { bytes: change.before.bytes }.replace_if_unchanged(path, change.after)
+  Snapshot { bytes: change.before.bytes }.replace_if_unchanged(
+    path_in(folder, change.path),
+    change.after,
+  )
 }

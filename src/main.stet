@@ -3,12 +3,17 @@ import cli
 import file_changes
 import io
 import ./folder
-import ./plan { Plan, Problem }
+import ./plan { Change, Plan, Problem }
 import ./report
 import ./words
 
 // The only way that a file is changed is to replace it whole, if it's still as it was read.
-claim never uses files except [files.read, io.lock, file_changes.Snapshot.replace_if_unchanged]
+claim never uses files except [
+  files.read,
+  io.lock,
+  io.sync_parent,
+  file_changes.Snapshot.replace_if_unchanged,
+]
 
 // Links the Markdown notes in a folder to the notes that they mention, and ends each note with a
 // list of those that link to it.
@@ -22,21 +27,30 @@ Options is cli.Cli {
   folder as "FOLDER", dry_run as "-n --dry-run", skip as "--skip NAME"
 }
 
-// Returns what was done.
+// Returns what was done. If a note can't be saved, other notes may have been told of links that it
+// doesn't have, so the run starts over and leaves that note as it is.
 fn link_folder(top: Path, skipped: Set<Text>) -> Plan {
   _lock = io.lock("{top}/")
-  planned = plan.make(folder.read_notes(top), skipped)
-  var done = Plan { ..planned, changes: [] }
-  for change in planned.changes {
-    folder.save(top, change) catch e {
-      done.problems.push(Problem { path: change.path, message: "can't be saved: {e.reason}" })
-      continue
+  var saved = Map<Text, Change>(), unsaved = List<Problem>()
+  loop {
+    frozen = Set.of(unsaved.map(problem => problem.path))
+    files = folder.read_notes(top)
+    planned = plan.make(files, skipped, frozen)
+    folder.settle(top, files)
+    for change in planned.changes {
+      folder.save(top, change) catch e {
+        unsaved.push(Problem { path: change.path, message: "can't be saved: {e.reason}" })
+        continue
+      }
+
+      earlier_links = saved.get(change.path)?.links else []
+      saved[change.path] = Change { ..change, links: earlier_links + change.links }
     }
 
-    done.changes.push(change)
+    if unsaved.size == frozen.size {
+      return Plan { ..planned, changes: saved.values(), problems: unsaved + planned.problems }
+    }
   }
-
-  done
 }
 
 fn run(options: Options) -> Plan {

@@ -114,13 +114,22 @@ fn Plan.entries(
   incoming.map(backlink => entry(target, linked[backlink.source].note, backlink))
 }
 
-// `skipped` has the keys of the names that aren't to be linked.
-pub fn make(files: [File], skipped: Set<Text> = Set()) -> Plan {
+// `skipped` has the keys of the names that aren't to be linked. `frozen` has the paths of notes
+// that have to stay as they are, so only the links that they already have count.
+pub fn make(files: [File], skipped: Set<Text> = Set(), frozen: Set<Text> = Set()) -> Plan {
   all = Collection(own_notes(files))
   var plan = Plan { note_count: files.size, too_common: all.too_common.keys().sorted() }
-  linked = List.filled_by(files.size, index => plan.link(all, index, skipped))
+  linked = List.filled_by(files.size, index => {
+    if frozen.has(files[index].path) {
+      Linked { note: all.notes[index] }
+    } else {
+      plan.link(all, index, skipped)
+    }
+  })
+
   incoming = backlinks.invert(linked.map(each => all.references(each.note)))
   for index, file in files {
+    if frozen.has(file.path) { continue }
     entries = plan.entries(linked, index, incoming[index])
     after = section.attach(linked[index].note.text, entries)
     if after == file.text { continue }
