@@ -78,7 +78,10 @@ fn Line.continues(edit self, container: Container) -> Bool {
 
 fn Line.open_container(edit self, is_in_paragraph: Bool) -> Container? {
   if @enter_quote() { return :quote }
-  if @indent >= code_indent or is_rule(@rest()) { return none }
+  if @indent >= code_indent { return none }
+
+  // After the same marker, the line is known not to be a rule, and asking again would be quadratic.
+  if @text[..@at].trim_end().last() != @rest().first() and is_rule(@rest()) { return none }
   size = try list_marker_size(@rest(), is_in_paragraph)
   marker_end = @indent + size
   @advance(size)

@@ -22,6 +22,7 @@ test "paragraphs and headings" {
 test "lists and quotes" {
   expect outline("- a\n- b\n\t- c\n\n  d\n1. e") == "p(a) p(b) p(c) p(d) p(e)"
   expect outline("> a\n> b\nc\n>\n> > d") == "p(a\n  b\nc) p(d)"
+  expect outline("- - a\n- - -\n    b\n* - - -") == "p(a)"
   expect outline("in\n1984. Then\n- a\n---") == "p(in\n1984. Then) p(a)"
 }
 

@@ -137,6 +137,10 @@ fn address_after(
   syntax.Address { url, end }
 }
 
+fn is_footnote(label: [u8]) -> Bool {
+  label.starts_with("^") and not label.any(byte => byte is ' ' | '[')
+}
+
 fn Scanner.read_closer(edit self, closer: Int, definitions: Map<Text, Text>) -> Int {
   var end = @mark(closer, closer + 1, :fixed)
   opener = @brackets.pop() else return end
@@ -147,8 +151,8 @@ fn Scanner.read_closer(edit self, closer: Int, definitions: Map<Text, Text>) -> 
     end = @mark(closer, address.end, :hidden)
     @links.push(Link { start: opener.start, end, destination: :url(address.url) })
     if not is_image { @last_link_start = opener.start }
-  } else if @text[opener.start + opener.size] == '^' and not @text[opener.start..closer].has(' ') {
-    _ = @mark(opener.start + opener.size - 1, end, :hidden)  // It refers to a footnote.
+  } else if is_footnote(@text[opener.start + opener.size..closer]) {
+    _ = @mark(opener.start + opener.size - 1, end, :hidden)
   }
 
   // Brackets that aren't a link here may be one to another viewer, so they're left alone too. That

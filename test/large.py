@@ -1,0 +1,51 @@
+#!/usr/bin/env python3
+"""Runs the built program on thousands of notes, and on large notes that are awkward to parse."""
+import os
+import random
+import re
+import subprocess
+from pathlib import Path
+
+
+def link(*arguments):
+    command = [os.environ["PROGRAM"], *arguments]
+    done = subprocess.run(command, check=True, stdout=subprocess.PIPE, text=True, timeout=120)
+    return done.stdout
+
+
+def check_many_notes(count):
+    rng = random.Random(1)
+    titles = [f"Topic{n // 2}" + " detail" * (n % 2) for n in range(count)]
+    folder = Path("many")
+    folder.mkdir()
+    originals, expected = {}, {title: set() for title in titles}
+    for title in titles:
+        mentioned = rng.choices(titles, k=20)
+        paragraphs = [f"{'Some filler comes first. ' * 8}Then {other} does." for other in mentioned]
+        originals[title] = "\n\n".join(paragraphs) + f"\n\n```\n{rng.choice(titles)}\n```\n"
+        (folder / f"{title}.md").write_text(originals[title])
+        for other in set(mentioned) - {title}:
+            expected[other].add(title)
+
+    link("many")
+    for title in titles:
+        own, _, section = (folder / f"{title}.md").read_text().partition("\n<!-- linked-from:start")
+        assert re.sub(r"\[(.*?)\]\(.*?\)", r"\1", own) == originals[title], title
+        assert sorted(re.findall(r"^- \[(.*?)\]", section, re.M)) == sorted(expected[title]), title
+    assert link("many") == f"Added 0 links and changed 0 of {count:,} notes.\n"
+
+
+def check_awkward_notes(repeats):
+    folder = Path("awkward")
+    folder.mkdir()
+    (folder / "Mars.md").write_text("")
+    pieces = ["Mars ", "[", "[^", "[a](", "[a] ", "*a ", "<a>", "<!-- ", "> ", "- ", "$a "]
+    pieces += ["[[Mars]] ", "# Mars\nMars\n"]
+    closers = "]" * repeats + "-->\n"
+    for piece in pieces:
+        (folder / "Large.md").write_text(f"Mars\n# More\n{piece * repeats}{closers}")
+        assert '"Mars" -> Mars.md' in link("awkward", "--dry-run"), piece
+
+
+check_many_notes(2_000)
+check_awkward_notes(200_000)
