@@ -18,3 +18,31 @@ SPEC.md is a brief, so these were decided without the owner.
 5. A section gains at most one link to a note, on its first mention, and the longer title wins.
 6. Running the command again changes nothing.
 7. I never lose what I wrote, even if the command is killed or I edit a note while it runs.
+   Two exceptions: words typed onto a generated entry's own line are rewritten with it, and an edit
+   saved in the instant between the last comparison and the rename can't be seen.
+
+## Other rules
+- Notes are `.md` and `.markdown` files at any depth. Hidden files, hidden folders and symbolic
+  links are passed over.
+- Markdown is read as CommonMark, with GitHub's tables. Front matter is YAML or TOML.
+- Nothing is linked in front matter, headings, HTML blocks, math, tags, bare addresses or any
+  square brackets. Nor is a mention that markup runs through, or one that a bracket would disturb,
+  as after `!`. The section's next mention is linked instead.
+- A word joined to another by `-`, `.`, `/` or an apostrophe isn't a mention, but `Mars's` is.
+- A longer name keeps its words even where it isn't linked, as in a tie or a second mention.
+- A note never links to itself, and means itself by a name that it shares with others.
+- Links are never removed, even if a namesake appears later or a name becomes common.
+- A wiki link is looked for beside its note, then at the folder's top, then by file name anywhere,
+  then by title or alias. If that finds several notes, it counts for none.
+- Links in front matter, HTML blocks and `<a>` tags aren't counted as links.
+- A section lists notes in order of path, each with the sentence of its first link, as plain text.
+  A sentence is cut with "…" 200 bytes from the link. A note that nothing links to has no section.
+- A note that gets a section also gets a final line ending. The section uses the note's own kind.
+- If indented text was typed below a section, `<!-- -->` takes the section's place, so that the
+  text doesn't join a list above it.
+- A note that can't be read as UTF-8, a section that has lost a marker, or a line of the user's
+  inside a section stops the run before anything is changed.
+- A note that ends inside an unclosed code block or comment gets no section, and is reported.
+- A note that can't be saved, or was edited during the run, is left as it is and reported. The
+  other notes' sections then count only the links that it really has.
+- Runs on the same folder take turns.

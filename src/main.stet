@@ -20,7 +20,7 @@ claim never uses files except [
 data Options {
   folder: cli.File,
   dry_run: Bool,     // say what would change, and change nothing
-  skip: List<Text>,  // don't link this title or alias (may be repeated)
+  skip: List<Text>,  // don't link this title or alias
 }
 
 Options is cli.Cli {
