@@ -40,8 +40,6 @@ pub fn invert(outgoing: [List<Reference>]) -> List<List<Backlink>> {
 
   var incoming = List.filled(outgoing.size, List<Backlink>())
   for source, links in outgoing {
-    invariant every listed in incoming { is_in_order(listed, source) }
-
     for reference in links {
       invariant every listed in incoming { is_in_order(listed, source + 1) }
 

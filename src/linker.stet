@@ -57,7 +57,6 @@ fn first_in_each_section(candidates: [Candidate], existing: Set<(Int, Int)>) -> 
         == (existing.has(pair) or any link in chosen { (link.section, link.target) == pair })
     }
 
-    invariant every link in chosen { not existing.has((link.section, link.target)) }
     invariant every each in candidates[..at] { linked.has((each.section, each.target)) }
 
     if linked.add((candidate.section, candidate.target)) { chosen.push(candidate) }

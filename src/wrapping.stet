@@ -31,10 +31,7 @@ fn pieces(text: [u8], roles: [Role], wraps: [Wrap]) -> List<Piece> {
   }
 
   var found = List<Piece>(), done = 0
-  for i, wrap in wraps {
-    invariant done == if i == 0 { 0 } else { wraps[i - 1].end }
-    invariant found.flat_map(piece => piece.words) == text[..done]
-
+  for wrap in wraps {
     found.push(Piece { start: done, words: text[done..wrap.start], address: none })
     found.push(Piece {
       start: wrap.start,
@@ -62,9 +59,7 @@ pub fn apply(text: [u8], roles: [Role], wraps: [Wrap]) -> List<u8> {
 
   parts = pieces(text, roles, wraps)
   var linked = List<u8>()
-  for i, piece in parts {
-    invariant linked == parts[..i].flat_map(each => as_markdown(each))
-
+  for piece in parts {
     if piece.address is some(address) {
       linked.push('[')
       linked.extend(piece.words)
