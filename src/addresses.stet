@@ -63,6 +63,15 @@ pub fn between(from: Str, to: Str) -> Text {
   "../".repeat(here.size - shared) + encoded(there[shared..].join("/"))
 }
 
+// Says whether an address has the form of those that `between` returns.
+pub fn could_be_written(url: Str) -> Bool {
+  var path = url
+  while path.strip_prefix("../") is some(rest) { path = rest }
+  note.without_extension(path) is not none
+    and path.bytes.all(byte => safe.has(byte) or byte == '%' or byte >= 0x80)
+    and path.split('/').all(name => not name.is_empty() and not name.starts_with("."))
+}
+
 // Returns none if the path leaves the folder of notes. One that begins with / starts at its top.
 fn follow(from: Str, path: Str) -> Text? {
   var parts = if path.starts_with("/") { List<Str>() } else { folders(from) }

@@ -46,6 +46,7 @@ test "the address that's written leads to the note" (from: List<u8>, to: List<u8
   writer = odd_path(from, 0)
   link = document.parse("[x]({between(writer, notes[0].path)})", 0).passages[0].links[0]
   expect Addresses(notes).find(writer, link.destination, Names(notes)) == 0
+  expect could_be_written(between(writer, notes[0].path))
 }
 
 test "a file's name needn't be UTF-8" {

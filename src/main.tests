@@ -79,9 +79,17 @@ test "a note that can't be read stops the run before it changes anything" with s
 
 test "so does a damaged section" with scenarios {
   with_notes(() => {
-    write_file("notes/space/Mars.md", mars_with_section.replace("- [", "Mine.\n- ["))
+    mine = each(
+      "Mine.",
+      "- [My paper](https://example.org/p): my thoughts",
+      "- [[Venus]]",
+      "- ![photo](p.png)",
+    )
+    damaged = mars_with_section.replace("- [", "{mine}\n- [")
+    write_file("notes/space/Mars.md", damaged)
     message = "space/Mars.md:6: this line would be lost: move it out of the linked-from section"
     expect run_command("notes") == CommandResult { exit_code: 1, stderr: "linknotes: {message}\n" }
+    expect read_file("notes/space/Mars.md") == damaged
     expect read_file("notes/Diary.md") == diary
   })
 }

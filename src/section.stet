@@ -1,9 +1,10 @@
 // Writes a note's linked-from section, and takes it out again to leave the note's own text.
+import ./addresses
 import ./blocks { Block }
 import ./excerpt
 import ./front_matter
-import ./inline
 import ./note
+import ./syntax
 
 const start_marker = "<!-- linked-from:start -->"
 const heading = "## Linked from"
@@ -44,13 +45,16 @@ pub fn attach(own: Str, entries: [Entry]) -> Text {
   "{own}{ending.repeat(gap)}{lines.join(ending)}{ending}"
 }
 
-// A formatter may have changed the bullets, or added blank lines.
-fn is_generated(line: Str) -> Bool {
-  if line.is_empty() or line == heading { return true }
-  ("-" | "*" | "+", some(item)) = line.cut(' ') else return false
-  entry = item.trim_start()
-  inline.scan(entry, Map()).links
-    .any(link => link.start == 0 and entry.get(link.end) is none | some(':'))
+// Reads `- [title](address): sentence`, and leaves its escapes in. A formatter may have changed the
+// bullet.
+fn read_entry(line: Str) -> Entry? {
+  ("-" | "*" | "+", some(spaced)) = line.cut(' ') else return none
+  item = spaced.trim_start()
+  title_end = try syntax.after_label(item, 0)
+  (address, some(rest)) = (try item[title_end..].strip_prefix("(")).cut(')') else return none
+  if not addresses.could_be_written(address) { return none }
+  sentence = if rest.is_empty() { rest } else { try rest.strip_prefix(":") }
+  Entry { title: item[1..title_end - 1], address, sentence: sentence.trim_start() }
 }
 
 fn damage(text: Str, at: Int, fault: Fault) -> Damage {
@@ -65,6 +69,19 @@ fn is_marker(text: Str, block: Block, marker: Str) -> Bool {
     and text[block.start..block.end].trim_end() == marker
 }
 
+// Fails if the user has written one of the lines in `start..end`, which is between two markers.
+fn check_lines(text: Str, start: Int, end: Int) {
+  var at = start, listed = Set<Text>()
+  for line in text[start..end].split_inclusive('\n') {
+    if not line.is_blank() and line.trim_end() != heading {
+      entry = read_entry(line.trim_end()) else fail damage(text, at, :foreign_line)
+      if not listed.add(entry.address) { fail damage(text, at, :foreign_line) }
+    }
+
+    at += line.size
+  }
+}
+
 fn find_all(text: Str) -> List<Span> {
   var found = List<Span>(), open: Block? = none
   for block in blocks.layout(text, front_matter.parse(text).end).blocks {
@@ -73,12 +90,7 @@ fn find_all(text: Str) -> List<Span> {
       open = block
     } else if is_marker(text, block, end_marker) {
       first = open.take() else fail damage(text, block.start, :no_start)
-      var at = first.end
-      for line in text[at..block.start].split_inclusive('\n') {
-        if not is_generated(line.trim_end()) { fail damage(text, at, :foreign_line) }
-        at += line.size
-      }
-
+      check_lines(text, first.end, block.start)
       last_line = text[block.start..].cut('\n').0
       found.push(Span { start: first.start, end: min(block.start + last_line.size + 1, text.size) })
     }

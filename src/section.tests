@@ -64,3 +64,35 @@ test "a damaged section is refused" {
     fault: :foreign_line,
   }
 }
+
+test "a link that the command never writes is the user's line" {
+  line = each(
+    "- [My paper](https://example.org/p): my thoughts",
+    "- [My paper](https://example.org/p.md)",
+    "- [[Venus]]",
+    "- [[Venus]](Venus.md)",
+    "- ![photo](p.png)",
+    "- ![Venus](Venus.md)",
+    "- [Slides](talk.pdf): mine",
+    "- [Moons](Venus.md#moons)",
+    "- [Moons](#moons.md)",
+    `- [Venus](Venus.md "my thoughts")`,
+    "- [Venus](<Venus.md>)",
+    "- [Venus](./Venus.md)",
+    "- [Venus](/Venus.md)",
+    "- [Venus](//example.org/Venus.md)",
+    "- [Venus](.trash/Venus.md)",
+    "- [Mine]()",
+  )
+  expect own_text(written.replace("- [E]", "{line}\n- [E]")) fails Damage {
+    line: 5,
+    fault: :foreign_line,
+  }
+}
+
+test "so is a second line for one note" {
+  expect own_text(written.replace("- [E]", "- [A](a.md): my thoughts\n- [E]")) fails Damage {
+    line: 5,
+    fault: :foreign_line,
+  }
+}
