@@ -2,6 +2,10 @@
 
 ## Open questions
 SPEC.md is a brief, so these were decided without the owner.
+- **Should a section record what the command wrote?** Today it doesn't, so a typed line that has
+  exactly an entry's form, `- [Venus](Venus.md): plain words`, can't be told from the entry for a
+  link that has since been removed, and is dropped like one. That falls short of rule 7. A checksum
+  in each entry would close the gap, but would change the format of every section.
 - **What is a note, and what is a link?** A note is a Markdown file. New links are standard
   Markdown, `[words](path.md)`, which every viewer shows as the same words. Wiki links are read,
   but never written.
@@ -42,6 +46,10 @@ SPEC.md is a brief, so these were decided without the owner.
   text doesn't join a list above it.
 - A note that can't be read as UTF-8, a section that has lost a marker, or a line of the user's
   inside a section stops the run before anything is changed.
+- A line in a section is the user's unless it's blank, the heading, or an entry: a bullet, a Markdown
+  link to a note's relative path, and perhaps a colon and a sentence. A second entry for an address
+  is the user's too. So is one with unescaped markup or no sentence, unless its note links here. So
+  the entry for a link that had no words around it has to be deleted by hand once that link is gone.
 - A note that ends inside an unclosed code block or comment gets no section, and is reported.
 - A note that can't be saved, or was edited during the run, is left as it is and reported. The
   other notes' sections then count only the links that it really has.

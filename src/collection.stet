@@ -59,3 +59,9 @@ pub fn Collection.references(self, writer: Note) -> List<Reference> {
 
   found
 }
+
+// Says whether an address in the note at `index` leads to another note, which links back to it.
+pub fn Collection.links_back(self, index: Int, address: Str) -> Bool {
+  source = @addresses.find(@notes[index].path, :url(address), @names) else return false
+  source != index and @references(@notes[source]).any(link => link.target == index)
+}

@@ -84,6 +84,9 @@ pub fn escaped(text: Str) -> Text {
   out
 }
 
+// Says whether `escaped` could have returned the text.
+pub fn is_escaped(text: Str) -> Bool { escaped(syntax.unescaped(text)) == text }
+
 fn around_mars(text: Str) -> Text {
   start = text.cut_text("Mars").0.size
   sentence(text, start, start + 4)
@@ -106,3 +109,8 @@ test "a very long sentence is cut between words" {
 }
 
 expect escaped("[[a]] #b C# _c_ d_e <f> ==") == `\[\[a\]\] \#b C# \_c\_ d_e \<f> =\=`
+
+test "escaped text is told from typed markup" (text: Text) {
+  expect is_escaped(escaped(text))
+  expect not is_escaped("{escaped(text)} {each("*a*", "[a]", "`a`", "#a", `\a`)}")
+}

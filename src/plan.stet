@@ -72,20 +72,35 @@ fn Plan.link(edit self, all: Collection, index: Int, skipped: Set<Text>) -> Link
   Linked { note: linked, links }
 }
 
+fn damaged(file: File, damage: section.Damage) -> Problem {
+  Problem { path: file.path, line: damage.line, message: damage.fault.message }
+}
+
 // Everything is decided from the notes' own text, so nothing in a generated section can count.
-fn own_notes(files: [File]) -> List<Note> {
-  var notes = List<Note>(), problems = List<Problem>()
-  for file in files {
-    own = section.own_text(file.text) catch damage {
-      problems.push(Problem { path: file.path, line: damage.line, message: damage.fault.message })
+fn own_notes(files: [File]) -> Collection {
+  var notes = List<Note>(), doubts = List<(Int, section.Doubt)>(), problems = List<Problem>()
+  for index, file in files {
+    parts = section.detach(file.text) catch damage {
+      problems.push(damaged(file, damage))
       continue
     }
 
-    notes.push(Note(file.path, own))
+    notes.push(Note(file.path, parts.own))
+    for doubt in parts.doubts { doubts.push((index, doubt)) }
   }
 
   if not problems.is_empty() { fail Unusable { problems } }
-  notes
+  all = Collection(notes)
+
+  // A line that looks typed is the user's, unless it stands for a note that does link here.
+  for (index, doubt) in doubts {
+    if all.links_back(index, doubt.address) { continue }
+    file = files[index]
+    problems.push(damaged(file, section.damage(file.text, doubt.at, :foreign_line)))
+  }
+
+  if not problems.is_empty() { fail Unusable { problems } }
+  all
 }
 
 fn entry(target: Note, source: Note, backlink: Backlink) -> section.Entry {
@@ -117,7 +132,7 @@ fn Plan.entries(
 // `skipped` has the keys of the names that aren't to be linked. `frozen` has the paths of notes
 // that have to stay as they are, so only the links that they already have count.
 pub fn make(files: [File], skipped: Set<Text> = Set(), frozen: Set<Text> = Set()) -> Plan {
-  all = Collection(own_notes(files))
+  all = own_notes(files)
   var plan = Plan { note_count: files.size, too_common: all.too_common.keys().sorted() }
   linked = List.filled_by(files.size, index => {
     if frozen.has(files[index].path) {

@@ -59,6 +59,25 @@ test "a section follows its links as they change, and goes with the last one" {
   expect applied(files[1..])[0].text == "Red.\n\nAdded to my [diary](Diary.md).\n"
 }
 
+test "a typed link to a note that doesn't link here stops the run" {
+  var files = applied(files_of([("Diary.md", "Mars"), ("Mars.md", "Red.\n"), ("Venus.md", "")]))
+  mine = each(
+    "- [Venus](Venus.md)",
+    "- [*Venus*](Venus.md): next",
+    "- [Venus](Venus.md): see [my paper](https://example.org/p)",
+    "- [Pluto](Pluto.md): #todo",
+    "- [Top](Mars.md)",
+  )
+  files[1].text = files[1].text.replace("- [", "{mine}\n- [")
+  expect make(files) fails Unusable { problems: [Problem { path: "Mars.md", line: some(6), .. }] }
+}
+
+test "a link with no words gets an entry that the next run accepts" {
+  files = applied(files_of([("Diary.md", "[![](p.png)](Mars.md)"), ("Mars.md", "")]))
+  expect listed(files[1]) == ["- [Diary](Diary.md)"]
+  expect make(files).changes == []
+}
+
 test "a section is never written into code that isn't closed" {
   planned =
     make(files_of([("Diary.md", "Mars"), ("Mars.md", "Red.\n```\ncode\n"), ("Pluto.md", "```")]))

@@ -21,8 +21,15 @@ pub table Fault | message: Str {
 
 pub data Damage { line: Int, fault: Fault }
 
+// A line that begins like an entry, but looks typed: it has markup, or no sentence. `at` is where
+// it starts in the file.
+pub data Doubt { at: Int, address: Text }
+
+// A file without its sections, and the lines of those that may be the user's.
+pub data Parts { own: Text, doubts: List<Doubt> }
+
 // The lines of a section, with its last line ending.
-data Span { start: Int, end: Int }
+data Span { start: Int, end: Int, doubts: List<Doubt> }
 
 fn line_ending(text: Str) -> Str {
   if text.cut('\n').0.ends_with("\r") { "\r\n" } else { "\n" }
@@ -57,7 +64,13 @@ fn read_entry(line: Str) -> Entry? {
   Entry { title: item[1..title_end - 1], address, sentence: sentence.trim_start() }
 }
 
-fn damage(text: Str, at: Int, fault: Fault) -> Damage {
+fn looks_typed(entry: Entry) -> Bool {
+  entry.sentence.is_empty()
+    or not excerpt.is_escaped(entry.title)
+    or not excerpt.is_escaped(entry.sentence)
+}
+
+pub fn damage(text: Str, at: Int, fault: Fault) -> Damage {
   Damage { line: note.line_number(text, at), fault }
 }
 
@@ -70,16 +83,19 @@ fn is_marker(text: Str, block: Block, marker: Str) -> Bool {
 }
 
 // Fails if the user has written one of the lines in `start..end`, which is between two markers.
-fn check_lines(text: Str, start: Int, end: Int) {
-  var at = start, listed = Set<Text>()
+fn check_lines(text: Str, start: Int, end: Int) -> List<Doubt> {
+  var at = start, listed = Set<Text>(), doubts = List<Doubt>()
   for line in text[start..end].split_inclusive('\n') {
     if not line.is_blank() and line.trim_end() != heading {
       entry = read_entry(line.trim_end()) else fail damage(text, at, :foreign_line)
       if not listed.add(entry.address) { fail damage(text, at, :foreign_line) }
+      if looks_typed(entry) { doubts.push(Doubt { at, address: entry.address }) }
     }
 
     at += line.size
   }
+
+  doubts
 }
 
 fn find_all(text: Str) -> List<Span> {
@@ -90,9 +106,10 @@ fn find_all(text: Str) -> List<Span> {
       open = block
     } else if is_marker(text, block, end_marker) {
       first = open.take() else fail damage(text, block.start, :no_start)
-      check_lines(text, first.end, block.start)
+      doubts = check_lines(text, first.end, block.start)
       last_line = text[block.start..].cut('\n').0
-      found.push(Span { start: first.start, end: min(block.start + last_line.size + 1, text.size) })
+      end = min(block.start + last_line.size + 1, text.size)
+      found.push(Span { start: first.start, end, doubts })
     }
   }
 
@@ -112,12 +129,13 @@ fn rejoin(before: Str, after: Str, ending: Str) -> Text {
   "{above}{ending}{divider}{below}"
 }
 
-// Returns the note without its linked-from section. Notes that were merged may have several.
-pub fn own_text(text: Str) -> Text {
+// Takes out the linked-from section. Notes that were merged may have several.
+pub fn detach(text: Str) -> Parts {
+  spans = find_all(text)
   var own = Text(text)
-  for span in find_all(text).reversed() {
+  for span in spans.reversed() {
     own = rejoin(own[..span.start], own[span.end..], line_ending(text[span.start..]))
   }
 
-  own
+  Parts { own, doubts: spans.flat_map(span => span.doubts) }
 }

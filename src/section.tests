@@ -5,6 +5,8 @@ const entries: List<Entry> = [
 
 const written = attach("", entries)
 
+fn own_text(text: Str) -> Text { detach(text).own }
+
 test "the section's lines" {
   expect attach("Own.", entries).lines() == [
     "Own.",

@@ -16,7 +16,7 @@ pub fn is_escape(text: [u8], at: Int) -> Bool {
   text[at] == '\\' and text.get(at + 1) is some(next) and punctuation.has(next)
 }
 
-fn unescaped(text: [u8]) -> Text {
+pub fn unescaped(text: [u8]) -> Text {
   var plain = List<u8>(), at = 0
   while at < text.size {
     if is_escape(text, at) { at += 1 }
