@@ -15,6 +15,26 @@ fn fit(roles: [Role], wraps: [Wrap]) -> Bool {
   }
 }
 
+spec fn part(text: [u8], start: Int, end: Int) -> [u8] {
+  if 0 <= start <= end <= text.size { text[start..end] } else { [] }
+}
+
+spec fn end_of(wraps: [Wrap]) -> Int {
+  if wraps.size == 0 { 0 } else { wraps[wraps.size - 1].end }
+}
+
+spec fn through_last(text: [u8], wraps: [Wrap]) -> [u8] {
+  last = wraps.last() else return []
+  earlier = wraps[..wraps.size - 1]
+  link = ['['] + part(text, last.start, last.end) + [']', '('] + last.address.bytes + [')']
+  through_last(text, earlier) + part(text, end_of(earlier), last.start) + link
+}
+
+// The text, with `[words](address)` in place of each wrap's words.
+pub spec fn wrapped(text: [u8], wraps: [Wrap]) -> [u8] {
+  through_last(text, wraps) + part(text, end_of(wraps), text.size)
+}
+
 fn pieces(text: [u8], roles: [Role], wraps: [Wrap]) -> List<Piece> {
   require roles.size == text.size, fit(roles, wraps)
 
@@ -30,8 +50,22 @@ fn pieces(text: [u8], roles: [Role], wraps: [Wrap]) -> List<Piece> {
         and every at in piece.start..piece.start + piece.words.size { roles[at] == :prose })
   }
 
+  // Every second piece is a link, with its own wrap's words and address, and no other piece is.
+  claim result.size == 2 * wraps.size + 1
+  claim every i, wrap in wraps {
+    result[2 * i + 1].start == wrap.start
+      and result[2 * i + 1].words == text[wrap.start..wrap.end]
+      and result[2 * i + 1].address == wrap.address
+  }
+
+  claim every i in 0..=wraps.size { result[2 * i].address is none }
+  claim result.flat_map(piece => as_markdown(piece)) == wrapped(text, wraps)
+
   var found = List<Piece>(), done = 0
-  for wrap in wraps {
+  for at, wrap in wraps {
+    invariant done == end_of(wraps[..at]) and found.size == 2 * at
+    invariant found.flat_map(piece => as_markdown(piece)) == through_last(text, wraps[..at])
+
     found.push(Piece { start: done, words: text[done..wrap.start], address: none })
     found.push(Piece {
       start: wrap.start,
@@ -57,6 +91,9 @@ pub fn apply(text: [u8], roles: [Role], wraps: [Wrap]) -> List<u8> {
   // All that's added is the brackets and the address around each new link's words.
   claim result == pieces(text, roles, wraps).flat_map(piece => as_markdown(piece))
 
+  // No link is left out, and each has its own address.
+  claim result == wrapped(text, wraps)
+
   parts = pieces(text, roles, wraps)
   var linked = List<u8>()
   for piece in parts {
@@ -78,6 +115,11 @@ fn wrap(start: Int, end: Int) -> Wrap { Wrap { start, end, address: "x.md" } }
 
 test "words are wrapped where they stand" {
   expect apply("a b c", [Role.prose; 5], [wrap(0, 1), wrap(4, 5)]) == "[a](x.md) b [c](x.md)".bytes
+}
+
+test "each link has its own address, even where two touch" {
+  wraps = [Wrap { start: 0, end: 1, address: "a.md" }, Wrap { start: 1, end: 2, address: "b.md" }]
+  expect apply("ab.", [Role.prose; 3], wraps) == "[a](a.md)[b](b.md).".bytes
 }
 
 test "wraps that overlap or hold code don't fit" {
