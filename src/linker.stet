@@ -7,7 +7,10 @@ import ./namesakes
 import ./note { Note }
 import ./wrapping { Wrap }
 
-// A mention that could become a link. `start..end` is in the note's text.
+// A mention that could become a link. `start..end` is in the note's text, and `key` is its name's.
+data Site { section: Int, start: Int, end: Int, key: Text }
+
+// A site whose name is known to mean the note at `target`.
 pub data Candidate { section: Int, target: Int, start: Int, end: Int }
 
 // A mention that could mean any of `owners`.
@@ -65,31 +68,124 @@ fn first_in_each_section(candidates: [Candidate], existing: Set<(Int, Int)>) -> 
   chosen
 }
 
-// `skipped` has the keys of names that the user doesn't want linked.
-pub fn propose(all: Collection, index: Int, skipped: Set<Text>) -> Proposal {
+fn sites(all: Collection, index: Int, skipped: Set<Text>) -> List<Site> {
+  // No site has a common or a skipped name, or any byte of code, markup or a link.
+  claim every site in result {
+    not all.too_common.has(site.key) and not skipped.has(site.key)
+  }
+
+  claim every site in result {
+    every at in site.start..site.end { all.notes[index].document.roles.get(at) == :prose }
+  }
+
   writer = all.notes[index]
-  (passages, roles) = (writer.document.passages[..], writer.document.roles[..])
-  var candidates = List<Candidate>(), ties = Map<Text, Tie>()
-  for at, passage in passages {
+  roles = writer.document.roles[..]
+  var found = List<Site>()
+  for at, passage in writer.document.passages {
     origins = document.origins(roles, passage.block)
     for mention in all.mentions[index][at] {
       (start, end) = (origins[mention.start], origins[mention.end - 1] + 1)
       if all.too_common.has(mention.key) or skipped.has(mention.key) { continue }
       if roles[start..end].any(role => role != :prose) { continue }
       if not has_room(writer, passage, mention, start, end) { continue }
-
-      owners = all.names.owners[mention.key]
-      match namesakes.meaning(all.notes, index, owners) {
-        :other(target) =>
-          candidates.push(Candidate { section: passage.section, target, start, end })
-        :tie => _ = ties.get_or_insert(mention.key, Tie { start, end, owners })
-        :itself => {}
-      }
+      found.push(Site { section: passage.section, start, end, key: mention.key })
     }
   }
 
-  existing = all.references(writer).map(link => (passages[link.passage].section, link.target))
-  Proposal { links: first_in_each_section(candidates, Set.of(existing)), ties: ties.values() }
+  found
+}
+
+// Returns the section and the target of each link that the note already has.
+fn existing_links(all: Collection, index: Int) -> Set<(Int, Int)> {
+  writer = all.notes[index]
+  passages = writer.document.passages[..]
+  Set.of(all.references(writer).map(link => (passages[link.passage].section, link.target)))
+}
+
+fn meaning_at(all: Collection, index: Int, site: Site) -> namesakes.Meaning {
+  namesakes.meaning(all.notes, index, all.names.owners[site.key])
+}
+
+spec fn asks_for(site: Site, meaning: namesakes.Meaning, link: Candidate) -> Bool {
+  site.section == link.section and meaning is :other(target) and target == link.target
+}
+
+// `skipped` has the keys of names that the user doesn't want linked.
+pub fn propose(all: Collection, index: Int, skipped: Set<Text>) -> Proposal {
+  spec mentioned = sites(all, index, skipped)
+
+  // Each link is on a name that `meaning` settled, so never on a tie. It leads to the note that was
+  // chosen, and no earlier site in its section means that note.
+  claim every link in result.links {
+    any i in 0..mentioned.size {
+      link.start == mentioned[i].start
+        and link.end == mentioned[i].end
+        and asks_for(mentioned[i], meaning_at(all, index, mentioned[i]), link)
+        and every j in 0..i {
+          not asks_for(mentioned[j], meaning_at(all, index, mentioned[j]), link)
+        }
+    }
+  }
+
+  // Each settled name's section ends up with a link to that note, and each tie is reported.
+  claim every site in mentioned {
+    if meaning_at(all, index, site) is :other(target) {
+      existing_links(all, index).has((site.section, target))
+        or any link in result.links { link.section == site.section and link.target == target }
+    }
+  }
+
+  claim every site in mentioned {
+    if meaning_at(all, index, site) is :tie {
+      any tie in result.ties { all.names.owners.get(site.key) == tie.owners }
+    }
+  }
+
+  // No note links to itself, and no section gains a second link to a note.
+  claim every i, link in result.links {
+    link.target != index
+      and not existing_links(all, index).has((link.section, link.target))
+      and every j in 0..i { not is_same_link(link, result.links[j]) }
+  }
+
+  var candidates = List<Candidate>(), ties = Map<Text, Tie>()
+  found = sites(all, index, skipped)
+  for at, site in found {
+    invariant every link in candidates { link.target != index }
+    invariant every k, link in candidates {
+      (any j in 0..k { is_same_link(candidates[j], link) }) or any i in 0..at {
+        link.start == found[i].start
+          and link.end == found[i].end
+          and asks_for(found[i], meaning_at(all, index, found[i]), link)
+          and every j in 0..i {
+            not asks_for(found[j], meaning_at(all, index, found[j]), link)
+          }
+      }
+    }
+
+    invariant every done in found[..at] {
+      if meaning_at(all, index, done) is :other(target) {
+        any link in candidates { link.section == done.section and link.target == target }
+      }
+    }
+
+    invariant every done in found[..at] {
+      if meaning_at(all, index, done) is :tie { ties.has(done.key) }
+    }
+
+    invariant every name, tie in ties { all.names.owners.get(name) == tie.owners }
+
+    Site { section, start, end, key } = site
+    match meaning_at(all, index, site) {
+      :other(target) => candidates.push(Candidate { section, target, start, end })
+      :tie => _ = ties.get_or_insert(key, Tie { start, end, owners: all.names.owners[key] })
+      :itself => {}
+    }
+  }
+
+  links = first_in_each_section(candidates, existing_links(all, index))
+  prove every _, tie in ties { ties.values().has(tie) }
+  Proposal { links, ties: ties.values() }
 }
 
 fn link_count(of: Note) -> Int { of.document.passages.sum(passage => passage.links.size) }
