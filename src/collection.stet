@@ -40,6 +40,8 @@ fn common_keys(names: Names, mentions: [List<List<Mention>>]) -> Set<Text> {
 }
 
 pub fn Collection.new(take notes: List<Note>) -> Collection {
+  claim identical(result.notes, notes)
+
   names = Names(notes)
   found = notes.map(each => each.document.passages.map(passage => names.find(passage.shown)))
   too_common = common_keys(names, found)

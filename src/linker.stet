@@ -195,19 +195,33 @@ fn reads_the_same(before: Note, after: Note) -> Bool {
     == after.document.passages.map(passage => (passage.block.kind, passage.shown[..]))
 }
 
+pub fn wraps(all: Collection, index: Int, links: [Candidate]) -> List<Wrap> {
+  // Each link is given the address of its own target.
+  claim result.size == links.size
+  claim every i, link in links {
+    result[i].start == link.start
+      and result[i].end == link.end
+      and result[i].address == addresses.between(all.notes[index].path, all.notes[link.target].path)
+  }
+
+  links.map(link => Wrap {
+    start: link.start,
+    end: link.end,
+    address: addresses.between(all.notes[index].path, all.notes[link.target].path),
+  })
+}
+
 // Returns the note with these links in it. It's read again, and the result is none if the Markdown
 // around a link has made it come out as anything else.
 pub fn with_links(all: Collection, index: Int, links: [Candidate]) -> Note? {
   claim if result is some(linked) { reads_the_same(all.notes[index], linked) }
+  claim if result is some(linked) {
+    linked.text.bytes == wrapping.wrapped(all.notes[index].text, wraps(all, index, links))
+      and identical(linked, Note(all.notes[index].path, linked.text))
+  }
 
   writer = all.notes[index]
-  wraps = links.map(link => Wrap {
-    start: link.start,
-    end: link.end,
-    address: addresses.between(writer.path, all.notes[link.target].path),
-  })
-
-  bytes = wrapping.apply(writer.text, writer.document.roles, wraps)
+  bytes = wrapping.apply(writer.text, writer.document.roles, wraps(all, index, links))
   linked = Note(writer.path, bytes.utf8() else panic("a mention is whole characters"))
   is_right =
     reads_the_same(writer, linked) and link_count(linked) == link_count(writer) + links.size

@@ -41,6 +41,8 @@ fn without_qualifier(name: Str) -> Str? {
 }
 
 pub fn Note.new(path: Str, text: Str) -> Note {
+  claim result.path == path and result.text == text
+
   header = front_matter.parse(text)
   parsed = document.parse(text, header.end)
   stem = file_name(without_extension(path) else path)

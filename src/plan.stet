@@ -6,6 +6,7 @@ import ./excerpt
 import ./linker
 import ./note { Note }
 import ./section
+import ./wrapping
 
 // `path` is relative to the folder of notes.
 pub data File { path: Text, text: Text }
@@ -35,41 +36,64 @@ pub data Plan {
   problems: List<Problem> = [],
 }
 
-// A note with its new links in it.
-data Linked { note: Note, links: List<NewLink> = [] }
+// A note with its new links in it. It `is_refused` if they were left out, since they would have
+// changed how it reads.
+data Linked {
+  note: Note,
+  links: List<NewLink> = [],
+  ties: List<Tie> = [],
+  is_refused: Bool = false,
+}
 
 fn words_at(writer: Note, start: Int, end: Int) -> Text {
   writer.text[start..end].words().filter(word => word != ">").join(" ")
 }
 
-fn Plan.link(edit self, all: Collection, index: Int, skipped: Set<Text>) -> Linked {
+fn link_note(all: Collection, index: Int, skipped: Set<Text>) -> Linked {
+  spec own = all.notes[index]
+  spec proposed = linker.propose(all, index, skipped).links
+  claim if result.is_refused or proposed.is_empty() {
+    identical(result.note, own)
+  } else {
+    result.note.text.bytes == wrapping.wrapped(own.text, linker.wraps(all, index, proposed))
+      and identical(result.note, Note(own.path, result.note.text))
+  }
+
   writer = all.notes[index]
   proposal = linker.propose(all, index, skipped)
-  for tie in proposal.ties {
-    @ties.push(Tie {
-      path: writer.path,
-      line: note.line_number(writer.text, tie.start),
-      words: words_at(writer, tie.start, tie.end),
-      namesakes: tie.owners.map(owner => all.notes[owner].path),
-    })
-  }
+  ties = proposal.ties.map(tie => Tie {
+    path: writer.path,
+    line: note.line_number(writer.text, tie.start),
+    words: words_at(writer, tie.start, tie.end),
+    namesakes: tie.owners.map(owner => all.notes[owner].path),
+  })
 
-  if proposal.links.is_empty() { return Linked { note: writer } }
-  linked = linker.with_links(all, index, proposal.links) else {
-    @problems.push(Problem {
-      path: writer.path,
-      message: "not linked, since that would change how it reads",
-    })
-
-    return Linked { note: writer }
-  }
+  if proposal.links.is_empty() { return Linked { note: writer, ties } }
+  linked = linker.with_links(all, index, proposal.links)
+    else return Linked { note: writer, ties, is_refused: true }
 
   links = proposal.links.map(link => NewLink {
     words: words_at(writer, link.start, link.end),
     target: all.notes[link.target].path,
   })
 
-  Linked { note: linked, links }
+  Linked { note: linked, links, ties }
+}
+
+fn link_notes(all: Collection, skipped: Set<Text>, frozen: Set<Text>) -> List<Linked> {
+  claim result.size == all.notes.size
+  claim every i, own in all.notes {
+    if frozen.has(own.path) {
+      identical(result[i].note, own)
+    } else {
+      identical(result[i], link_note(all, i, skipped))
+    }
+  }
+
+  List.filled_by(all.notes.size, index => {
+    own = all.notes[index]
+    if frozen.has(own.path) { Linked { note: own } } else { link_note(all, index, skipped) }
+  })
 }
 
 fn damaged(file: File, damage: section.Damage) -> Problem {
@@ -78,6 +102,13 @@ fn damaged(file: File, damage: section.Damage) -> Problem {
 
 // Everything is decided from the notes' own text, so nothing in a generated section can count.
 fn own_notes(files: [File]) -> Collection {
+  claim if succeeds {
+    result.notes.size == files.size and every i, file in files {
+      section.detach(file.text) returns parts
+        and identical(result.notes[i], Note(file.path, parts.own))
+    }
+  }
+
   var notes = List<Note>(), doubts = List<(Int, section.Doubt)>(), problems = List<Problem>()
   for index, file in files {
     parts = section.detach(file.text) catch damage {
@@ -112,51 +143,127 @@ fn entry(target: Note, source: Note, backlink: Backlink) -> section.Entry {
   }
 }
 
-// Returns what a note's linked-from section should list.
-fn Plan.entries(
-  edit self,
-  linked: [Linked],
-  index: Int,
-  incoming: [Backlink],
-) -> List<section.Entry> {
+fn sources(all: Collection, linked: [Linked]) -> List<List<Backlink>> {
+  backlinks.invert(linked.map(each => all.references(each.note)))
+}
+
+// Returns what a note's linked-from section should list. None can follow a block that's still open.
+fn entries(linked: [Linked], index: Int, incoming: [Backlink]) -> List<section.Entry> {
   target = linked[index].note
-  if target.document.unclosed is some(at) and not incoming.is_empty() {
-    message = "this block is never closed, so a linked-from section can't follow it"
-    @problems.push(Problem { path: target.path, line: note.line_number(target.text, at), message })
-    return []
+  if target.document.unclosed is not none { return [] }
+  incoming.map(backlink => entry(target, linked[backlink.source].note, backlink))
+}
+
+spec fn falls_short(draft: Linked, incoming: [Backlink]) -> Bool {
+  draft.is_refused or (draft.note.document.unclosed is not none and incoming.size > 0)
+}
+
+fn problems_in(linked: [Linked], incoming: [List<Backlink>]) -> List<Problem> {
+  require incoming.size == linked.size
+  claim every i, each in linked {
+    if falls_short(each, incoming[i]) {
+      any problem in result { problem.path == each.note.path }
+    }
   }
 
-  incoming.map(backlink => entry(target, linked[backlink.source].note, backlink))
+  var problems = List<Problem>()
+  for index, each in linked {
+    Note { path, text, document, .. } = each.note
+    if each.is_refused {
+      problems.push(Problem { path, message: "not linked, since that would change how it reads" })
+    }
+
+    if document.unclosed is some(at) and not incoming[index].is_empty() {
+      message = "this block is never closed, so a linked-from section can't follow it"
+      problems.push(Problem { path, line: note.line_number(text, at), message })
+    }
+  }
+
+  problems
 }
 
 // `skipped` has the keys of the names that aren't to be linked. `frozen` has the paths of notes
 // that have to stay as they are, so only the links that they already have count.
 pub fn make(files: [File], skipped: Set<Text> = Set(), frozen: Set<Text> = Set()) -> Plan {
-  all = own_notes(files)
-  var plan = Plan { note_count: files.size, too_common: all.too_common.keys().sorted() }
-  linked = List.filled_by(files.size, index => {
-    if frozen.has(files[index].path) {
-      Linked { note: all.notes[index] }
-    } else {
-      plan.link(all, index, skipped)
-    }
-  })
+  spec read = own_notes(files)
+  spec drafts = link_notes(read, skipped, frozen)
+  spec lists = sources(read, drafts)
+  claim succeeds == (own_notes(files) succeeds)
 
-  incoming = backlinks.invert(linked.map(each => all.references(each.note)))
+  // There's a plan only if no section is damaged, and it's made from the files' own text.
+  claim if succeeds {
+    read.notes.size == files.size and every i, file in files {
+      section.detach(file.text) returns parts
+        and identical(read.notes[i], Note(file.path, parts.own))
+    }
+  }
+
+  // A file's draft is that own text, with each proposed link and no other change.
+  claim if succeeds {
+    drafts.size == files.size and every i, own in read.notes {
+      if frozen.has(own.path) or drafts[i].is_refused {
+        drafts[i].note.text == own.text
+      } else {
+        proposed = linker.propose(read, i, skipped).links
+        drafts[i].note.text.bytes == wrapping.wrapped(own.text, linker.wraps(read, i, proposed))
+      }
+    }
+  }
+
+  // A change replaces a file's text with that file's draft and section.
+  claim if succeeds {
+    every change in result.changes {
+      any i, file in files {
+        change.path == file.path
+          and change.before == file.text
+          and change.after == section.attach(drafts[i].note.text, entries(drafts, i, lists[i]))
+          and not frozen.has(file.path)
+      }
+    }
+  }
+
+  // Each file that isn't yet its draft and section is changed.
+  claim if succeeds {
+    every i, file in files {
+      frozen.has(file.path)
+        or file.text == section.attach(drafts[i].note.text, entries(drafts, i, lists[i]))
+        or any change in result.changes { change.path == file.path }
+    }
+  }
+
+  // A note that goes without its links or its section is reported.
+  claim if succeeds {
+    every i, draft in drafts {
+      if falls_short(draft, lists[i]) {
+        any problem in result.problems { problem.path == draft.note.path }
+      }
+    }
+  }
+
+  all = own_notes(files)
+  linked = link_notes(all, skipped, frozen)
+  incoming = sources(all, linked)
+  var changes = List<Change>()
   for index, file in files {
     if frozen.has(file.path) { continue }
-    entries = plan.entries(linked, index, incoming[index])
-    after = section.attach(linked[index].note.text, entries)
+    listed = entries(linked, index, incoming[index])
+    after = section.attach(linked[index].note.text, listed)
     if after == file.text { continue }
     links = linked[index].links
-    plan.changes.push(Change {
+    changes.push(Change {
       path: file.path,
       before: file.text,
       after,
       links,
-      source_count: entries.size,
+      source_count: listed.size,
     })
   }
 
-  plan
+  Plan {
+    note_count: files.size,
+    changes,
+    ties: linked.flat_map(each => each.ties),
+    too_common: all.too_common.keys().sorted(),
+    problems: problems_in(linked, incoming),
+  }
 }
