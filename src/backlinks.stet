@@ -4,7 +4,7 @@ import ./collection { Reference }
 // `source` is the note that has the link.
 pub data Backlink { source: Int, reference: Reference }
 
-spec fn is_in_order(listed: [Backlink], limit: Int) -> Bool {
+pub spec fn is_in_order(listed: [Backlink], limit: Int) -> Bool {
   every i in 0..listed.size {
     listed[i].source < limit and every j in 0..i { listed[j].source < listed[i].source }
   }

@@ -49,6 +49,12 @@ fn words_at(writer: Note, start: Int, end: Int) -> Text {
   writer.text[start..end].words().filter(word => word != ">").join(" ")
 }
 
+// Its links and names are what reading its text gives, and aren't left over from an earlier text.
+spec fn matches_its_text(held: Note) -> Bool {
+  opaque
+  if Note(held.path, held.text) returns reread { identical(held, reread) }
+}
+
 fn link_note(all: Collection, index: Int, skipped: Set<Text>) -> Linked {
   spec own = all.notes[index]
   spec proposed = linker.propose(all, index, skipped).links
@@ -58,6 +64,9 @@ fn link_note(all: Collection, index: Int, skipped: Set<Text>) -> Linked {
     result.note.text.bytes == wrapping.wrapped(own.text, linker.wraps(all, index, proposed))
       and identical(result.note, Note(own.path, result.note.text))
   }
+
+  claim result.note.path == own.path
+  claim if matches_its_text(own) { matches_its_text(result.note) }
 
   writer = all.notes[index]
   proposal = linker.propose(all, index, skipped)
@@ -90,6 +99,11 @@ fn link_notes(all: Collection, skipped: Set<Text>, frozen: Set<Text>) -> List<Li
     }
   }
 
+  claim every i, own in all.notes {
+    result[i].note.path == own.path
+      and if matches_its_text(own) { matches_its_text(result[i].note) }
+  }
+
   List.filled_by(all.notes.size, index => {
     own = all.notes[index]
     if frozen.has(own.path) { Linked { note: own } } else { link_note(all, index, skipped) }
@@ -106,6 +120,12 @@ fn own_notes(files: [File]) -> Collection {
     result.notes.size == files.size and every i, file in files {
       section.detach(file.text) returns parts
         and identical(result.notes[i], Note(file.path, parts.own))
+    }
+  }
+
+  claim if succeeds {
+    every i, file in files {
+      result.notes[i].path == file.path and matches_its_text(result.notes[i])
     }
   }
 
@@ -144,11 +164,39 @@ fn entry(target: Note, source: Note, backlink: Backlink) -> section.Entry {
 }
 
 fn sources(all: Collection, linked: [Linked]) -> List<List<Backlink>> {
+  claim result.size == linked.size
+
+  // A list has only other notes, each once and for a link of its own that leads here.
+  claim every target, listed in result {
+    backlinks.is_in_order(listed, linked.size) and every each in listed {
+      each.source >= 0
+        and each.source != target
+        and each.reference.target == target
+        and all.references(linked[each.source].note).has(each.reference)
+    }
+  }
+
+  // Each note that links here is listed.
+  claim every source, draft in linked {
+    every link in all.references(draft.note) {
+      link.target == source or any each in result[link.target] { each.source == source }
+    }
+  }
+
   backlinks.invert(linked.map(each => all.references(each.note)))
 }
 
 // Returns what a note's linked-from section should list. None can follow a block that's still open.
 fn entries(linked: [Linked], index: Int, incoming: [Backlink]) -> List<section.Entry> {
+  spec here = linked[index].note
+  claim result.size == if here.document.unclosed is none { incoming.size } else { 0 }
+
+  // Each entry names its own source, and has that note's address.
+  claim every i, each in result {
+    source = linked[incoming[i].source].note
+    each.title == source.title and each.address == addresses.between(here.path, source.path)
+  }
+
   target = linked[index].note
   if target.document.unclosed is not none { return [] }
   incoming.map(backlink => entry(target, linked[backlink.source].note, backlink))
@@ -207,6 +255,14 @@ pub fn make(files: [File], skipped: Set<Text> = Set(), frozen: Set<Text> = Set()
         proposed = linker.propose(read, i, skipped).links
         drafts[i].note.text.bytes == wrapping.wrapped(own.text, linker.wraps(read, i, proposed))
       }
+    }
+  }
+
+  // The lists come from reading just the text that's saved above each section. So they count the
+  // new links, and nothing that was in an old section.
+  claim if succeeds {
+    every i, file in files {
+      drafts[i].note.path == file.path and matches_its_text(drafts[i].note)
     }
   }
 

@@ -35,21 +35,47 @@ fn line_ending(text: Str) -> Str {
   if text.cut('\n').0.ends_with("\r") { "\r\n" } else { "\n" }
 }
 
+fn entry_line(entry: Entry) -> Text {
+  link = "- [{excerpt.escaped(entry.title)}]({entry.address})"
+  if entry.sentence.is_empty() { link } else { "{link}: {excerpt.escaped(entry.sentence)}" }
+}
+
+spec fn as_section(lines: [Text], ending: [u8]) -> [u8] {
+  opening = start_marker.bytes + ending + heading.bytes + ending + ending
+  opening + lines.flat_map(line => line.bytes + ending) + end_marker.bytes + ending
+}
+
+// The note's own text, with its last line ended and a blank line after it.
+spec fn above_section(own: [u8], ending: [u8]) -> [u8] {
+  last = own.last() else return []
+  if last == '\n' { own + ending } else { own + ending + ending }
+}
+
 // Returns the note with a section at its end, unless there's nothing to list.
 pub fn attach(own: Str, entries: [Entry]) -> Text {
-  if entries.is_empty() { return own }
-  var lines: List<Text> = [start_marker, heading, ""]
-  for entry in entries {
-    link = "- [{excerpt.escaped(entry.title)}]({entry.address})"
-    lines.push(
-      if entry.sentence.is_empty() { link } else { "{link}: {excerpt.escaped(entry.sentence)}" }
-    )
+  // The note's text is kept, and the section has one line for each entry.
+  claim result.starts_with(own)
+  claim if entries.is_empty() {
+    result == own
+  } else {
+    result.bytes
+      == above_section(own, line_ending(own))
+        + as_section(entries.map(entry_line), line_ending(own))
   }
 
-  lines.push(end_marker)
+  if entries.is_empty() { return own }
   ending = line_ending(own)
-  gap = if own.is_empty() { 0 } else if own.ends_with("\n") { 1 } else { 2 }
-  "{own}{ending.repeat(gap)}{lines.join(ending)}{ending}"
+  var text = Text(own)
+  if not own.is_empty() {
+    if not own.ends_with("\n") { text.add(ending) }
+    text.add(ending)
+  }
+
+  text.add("{start_marker}{ending}{heading}{ending}{ending}")
+  lines = entries.map(entry_line)
+  for line in lines { text.add("{line}{ending}") }
+  text.add("{end_marker}{ending}")
+  text
 }
 
 // Reads `- [title](address): sentence`, and leaves its escapes in. A formatter may have changed the
