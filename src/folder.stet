@@ -42,6 +42,14 @@ pub fn settle(folder: Path, files: [File]) {
 
 // Replaces the whole note at once, and fails if it has been edited since it was read.
 pub fn save(folder: Path, change: Change) {
+  claim before Snapshot.replace_if_unchanged(seen, path, bytes, _) {
+    folder.inside(change.path) == path
+      and seen.bytes == change.before.bytes
+      and bytes == change.after.bytes
+  }
+
+  claim if succeeds { Snapshot.replace_if_unchanged returned _ }
+
   Snapshot { bytes: change.before.bytes }.replace_if_unchanged(
     path_in(folder, change.path),
     change.after,

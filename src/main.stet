@@ -15,6 +15,15 @@ claim never uses files except [
   file_changes.Snapshot.replace_if_unchanged,
 ]
 
+// All that's saved is changes from the latest plan, which was made from the notes as last read.
+claim never uses file_changes.Snapshot.replace_if_unchanged except [folder.save]
+
+claim before folder.save(_, change) {
+  last plan.make returned planned and planned.changes.has(change)
+}
+
+claim before plan.make(files, _, _) { last folder.read_notes returned found and found == files }
+
 // Links the Markdown notes in a folder to the notes that they mention, and ends each note with a
 // list of those that link to it.
 data Options {
