@@ -110,6 +110,12 @@ fn is_marker(text: Str, block: Block, marker: Str) -> Bool {
 
 // Fails if the user has written one of the lines in `start..end`, which is between two markers.
 fn check_lines(text: Str, start: Int, end: Int) -> List<Doubt> {
+  claim if succeeds {
+    every line in text[start..end].split_inclusive('\n') {
+      line.is_blank() or line.trim_end() == heading or read_entry(line.trim_end()) is not none
+    }
+  }
+
   var at = start, listed = Set<Text>(), doubts = List<Doubt>()
   for line in text[start..end].split_inclusive('\n') {
     if not line.is_blank() and line.trim_end() != heading {
@@ -145,6 +151,19 @@ fn find_all(text: Str) -> List<Span> {
 
 // Joins the text before a section to what the user has typed after it.
 fn rejoin(before: Str, after: Str, ending: Str) -> Text {
+  // Each side is kept whole, but for one line ending beside the section, or an `after` that's
+  // blank.
+  claim result.starts_with(before.trim_suffix(ending))
+  claim result.ends_with(after.trim_prefix(ending))
+    or every line in after.trim_prefix(ending).lines() { line.is_blank() }
+
+  // It undoes the gap that `attach` leaves, except that the last line keeps its ending.
+  claim every own: List<u8> {
+    if after.is_empty() and ending is "\n" | "\r\n" and before.bytes == above_section(own, ending) {
+      result.bytes == if own.last() is none | some('\n') { own } else { own + ending.bytes }
+    }
+  }
+
   above = if before.ends_with("\n{ending}") { before.trim_suffix(ending) } else { before }
   below = after.trim_prefix(ending)
   first_line = below.lines().first_where(line => not line.is_blank()) else return above

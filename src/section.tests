@@ -98,3 +98,95 @@ test "so is a second line for one note" {
     fault: :foreign_line,
   }
 }
+
+// What may open, close or continue a block, and so could hide a marker or move it.
+const scraps: List<Text> = [
+  "",
+  "a",
+  "é",
+  " ",
+  "    ",
+  "\t",
+  "\n",
+  "\r\n",
+  "\r",
+  "\u{feff}",
+  "> ",
+  "- ",
+  "1.",
+  "# ",
+  "---\n",
+  "+++\n",
+  "```",
+  "~~~\n",
+  "$$\n",
+  "<div>",
+  "<pre>",
+  "</pre>",
+  "<!--",
+  "-->",
+  "a|b\n-|-\n",
+  "[a]:",
+  "\\",
+  heading,
+  "- [E](e.md): e\n",
+  "> {start_marker}\n",
+  "`{end_marker}`",
+]
+
+type Scraps = List<u8> where it.size <= 20
+
+fn text_of(picks: Scraps) -> Text { picks.map(pick => scraps[Int(pick) % scraps.size]).join("") }
+
+// The plan gives no section to a note that ends in an open block.
+fn can_have_section(own: Str) -> Bool { note.Note("a.md", own).document.unclosed is none }
+
+fn expect_round_trip(own: Str, listed: [Entry]) {
+  if not can_have_section(own) { return }
+  saved = attach(own, listed)
+  ending = if saved.ends_with("\r\n") { "\r\n" } else { "\n" }
+  expect own_text(saved)
+    == if own.is_empty() or own.ends_with("\n") { Text(own) } else { own + ending }
+  expect attach(own_text(saved), listed) == saved
+}
+
+test "any three scraps come back from under a section" {
+  for a in scraps {
+    for b in scraps {
+      for c in scraps { expect_round_trip(a + b + c, entries[1..]) }
+    }
+  }
+}
+
+test "any note comes back, whatever its section quotes" (
+  picks: Scraps,
+  quoted: List<(Text, Text)>,
+) {
+  listed = List.filled_by(quoted.size, i => Entry {
+    title: quoted[i].0.words().list().join(" "),
+    address: addresses.between("a/b.md", "{i}-{quoted[i].0.replace("/", "")}.md"),
+    sentence: "A {quoted[i].1}{text_of(picks)}".words().list().join(" "),
+  })
+
+  expect own_text(text_of(picks)) == text_of(picks)
+  expect_round_trip(text_of(picks), entries + listed)
+  expect detach(attach("", listed)).doubts == []
+}
+
+test "what's typed below a section comes back below the note" (above: Scraps, below: Scraps) {
+  (own, typed) = ("Above\n{text_of(above)}\n", "Below{text_of(below)}")
+  if can_have_section(own) {
+    expect own_text(attach(own, entries) + typed) == "{own}\n{typed}"
+  }
+}
+
+test "words typed anywhere but in an entry are kept, or stop the run" {
+  saved = attach(each("Own.\n", "Own.\r\n"), entries)
+  typed = each("mine", "\nmine\n", "\n- [[mine]]\n", "\n    mine\n", "\n<!-- mine -->\n")
+  for at in 0..=saved.size {
+    line_so_far = saved[..at].cut_last('\n').1 else saved[..at]
+    if typed == "mine" and line_so_far.starts_with("- [") { continue }  // Rule 7's exception.
+    own = own_text(saved[..at] + typed + saved[at..]) catch _ { continue }
+    expect own.contains("mine") and own.replace(typed, "").starts_with("Own.")
+  }
+}
