@@ -1,0 +1,112 @@
+// Code and existing links are never touched. These tests know where those are without asking the
+// program's own Markdown reader, so they notice if it takes them for prose.
+import random
+import ./plan { File }
+
+fn linked(text: Str) -> Text {
+  changes = plan.make([File { path: "1.md", text }, File { path: "Mars.md", text: "" }]).changes
+  changes.first_where(change => change.path == "1.md")?.after else text
+}
+
+const inline_scraps: List<Text> = [
+  " Mars ", " Mars ", "Mars", " ", "`", "`", "``", "```", "\\", "*", "_", "[", "]", "$", "é",
+]
+
+const all_scraps: List<Text> = inline_scraps + [
+  "\n", "\n", "\n\n", "\r\n", "    ", "\t", "> ", "- ", "1. ", "# ", "~~~", "---", "-|-", "](", ")",
+  "<a>", "<!--", "-->",
+]
+
+fn jumble(edit rng: random.Rng, scraps: [Text]) -> Text {
+  List.filled_by(rng.below(16), _ => scraps[rng.below(scraps.size)]).join("")
+}
+
+// CommonMark's rule, for a paragraph with no HTML or addresses: a run of backticks opens code if a
+// run of the same size follows it. A backslash only escapes outside code.
+fn code_spans(text: Str) -> List<Text> {
+  var spans = List<Text>(), at = 0
+  while at < text.size {
+    start = at
+    at = text.bytes.skip(start, "`")
+    if at == start {
+      at += if text[at] == '\\' { 2 } else { 1 }
+      continue
+    }
+
+    size = at - start
+    for closer in at..text.size {
+      if text[closer - 1] == '`' or text.bytes.skip(closer, "`") != closer + size { continue }
+      at = closer + size
+      spans.push(text[start..at])
+      break
+    }
+  }
+
+  spans
+}
+
+expect code_spans("a `b` ``c ` d`` \\`e ``` `f\\`") == ["`b`", "``c ` d``", "`f\\`"]
+
+test "in a jumbled paragraph, the code stays as it was" (seed: u32) {
+  var rng = random.new(seed)
+  for _ in 0..10 {
+    text = "So {jumble(edit rng, inline_scraps)}\nand {jumble(edit rng, inline_scraps)}"
+    expect code_spans(linked(text)) == code_spans(text)
+  }
+}
+
+type Shelter =
+  | backticks
+  | tildes
+  | spaces
+  | span
+  | pre
+  | code_tag
+  | link
+  | picture
+  | reference
+  | wiki
+
+fn indented(text: Str, first: Str, rest: Str) -> Text { first + text.replace("\n", "\n{rest}") }
+
+// Returns code or a link, with a mention among scraps that can't end it early.
+fn sheltered(edit rng: random.Rng, shelter: Shelter) -> Text {
+  lines = "{jumble(edit rng, all_scraps)}\n\nMars {jumble(edit rng, all_scraps)}."
+  line = "{jumble(edit rng, inline_scraps)} Mars {jumble(edit rng, inline_scraps)}"
+  words = line.split_in(ascii_set("`[]\\")).join("")
+  ticks = "`".repeat(lines.count("`") + line.count("`") + 3)
+  tildes = "~".repeat(lines.count("~") + 3)
+  match shelter {
+    :backticks => "{ticks} Mars\n{lines}\n{ticks}"
+    :tildes => "{tildes}\n{lines}\n{tildes}~"
+    :spaces => "Code:\n\n" + indented(lines, "    ", "    ")
+    :span => "Run {ticks} {line}\nand {line} {ticks}"
+    :pre => "<pre>\n{lines}\n</pre>"
+    :code_tag => "Run <code>{words}</code>"
+    :link => "See [{words}](a.html \" Mars \")"
+    :picture => "See ![{words}](< Mars .png>)"
+    :reference => "See [{words}][on Mars]\n\n[on Mars]: a.html ' Mars '"
+    :wiki => "See [[On Mars|{words}]]"
+  }
+}
+
+table Container | first: Str | rest: Str {
+  top           | ""         | ""
+  quote         | "> "       | "> "
+  item          | "- "       | "  "
+  nested        | "> 10. "   | ">     "
+}
+
+test "jumbled code and links stay as they were, and the prose after them is linked" (seed: u32) {
+  var rng = random.new(seed)
+  for shelter in Shelter.all {
+    container = Container.all[rng.below(Container.all.size)]
+    kept = indented(sheltered(edit rng, shelter), container.first, container.rest)
+
+    // The end of a quote closes whatever the jumble in it has opened.
+    above = indented(jumble(edit rng, all_scraps), "> ", "> ")
+    text =
+      "# Diary\n{above}\n\n## Here\n{kept}\n\nThen Mars.\n## Below\n{jumble(edit rng, all_scraps)}"
+    expect linked(text).contains("## Here\n{kept}\n\nThen [Mars](Mars.md).\n")
+  }
+}
