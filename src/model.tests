@@ -1,83 +1,248 @@
 // A model, written from the spec. It builds notes from parts whose meaning it knows, so it needs no
-// parser, and says what each file must hold afterward.
+// parser, and says what each file must hold after any series of edits and runs.
 import ./plan { File }
 
-pub table Page | path: Str       | title: Str {
-  mars         | "Mars.md"       | "Mars"
-  rover        | "Mars-rover.md" | "Mars rover"
-  planet       | "planet.md"     | "Mercury"
-  metal        | "metal.md"      | "Mercury"
+// Three of them go by "Mercury".
+pub table Page | folder: Str    | stem: Str         | title: Str        | other_name: Str {
+  mars         | ""             | "Mars"            | "Mars"            | "Red planet"
+  today        | ""             | "Today"           | "Today"           | ""
+  metal        | "lab/"         | "Mercury (metal)" | "Mercury (metal)" | "Mercury"
+  god          | "lab/old/"     | "god"             | "Hermes"          | "Mercury"
+  planet       | "space/"       | "Mercury"         | "Mercury"         | ""
+  rover        | "space/craft/" | "rover"           | "Mars rover"      | ""
 }
 
-pub type Tag = red | blue
-pub type Part = mention(Page) | code(Page) | fenced(Page) | link(Page) | tag(Tag) | heading
-pub type Script = List<(Page, Part)> where it.size <= 40
+table header(page: Page) -> Str {
+  :mars   => "---\naliases: [Red planet]\n---\n"
+  :today  => "# Today\n"
+  :metal  => "Hg.\n"
+  :god    => "+++\ntitle = 'Hermes'\naliases = ['Mercury']\n+++\n"
+  :planet => "# Mercury\n"
+  :rover  => "# Mars rover\n"
+}
 
-fn Part.source(self) -> Text {
-  match self {
-    :mention(page) => "See {page.title}."
-    :code(page) => "Run `{page.title} [x]({page.path})`."
-    :fenced(page) => "~~~\n{page.title}\n\n[x]({page.path})\n~~~"
-    :link(page) => "Read [this]({page.path})."
-    :tag(tag) => "#{tag.name}"
-    :heading => "## More"
+pub table Name | words: Str {
+  mars         | "Mars"
+  alias        | "red planet"
+  today        | "today"
+  mercury      | "Mercury"
+  hermes       | "HERMES"
+  long         | "Mars rover"
+  short        | "rover"
+}
+
+pub type Tag = hot | cold
+
+pub type Part =
+  | mention(Name)
+  | code(Name)
+  | fenced(Name)
+  | link(Page)
+  | wiki(Name)
+  | linked(Name, Page)  // What a run makes of a mention.
+  | tag(Tag)
+  | heading
+
+pub type Edit =
+  | write(Page, Part)
+  | write_below_section(Page, Part)
+  | erase(Page, at: u8)
+  | delete_or_create(Page)
+  | add_five_notes(mentioning: Name)
+
+// A `frozen` note is one that couldn't be saved.
+pub data Run { skipped: Name? = none, frozen: Page? = none }
+
+data Sheet {
+  folder: Text,
+  stem: Text,
+  title: Text,
+  other_name: Text = "",
+  header: Text,
+  parts: List<Part> = [],
+  section: Text = "",
+  below_section: List<Part> = [],
+}
+
+fn Page.blank(self) -> Sheet {
+  Sheet {
+    folder: @folder,
+    stem: @stem,
+    title: @title,
+    other_name: @other_name,
+    header: header(self),
   }
 }
 
-fn parts_of(script: Script, page: Page) -> List<Part> {
-  script.filter(step => step.0 == page).map(step => step.1)
+fn Sheet.path(self) -> Text { "{@folder}{@stem}.md" }
+pub fn Page.path(self) -> Text { @blank().path() }
+fn Name.is_spelled(self, text: Str) -> Bool { @words.equals_no_case_ascii(text) }
+
+fn address(folder: Str, path: Str) -> Text {
+  if path.strip_prefix(folder) is some(rest) {
+    return rest.replace(" ", "%20").replace("(", "%28").replace(")", "%29")
+  }
+
+  (parent, last) = folder.trim_suffix("/").cut_last('/')
+  "../" + address(if last is none { "" } else { "{parent}/" }, path)
 }
 
-fn meaning(script: Script, writer: Page, name: Str) -> Page? {
-  if writer.title == name { return none }
-  owners = Page.all.filter(page => page.title == name)
-  scores = owners.map(
-    owner => Tag.all.count(
-      tag => script.has((writer, :tag(tag))) and script.has((owner, :tag(tag)))
-    )
+fn written(parts: [Part], folder: Str) -> Text {
+  lines = parts.map(part => match part {
+    :mention(name) => "See {name.words}."
+    :code(name) => "Run `{name.words} [[{name.words}]] [x]({address(folder, "Today.md")})`."
+    :fenced(name) => "~~~\n{name.words}\n\n[[{name.words}]] [x]({address(folder, "Today.md")})\n~~~"
+    :link(page) => "Read [this]({address(folder, page.path())})."
+    :wiki(name) => "Open [[{name.words}]]."
+    :linked(:long, :mars) => "See [Mars]({address(folder, Page.mars.path())}) rover."
+    :linked(name, page) => "See [{name.words}]({address(folder, page.path())})."
+    :tag(tag) => "#{tag.name}"
+    :heading => "## More"
+  })
+
+  lines.map(line => "\n{line}\n").join("")
+}
+
+pub type Folder { sheets: List<Sheet> }
+
+pub fn Folder.new() -> Folder { Folder { sheets: Page.all.map(page => page.blank()) } }
+
+pub fn Folder.files(self) -> List<File> {
+  @sheets.map(sheet => File {
+    path: sheet.path(),
+    text: sheet.header
+      + written(sheet.parts, sheet.folder)
+      + sheet.section
+      + written(sheet.below_section, sheet.folder),
+  })
+}
+
+fn Folder.find(self, page: Page) -> Int? { @sheets.find_where(sheet => sheet.stem == page.stem) }
+
+pub fn Folder.apply(edit self, change: Edit) {
+  match change {
+    :write(page, part) => if @find(page) is some(i) { @sheets[i].parts.push(part) }
+    :write_below_section(page, part) => if @find(page) is some(i) {
+      @sheets[i].below_section.push(part)
+    }
+    :erase(page, at) => if @find(page) is some(i) and not @sheets[i].parts.is_empty() {
+      _ = @sheets[i].parts.remove(Int(at) % @sheets[i].parts.size)
+    }
+    :delete_or_create(page) => if @find(page) is some(i) {
+      _ = @sheets.remove(i)
+    } else {
+      @sheets.push(page.blank())
+    }
+    :add_five_notes(name) => for _ in 0..5 {
+      stem = "n{@sheets.count(sheet => sheet.folder == "more/")}"
+      @sheets.push(Sheet {
+        folder: "more/",
+        stem,
+        title: stem,
+        header: "Hi.\n",
+        parts: [:mention(name)],
+      })
+    }
+  }
+
+  @sheets.sort_by(sheet => sheet.path())
+}
+
+fn Folder.owners(self, name: Name) -> List<Page> {
+  Page.all.filter(
+    page => [page.stem, page.title, page.other_name].any(text => name.is_spelled(text))
+      and @find(page) is not none
   )
+}
+
+// The longer name only wins while a note has it.
+fn Folder.name_in(self, name: Name) -> Name {
+  if name == :long and @find(:rover) is none { :mars } else { name }
+}
+
+fn Folder.is_common(self, name: Name) -> Bool {
+  owners = @owners(name)
+  using = @sheets.count(
+    sheet => not owners.any(page => page.stem == sheet.stem)
+      and sheet.parts.any(
+        part => part is :mention(used) | :code(used) | :wiki(used) | :linked(used, _)
+          and @name_in(used) == name
+      )
+  )
+  name == :today
+    or (not name.words.has(' ') and using >= 10 and using * 2 > @sheets.size - owners.size)
+}
+
+fn Folder.meaning(self, writer: Sheet, name: Name) -> Page? {
+  owners = @owners(name)
+  if owners.any(page => page.stem == writer.stem) or @is_common(name) { return none }
+  scores = owners.map(page => {
+    other = @sheets[@find(page) else panic("an owner exists")]
+    Tag.all.count(tag => writer.parts.has(:tag(tag)) and other.parts.has(:tag(tag)))
+  })
+
   best = try scores.max()
   if scores.count(score => score == best) > 1 { none } else { owners[try scores.find(best)] }
 }
 
-// Returns the page's own text, and the sentence of its first link to each page.
-fn linked_page(script: Script, writer: Page) -> (Text, Map<Page, Text>) {
-  parts = parts_of(script, writer)
-  var text = "# {writer.title}\n", quotes = Map<Page, Text>(), seen = Set<Page>(), start = 0
-  for at, part in parts {
-    var written = part.source()
-    if part == :heading { (seen, start) = (Set(), at + 1) }
-    if part is :link(page) { _ = quotes.get_or_insert(page, "Read this.") }
-    if part is :mention(page) and meaning(script, writer, page.title) is some(target) {
+// Returns where a part links to, and its sentence. A wiki link prefers a file's name to any other.
+fn Folder.link_in(self, part: Part) -> (Page, Text)? {
+  match part {
+    :link(page) => (page, "Read this.")
+    :linked(name, page) => (page, "See {name.words}.")
+    :wiki(name) => {
+      by_file = @owners(name).filter(page => name.is_spelled(page.stem))
+      [only] = (if by_file.is_empty() { @owners(name) } else { by_file }) else return none
+      (only, "Open {name.words}.")
+    }
+    else => none
+  }
+}
+
+fn Folder.with_links(self, writer: Sheet, skipped: Name?) -> List<Part> {
+  var parts = copy writer.parts, start = 0
+  for at, part in writer.parts {
+    if part == :heading { start = at + 1 }
+    if part is :mention(name)
+        and skipped != @name_in(name)
+        and @meaning(writer, @name_in(name)) is some(target) {
       end = start + (parts[start..].find(:heading) else parts.size - start)
-      if not parts[start..end].has(:link(target)) and seen.add(target) {
-        written = "See [{page.title}]({target.path})."
-        _ = quotes.get_or_insert(target, "See {page.title}.")
+      if not parts[start..end].any(other => @link_in(other)?.0 == target) {
+        parts[at] = :linked(name, target)
       }
     }
-
-    text += "\n{written}\n"
   }
 
-  (text, quotes)
+  parts
 }
 
-pub fn before(script: Script, page: Page) -> File {
-  body = parts_of(script, page).map(part => "\n{part.source()}\n").join("")
-  File { path: page.path, text: "# {page.title}\n{body}" }
-}
-
-pub fn after(script: Script, page: Page) -> File {
-  var text = linked_page(script, page).0, entries = ""
-  for source in Page.all {
-    if source != page and linked_page(script, source).1.get(page) is some(quote) {
-      entries += "- [{source.title}]({source.path}): {quote}\n"
+fn Folder.section_for(self, sheet: Sheet) -> Text {
+  var entries = ""
+  for source in @sheets {
+    links = source.parts.filter_map(part => @link_in(part))
+    if source.stem != sheet.stem
+        and links.first_where(link => link.0.stem == sheet.stem) is some(first) {
+      entries += "- [{source.title}]({address(sheet.folder, source.path())}): {first.1}\n"
     }
   }
 
-  if not entries.is_empty() {
-    text += "\n<!-- linked-from:start -->\n## Linked from\n\n{entries}<!-- linked-from:end -->\n"
+  if entries.is_empty() { return "" }
+  "\n<!-- linked-from:start -->\n## Linked from\n\n{entries}<!-- linked-from:end -->\n"
+}
+
+pub fn Folder.run(edit self, run: Run) {
+  for edit sheet in @sheets { sheet.parts.extend(sheet.below_section) }
+  before = copy self
+  for i, sheet in before.sheets {
+    if run.frozen?.stem != sheet.stem { @sheets[i].parts = before.with_links(sheet, run.skipped) }
   }
 
-  File { path: page.path, text }
+  sections = @sheets.map(sheet => @section_for(sheet))
+  for i, edit sheet in @sheets {
+    if run.frozen?.stem == sheet.stem {
+      sheet.parts.truncate(sheet.parts.size - sheet.below_section.size)
+    } else {
+      (sheet.section, sheet.below_section) = (sections[i], [])
+    }
+  }
 }

@@ -1,7 +1,11 @@
-import ./model { Page, Script }
+import random
+import ./model { Edit, Folder, Name, Page, Part, Run, Tag }
 
-fn applied(files: [File]) -> List<File> {
-  changes = make(files).changes
+fn applied(files: [File], run: Run = Run {}) -> List<File> {
+  var skipped = Set<Text>(), frozen = Set<Text>()
+  if run.skipped is some(name) { skipped.add(name.words.lower_ascii()) }
+  if run.frozen is some(page) { frozen.add(page.path()) }
+  changes = make(files, skipped, frozen).changes
   files.map(file => File {
     path: file.path,
     text: changes.first_where(change => change.path == file.path)?.after else file.text,
@@ -88,10 +92,58 @@ test "a section is never written into code that isn't closed" {
 
 expect make([]) == Plan { note_count: 0 }
 
-test "matches the model" (script: Script) {
-  expected = Page.all.map(page => model.after(script, page))
-  expect applied(Page.all.map(page => model.before(script, page))) == expected
-  expect make(expected).changes == []
+type Step = by_hand(Edit) | run(Run)
+type History = List<Step> where it.size <= 40
+
+fn expect_like_model(history: [Step]) {
+  var folder = Folder.new()
+  for step in (copy history) + [:run(Run {})] {
+    match step {
+      :by_hand(change) => folder.apply(change)
+      :run(run) => {
+        files = applied(folder.files(), run)
+        folder.run(run)
+        expect files == folder.files()
+        expect applied(files, run) == files
+      }
+    }
+  }
+
+  expect make(folder.files()) is Plan { changes: [], problems: [], .. }
+}
+
+test "matches the model" (history: History) { expect_like_model(history) }
+
+fn pick<T: Copy>(edit rng: random.Rng, choices: [T]) -> T { choices[rng.below(choices.size)] }
+
+// Most steps write, so that notes fill up, and tags come to settle ties and unsettle them.
+fn busy_step(edit rng: random.Rng) -> Step {
+  (page, other) = (pick(edit rng, Page.all), pick(edit rng, Page.all))
+  name = if rng.below(3) == 0 { Name.mercury } else { pick(edit rng, Name.all) }
+  part: Part = match rng.below(12) {
+    0 => :code(name)
+    1 => :fenced(name)
+    2 => :link(other)
+    3 => :wiki(name)
+    4 => :heading
+    5..=7 => :tag(pick(edit rng, Tag.all))
+    else => :mention(name)
+  }
+
+  match rng.below(30) {
+    0 | 1 => :run(Run {})
+    2 => :run(Run { skipped: name, frozen: page })
+    3 => :by_hand(:add_five_notes(name))
+    4 => :by_hand(:delete_or_create(page))
+    5..=7 => :by_hand(:erase(page, u8(rng.below(256))))
+    8..=11 => :by_hand(:write_below_section(page, part))
+    else => :by_hand(:write(page, part))
+  }
+}
+
+test "matches the model through a long, busy history" (seed: u32) {
+  var rng = random.new(seed)
+  expect_like_model(List.filled_by(80, _ => busy_step(edit rng)))
 }
 
 const scraps: List<Text> = [
