@@ -47,14 +47,54 @@ fn Names.find_overlapping(self, text: Str) -> List<Mention> {
   found
 }
 
+spec fn overlap(a: Mention, b: Mention) -> Bool { max(a.start, b.start) < min(a.end, b.end) }
+
 // Returns the mentions in order. Where two overlap, the longer name wins, or else the earlier one.
 pub fn Names.find(self, text: Str) -> List<Mention> {
+  // No two mentions share a byte.
+  claim every i, mention in result {
+    every j in 0..i {
+      result[j].start <= mention.start and not overlap(result[j], mention)
+    }
+  }
+
+  // A name only gives way to one that overlaps it, and is at least as long.
+  claim every each in @find_overlapping(text) {
+    result.has(each) or any winner in result {
+      overlap(winner, each) and winner.key.char_count() >= each.key.char_count()
+    }
+  }
+
   var candidates = @find_overlapping(text)
   candidates.sort_by_int(mention => -mention.key.char_count())
 
   var chosen = List<Mention>(), is_taken = List.filled(text.size, false)
-  for mention in take candidates {
+  spec ranked = candidates
+  for done, mention in take candidates {
+    invariant is_taken.size == text.size
+    invariant every at in 0..text.size {
+      is_taken[at] == any winner in chosen { winner.start <= at < winner.end }
+    }
+
+    invariant every i, winner in chosen {
+      every j in 0..i { not overlap(chosen[j], winner) }
+    }
+
+    invariant every winner in chosen {
+      every i in done..ranked.size { winner.key.char_count() >= ranked[i].key.char_count() }
+    }
+
+    invariant every each in ranked[..done] {
+      chosen.has(each) or any winner in chosen {
+        overlap(winner, each) and winner.key.char_count() >= each.key.char_count()
+      }
+    }
+
     if is_taken[mention.start..mention.end].has(true) { continue }
+    prove every winner in chosen {
+      if overlap(winner, mention) { is_taken[max(winner.start, mention.start)] }
+    }
+
     for at in mention.start..mention.end { is_taken[at] = true }
     chosen.push(mention)
   }
