@@ -27,6 +27,8 @@ test "a wiki link names a file, a title or an alias" {
   expect target("x.md", each("[[Deep sea]]", "[[c/Deep sea]]")) == "b/c/Deep sea.md"
 }
 
+expect target("a/x.md", "[[#Mars]]") is none
+
 test "a wiki link to a namesake needs a folder, unless it's in the same one" {
   expect target("x.md", "[[Mercury]]") is none
   expect target("a/x.md", "[[Mercury]]") == "a/Mercury.md"

@@ -50,6 +50,10 @@ test "what's left alone" {
     "https://a.example/?q=Mars",
     "<a href=x>Mars</a>",
     "<!-- Mars -->",
+    "a <?php Mars ?>",
+    "a <![CDATA[ Mars ]]>",
+    "a <img alt=' Mars ' />",
+    "a <x=Mars?@a.example>",
     "#Mars",
     "@Mars",
     "$Mars$",

@@ -50,6 +50,18 @@ test "a run links the notes, and no other files" with scenarios {
   })
 }
 
+test "a section lists notes of either extension, in order of path" with scenarios {
+  with_notes(() => {
+    paths: List<Str> = ["a-b.MD", "a.markdown", "a/b.md", "ab.md"]
+    for path in paths.reversed() { write_file("notes/{path}", "See [[Today]].") }
+    expect run_command("notes").exit_code == 0
+    listed = (read_file("notes/Today.md") else "").lines()
+      .filter_map(line => line.cut('(').1.map(rest => Text(rest.cut(')').0)))
+    expect listed.join(" ") == paths.join(" ")
+    expect run_command("notes").stdout.ends_with("changed 0 of 9 notes.\n")
+  })
+}
+
 test "a dry run changes nothing" with scenarios {
   with_notes(() => {
     expect run_command("notes -n")

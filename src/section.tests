@@ -40,6 +40,7 @@ test "taking the section out gives back the note" {
 
 test "text after the section is the note's own" {
   expect own_text("a\n\n{written}{each("", "\n")}b\n") == "a\n\nb\n"
+  expect own_text("{written}\n    b\n") == "    b\n"
   expect own_text("a\n{written}b\n\n{written}") == "a\n\nb\n"
   expect own_text("- a\n\n{written}\n    code\n") == "- a\n\n<!-- -->\n\n    code\n"
 }
