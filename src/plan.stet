@@ -297,6 +297,7 @@ pub fn make(files: [File], skipped: Set<Text> = Set(), frozen: Set<Text> = Set()
   }
 
   all = own_notes(files)
+  too_common = all.too_common.keys().sorted()
   linked = link_notes(all, skipped, frozen)
   incoming = sources(all, linked)
   var changes = List<Change>()
@@ -319,7 +320,7 @@ pub fn make(files: [File], skipped: Set<Text> = Set(), frozen: Set<Text> = Set()
     note_count: files.size,
     changes,
     ties: linked.flat_map(each => each.ties),
-    too_common: all.too_common.keys().sorted(),
+    too_common,
     problems: problems_in(linked, incoming),
   }
 }

@@ -65,17 +65,17 @@ pub fn attach(own: Str, entries: [Entry]) -> Text {
 
   if entries.is_empty() { return own }
   ending = line_ending(own)
-  var text = Text(own)
+  var added = ""
   if not own.is_empty() {
-    if not own.ends_with("\n") { text.add(ending) }
-    text.add(ending)
+    if not own.ends_with("\n") { added.add(ending) }
+    added.add(ending)
   }
 
-  text.add("{start_marker}{ending}{heading}{ending}{ending}")
+  added.add("{start_marker}{ending}{heading}{ending}{ending}")
   lines = entries.map(entry_line)
-  for line in lines { text.add("{line}{ending}") }
-  text.add("{end_marker}{ending}")
-  text
+  for line in lines { added.add("{line}{ending}") }
+  added.add("{end_marker}{ending}")
+  own + added
 }
 
 // Reads `- [title](address): sentence`, and leaves its escapes in. A formatter may have changed the
