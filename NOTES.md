@@ -24,6 +24,7 @@ SPEC.md is a brief, so these were decided without the owner.
 7. I never lose what I wrote, even if the command is killed or I edit a note while it runs.
    Two exceptions: words typed onto a generated entry's own line are rewritten with it, and an edit
    saved in the instant between the last comparison and the rename can't be seen.
+   The first open question is a case where this rule isn't met yet.
 
 ## Other rules
 - Notes are `.md` and `.markdown` files at any depth. Hidden files, hidden folders and symbolic
