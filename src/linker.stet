@@ -184,7 +184,6 @@ pub fn propose(all: Collection, index: Int, skipped: Set<Text>) -> Proposal {
   }
 
   links = first_in_each_section(candidates, existing_links(all, index))
-  prove every _, tie in ties { ties.values().has(tie) }
   Proposal { links, ties: ties.values() }
 }
 

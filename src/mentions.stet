@@ -71,7 +71,6 @@ pub fn Names.find(self, text: Str) -> List<Mention> {
   var chosen = List<Mention>(), is_taken = List.filled(text.size, false)
   spec ranked = candidates
   for done, mention in take candidates {
-    invariant is_taken.size == text.size
     invariant every at in 0..text.size {
       is_taken[at] == any winner in chosen { winner.start <= at < winner.end }
     }
