@@ -110,3 +110,14 @@ test "jumbled code and links stay as they were, and the prose after them is link
     expect linked(text).contains("## Here\n{kept}\n\nThen [Mars](Mars.md).\n")
   }
 }
+
+test "HTML code and links are left alone up to their own closing tag" {
+  text = each(
+    "<a href=\"x.html\">\n\nMars\n\n</a>",
+    "<details><pre>\ncd\n\nls Mars\n</pre></details>",
+    "Run <code>ls Mars</code >",
+    "Press <kbd><kbd>Ctrl</kbd> Mars</kbd>",
+    "Type <textarea> Mars </textarea>",
+  )
+  expect linked(text) == text
+}
