@@ -121,3 +121,18 @@ test "HTML code and links are left alone up to their own closing tag" {
   )
   expect linked(text) == text
 }
+
+test "an HTML element shelters its words however it's laid out, and none after it" {
+  name = each("a", "code", "kbd", "pre", "samp", "script", "style", "textarea", "tt", "var")
+  gaps: List<Str> = [" ", "\n", "\n\n", "\n\n- ", "\n\n> "]
+  for lead in ["", "So ", "<div>"] {
+    for first in gaps {
+      for last in gaps {
+        for closer in ["</{name}>", "</{name.upper_ascii()}>", "x</{name} ></{name}>"] {
+          kept = "{lead}<{name} id='x'>{first}Mars{last}{closer}"
+          expect linked("{kept}\n\nThen Mars.") == "{kept}\n\nThen [Mars](Mars.md)."
+        }
+      }
+    }
+  }
+}
