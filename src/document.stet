@@ -1,8 +1,9 @@
 // A Markdown text as a reader sees it: passages of visible words, with their links.
 import ./blocks { Block, Kind }
+import ./elements
 import ./extensions
-import ./inline { Link, Role }
-import ./syntax
+import ./inline { Inline, Link, Role }
+import ./syntax { Tag }
 
 // A paragraph, a heading or a table's row.
 pub data Passage {
@@ -56,8 +57,27 @@ fn allows_new_links(kind: Kind, text: Str) -> Bool {
   }
 }
 
-fn Document.add(edit self, block: Block, text: Str, definitions: Map<Text, Text>) {
-  var found = inline.scan(text, definitions)
+// `scans` has what was found in each block of the layout.
+fn protect_elements(layout: blocks.Layout, edit scans: List<Inline>) {
+  var tags = List<Tag>()
+  for index, block in layout.blocks {
+    for tag in scans[index].html_tags { tags.push(Tag { ..tag, end: block.start + tag.end }) }
+  }
+
+  var done = 0
+  for (opened, end) in elements.verbatim_ranges(tags, layout.blocks) {
+    if end <= done { continue }
+    start = max(opened, done)
+    done = end
+    for index in layout.blocks.partition_point(block => block.end <= start)..layout.blocks.size {
+      block = layout.blocks[index]
+      if block.start >= end { break }
+      scans[index].fix(max(start, block.start) - block.start, min(end, block.end) - block.start)
+    }
+  }
+}
+
+fn Document.add(edit self, block: Block, text: Str, take found: Inline) {
   @tags.append(extensions.protect(text, edit found))
   if not allows_new_links(block.kind, text) { found.fix(0, text.size) }
   for at, role in found.roles { @roles[block.start + at] = role }
@@ -84,12 +104,19 @@ fn Document.add(edit self, block: Block, text: Str, definitions: Map<Text, Text>
 pub fn parse(text: Str, start: Int) -> Document {
   var layout = blocks.layout(text, start)
   definitions = take_definitions(layout.unquoted, edit layout.blocks)
+  var scans = layout.blocks.map(block => {
+    source = layout.unquoted[block.start..block.end]
+    if block.kind == :html { inline.scan_html(source) } else { inline.scan(source, definitions) }
+  })
+
+  protect_elements(layout, edit scans)
   var document = Document { roles: List.filled(text.size, Role.hidden), unclosed: layout.unclosed }
-  for block in layout.blocks {
+  for index, found in take scans {
+    block = layout.blocks[index]
     if block.kind == :html { continue }
     source =
       layout.unquoted[block.start..block.end].utf8() else panic("a block is whole characters")
-    document.add(block, source, definitions)
+    document.add(block, source, found)
   }
 
   document

@@ -25,6 +25,13 @@ test "headings, definitions and HTML blocks aren't prose" {
   expect prose("# a\n[b]: c 'd'\ne\n\n<div>\nf\n</div>") == "e"
 }
 
+test "what's in HTML code or an HTML link isn't prose" {
+  expect prose("a <A href=x>b</A> c <kbd>d <code>e</kbd> f</code> g") == "a c g"
+  expect prose("a <a name=x>\n\nb `<code>` c\n\n<a href=x>d</a> e</code>") == "a b c e"
+  expect prose("a <code>b C:\\</code>\n\nd") == "a d"
+  expect prose("a <pre>\n\nb\n\n    c</pre>") == "a"
+}
+
 test "addresses, tags, math and character references aren't prose" {
   expect prose("a https://b.example/c www.d.example e #f g&copy; h") == "a e g h"
   expect prose("a $b c$ d $$ e $ f $$ g") == "a d g"

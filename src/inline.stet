@@ -1,7 +1,7 @@
 // Reads the inside of one block: finds its links, and says what each byte is to a reader.
 import ./blocks { run_size }
 import ./emphasis { Run }
-import ./syntax
+import ./syntax { Tag }
 
 pub type Role =
   | prose   // Shown, and free to become a link.
@@ -13,19 +13,16 @@ pub type Destination = url(Text) | wiki(Text)
 pub data Link { start: Int, end: Int, destination: Destination }
 
 // `roles` has an item for each byte of the block.
-pub data Inline { roles: List<Role>, links: List<Link> }
+pub data Inline { roles: List<Role>, links: List<Link>, html_tags: List<Tag> }
 
 // A `[` or a `![` that's waiting to be closed.
 data Opener { start: Int, size: Int }
-
-const verbatim_tags: List<Text> = [
-  "a", "code", "kbd", "pre", "samp", "script", "style", "tt", "var",
-]
 
 type Scanner {
   text: [u8],
   roles: List<Role>,
   links: List<Link> = [],
+  html_tags: List<Tag> = [],
   brackets: List<Opener> = [],
   runs: List<Run> = [],
   // Ranges whose words can't be linked, such as those in brackets. They may overlap.
@@ -47,13 +44,7 @@ fn Scanner.find(edit self, start: Int, closer: Str) -> Int? {
     return known
   }
 
-  var found: Int? = none
-  for at in start..@text.size {
-    if not @text[at..].starts_with_no_case_ascii(closer) { continue }
-    found = at
-    break
-  }
-
+  found = @text[start..].find_bytes(closer).map(offset => start + offset)
   @searches[closer] = found
   found
 }
@@ -87,14 +78,9 @@ fn Scanner.read_angle(edit self, start: Int) -> Int {
     return end
   }
 
-  end = syntax.after_tag(@text, start) else return @mark(start, start + 1, :fixed)
-  name = syntax.tag_name(@text, start).lower_ascii().utf8_lossy()
-  _ = @mark(start, end, if name == "br" { :gap } else { :hidden })
-  if verbatim_tags.has(name) and @find(end, "</{name}>") is some(closer) {
-    @guarded.push((end, closer))
-  }
-
-  end
+  tag = syntax.tag(@text, start) else return @mark(start, start + 1, :fixed)
+  @html_tags.push(tag)
+  @mark(start, tag.end, if tag.name == "br" { :gap } else { :hidden })
 }
 
 // Reads `[[name#heading|words]]`.
@@ -199,7 +185,8 @@ pub fn scan(text: [u8], definitions: Map<Text, Text>) -> Inline {
   pairing = emphasis.pair(text, scanner.runs)
   for run in pairing.paired { _ = scanner.mark(run.start, run.end, :hidden) }
 
-  var found = Inline { roles: scanner.roles, links: scanner.links }, done = 0
+  var found = Inline { roles: scanner.roles, links: scanner.links, html_tags: scanner.html_tags }
+  var done = 0
   for position in pairing.bound { found.fix(position, position + 1) }
   for (start, end) in scanner.guarded.sorted() {
     if end > done { found.fix(max(start, done), end) }
@@ -207,4 +194,11 @@ pub fn scan(text: [u8], definitions: Map<Text, Text>) -> Inline {
   }
 
   found
+}
+
+// Reads a block of HTML, where Markdown's marks mean nothing and there's no prose.
+pub fn scan_html(text: [u8]) -> Inline {
+  var scanner = Scanner { text, roles: List.filled(text.size, Role.fixed) }, at = 0
+  while text[at..].find('<') is some(offset) { at = scanner.read_angle(at + offset) }
+  Inline { roles: scanner.roles, links: scanner.links, html_tags: scanner.html_tags }
 }

@@ -51,7 +51,7 @@ test "brackets are left alone even if they aren't a link" {
 
 test "HTML" {
   expect seen(`a<br>b <i title="c">d</i> <A href=x>e</A> <!-- f --> <x:g> 1 < h`)
-    == "a    b d E  X:G 1 < h"
+    == "a    b d e  X:G 1 < h"
 }
 
 test "code that starts in an HTML element may end after it" {

@@ -5,6 +5,9 @@ import unicode
 pub data Address { url: Text, end: Int }
 pub data Definition { label: Text, url: Text, end: Int }
 
+// `name` is in lower case.
+pub data Tag { name: Text, is_closer: Bool, end: Int }
+
 pub const space = ascii_set(" \t\r\n")
 pub const punctuation = ascii_set_where(c => c is '!'..='/' | ':'..='@' | '['..='`' | '{'..='~')
 
@@ -120,17 +123,17 @@ pub fn comment_closer(text: [u8]) -> Text? {
   if text.starts_with("<!") and text.get(2) is some(next) and next.is_letter() { ">" } else { none }
 }
 
-pub fn tag_name(text: [u8], start: Int) -> [u8] { text[start + 1..text.skip(start + 1, name_part)] }
-
-// Returns the position after `<name attribute="value">` or `</name>`.
-pub fn after_tag(text: [u8], start: Int) -> Int? {
-  name_start = if text.get(start + 1) == '/' { start + 2 } else { start + 1 }
+// Reads `<name attribute="value">` or `</name>`.
+pub fn tag(text: [u8], start: Int) -> Tag? {
+  is_closer = text.get(start + 1) == '/'
+  name_start = if is_closer { start + 2 } else { start + 1 }
   if not (try text.get(name_start)).is_letter() { return none }
   var at = text.skip(name_start, name_part)
+  name = text[name_start..at].lower_ascii().utf8_lossy()
   loop {
     at = text.skip(at, space)
-    if text[at..].starts_with(">") { return at + 1 }
-    if text[at..].starts_with("/>") { return at + 2 }
+    if text[at..].starts_with("/>") { at += 1 }
+    if text[at..].starts_with(">") { return Tag { name, is_closer, end: at + 1 } }
     if not name_part.has(try text.get(at)) { return none }
 
     at = text.skip(text.skip(at, name_part), space)
@@ -160,8 +163,8 @@ test "a definition" {
 }
 
 test "tags and autolinks" {
-  expect after_tag(`<a href="x>y" b c=d> e`, 0) == 20
-  expect after_tag(each("<3>", "<a, b>", "<a b='>", "<"), 0) is none
+  expect tag(`<A href="x>y" b c=d> e`, 0) == Tag { name: "a", is_closer: false, end: 20 }
+  expect tag(each("<3>", "<a, b>", "<a b='>", "<"), 0) is none
   expect after_autolink("<https://a.example> b", 0) == 19
   expect after_autolink(each("<b>", "<a: b>", "<>"), 0) is none
 }
