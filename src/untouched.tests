@@ -136,3 +136,13 @@ test "an HTML element shelters its words however it's laid out, and none after i
     }
   }
 }
+
+test "a formula's last line doesn't turn the rest of the note inside out" {
+  text = each(
+    "$$x\n$$\n\nSo:\n\n$$\nMars = 1\n$$\n",
+    "$$\nx\n$$.\n\n```sh\necho $$\nls Mars\n```\n",
+    "Price:\n$$\n\n```sh\necho $$\nls Mars\n```\n",
+    "$$a = b\n+ Mars\n+ c$$\n",
+  )
+  expect linked(text) == text
+}
