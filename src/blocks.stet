@@ -29,6 +29,9 @@ type Open =
 const blank = ascii_set(" \t")
 const digits = ascii_set("0123456789")
 const tag_name = ascii_set_where(c => c is 'a'..='z' | '0'..='9' | '-')
+const math_or_code = ascii_set("$`")
+const before_math = ascii_set(" \t\r>")
+const after_math = ascii_set(" \t\r.,;")
 const code_indent = 4
 
 const raw_tags = Set.of("pre script style textarea".words().map(tag => Text(tag)))
@@ -144,11 +147,42 @@ fn heading(line: Line) -> Block? {
 
 fn opening_fence(line: Line) -> Open? {
   rest = line.rest()
-  if rest.trim_end() == "$$".bytes { return :math(line.at) }
   size = run_size(rest)
   if size < 3 or rest[0] is not '`' | '~' { return none }
   if rest[0] == '`' and rest[size..].has('`') { return none }
   :fence(line.at, rest[0], size)
+}
+
+// Counts each `$$` in a line that isn't between backticks.
+fn math_marks(rest: [u8]) -> Int {
+  var count = 0, is_code = false, at = 0
+  while rest[at..].find_in(math_or_code) is some(offset) {
+    at += offset
+    size = run_size(rest[at..])
+    if rest[at] == '`' { is_code = not is_code } else if size == 2 and not is_code { count += 1 }
+    at += size
+  }
+
+  count
+}
+
+fn starts_with_dollars(rest: [u8]) -> Bool { rest.starts_with("$$") and run_size(rest) == 2 }
+fn ends_with_dollars(rest: [u8]) -> Bool { rest.trim_end_chars(after_math).ends_with("$$") }
+
+// A `$$` with words after it may be a price, so it has to be closed before any blank line. `below`
+// is the text after the line.
+fn opens_math(rest: [u8], below: [u8]) -> Bool {
+  if rest.trim_end() == "$$".bytes { return true }
+  if not starts_with_dollars(rest) or math_marks(rest) != 1 { return false }
+  (_, some(lines)) = below.cut('\n') else return false
+  for line in lines.split('\n') {
+    words = line.trim_start_chars(before_math)
+    if words.is_empty() or words.contains("$$") {
+      return starts_with_dollars(words) or ends_with_dollars(words)
+    }
+  }
+
+  false
 }
 
 fn opening_html(rest: [u8], is_in_paragraph: Bool) -> Open? {
@@ -172,10 +206,13 @@ type Reader {
   open: Open = :nothing,
   // The last line was a list marker and nothing else, so a blank line will end that item.
   is_item_empty: Bool = false,
+  // The last block has a `$$` with no partner yet, so the next one would close math, not open it.
+  has_open_math: Bool = false,
 }
 
 fn Reader.begin(edit self, kind: Kind, line: Line) {
   @blocks.push(Block { kind, start: line.at, end: line.text.size })
+  @has_open_math = math_marks(line.rest()) % 2 == 1
 }
 
 fn Reader.extend(edit self, line: Line) {
@@ -185,6 +222,24 @@ fn Reader.extend(edit self, line: Line) {
   }
 
   block.end = line.text.size
+  if math_marks(line.rest()) % 2 == 1 { @has_open_math = not @has_open_math }
+}
+
+// Returns false if the line opens code, which shows that the `$$` above it wasn't math after all.
+fn Reader.read_math(edit self, line: Line) -> Bool {
+  if opening_fence(line) is some(:fence(_, '`', _)) {
+    @open = :nothing
+    return false
+  }
+
+  if ends_with_dollars(line.rest()) {
+    @open = :nothing
+  } else if starts_with_dollars(line.rest()) {
+    @open = :paragraph
+    @begin(:paragraph, Line { ..line, at: line.at + 2 })
+  }
+
+  true
 }
 
 // Returns true if the line belongs to an open block whose contents aren't Markdown.
@@ -194,7 +249,7 @@ fn Reader.read_verbatim(edit self, line: Line) -> Bool {
     :nothing | :paragraph | :rows => return false
     :fence(_, mark, size) =>
       line.indent < code_indent and rest.size >= size and rest.all(byte => byte == mark)
-    :math(_) => rest.ends_with("$$")
+    :math(_) => return @read_math(line)
     :html(some(closer)) => rest.lower_ascii().contains(closer)
     :html(none) => rest.is_empty()
   }
@@ -244,6 +299,9 @@ fn Reader.read_opener(edit self, line: Line) -> Bool {
     @open = :nothing
   } else if opening_fence(line) is some(fence) {
     @open = fence
+  } else if not (@open is :paragraph and @has_open_math)
+      and opens_math(line.rest(), @unquoted[line.text.size..]) {
+    @open = :math(line.at)
   } else if opening_html(line.rest(), @open is :paragraph) is some(html) {
     @begin(:html, line)
     @open = html
