@@ -164,3 +164,8 @@ test "prose beside dollar signs is still linked" {
   lead = each("$$ is cheap on", "$$ cheap\n$$$ dear on", "$$a$$ on", "$$\na\n$$ on", "$$\na\n$$\n")
   expect linked("{lead} Mars") == "{lead} [Mars](Mars.md)"
 }
+
+test "code is left alone where lines end in a lone CR" {
+  text = each("So\r\r    Mars\r", "So\r~~~\rMars\r~~~\r")
+  expect linked(text) == text
+}
