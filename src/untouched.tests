@@ -169,3 +169,14 @@ test "code is left alone where lines end in a lone CR" {
   text = each("So\r\r    Mars\r", "So\r~~~\rMars\r~~~\r")
   expect linked(text) == text
 }
+
+test "the kind of line ending makes no difference to what's linked" (seed: u32) {
+  var rng = random.new(seed)
+  for shelter in Shelter.all {
+    parts = [jumble(edit rng, all_scraps), sheltered(edit rng, shelter)]
+    text = "---\nseen:\n- Mars\n---\nSo\n\n{parts.join("\n")}".replace("\r", "")
+    for ending in ["\r\n", "\r"] {
+      expect linked(text.replace("\n", ending)) == linked(text).replace("\n", ending)
+    }
+  }
+}
