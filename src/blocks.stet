@@ -9,7 +9,8 @@ pub data Block { kind: Kind, start: Int, end: Int }
 
 pub data Layout {
   blocks: List<Block>,
-  // The text, with spaces in place of the quote markers that interrupt a paragraph.
+  // The text, with spaces in place of the quote markers that interrupt a paragraph, and with no
+  // lone CR.
   unquoted: List<u8>,
   // Where a block starts that's never closed, and so would swallow any text added at the end.
   unclosed: Int?,
@@ -355,7 +356,8 @@ fn Reader.unclosed(self) -> Int? {
 }
 
 // Reads the text from `start`, which is where a line begins.
-pub fn layout(text: [u8], start: Int) -> Layout {
+pub fn layout(source: Str, start: Int) -> Layout {
+  text = syntax.with_line_feeds(source).into_bytes()
   var reader = Reader { unquoted: copy text }, at = start
   while at < text.size {
     end = at + text[at..].find_or_end('\n')

@@ -1,5 +1,6 @@
 // Reads the fields at the top of a note: YAML between `---` lines, or TOML between `+++` lines. It
 // knows as much of them as a title, aliases and tags need, which is strings and lists of strings.
+import ./syntax
 
 pub data FrontMatter {
   // Where the rest of the note starts.
@@ -82,7 +83,8 @@ fn fields(text: Str) -> Map<Text, List<Text>> {
   )
 }
 
-pub fn parse(text: Str) -> FrontMatter {
+pub fn parse(source: Str) -> FrontMatter {
+  text = syntax.with_line_feeds(source)
   start = if text.starts_with(byte_order_mark) { byte_order_mark.size } else { 0 }
   lines = text[start..].split_inclusive('\n')
   opener = lines.first()?.trim_end() else ""

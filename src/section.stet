@@ -130,7 +130,8 @@ fn check_lines(text: Str, start: Int, end: Int) -> List<Doubt> {
   doubts
 }
 
-fn find_all(text: Str) -> List<Span> {
+fn find_all(source: Str) -> List<Span> {
+  text = syntax.with_line_feeds(source)
   var found = List<Span>(), open: Block? = none
   for block in blocks.layout(text, front_matter.parse(text).end).blocks {
     if is_marker(text, block, start_marker) {

@@ -15,6 +15,12 @@ const blank = ascii_set(" \t\r")
 const name_part = ascii_set_where(c => c.is_letter() or c.is_digit() or c is '-' | '_' | ':' | '.')
 const value_part = ascii_set_where(c => c > ' ' and c is not '"' | '\'' | '=' | '<' | '>' | '`')
 
+// A lone CR ends a line too. This puts an LF in its place, so that positions stay the same.
+pub fn with_line_feeds(text: Str) -> Text {
+  if not text.has('\r') { return text }
+  text.split_text("\r\n").map(part => part.replace("\r", "\n")).join("\r\n")
+}
+
 pub fn is_escape(text: [u8], at: Int) -> Bool {
   text[at] == '\\' and text.get(at + 1) is some(next) and punctuation.has(next)
 }
