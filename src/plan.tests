@@ -186,3 +186,18 @@ test "in any jumble of Markdown, only links are added, and only once" (a: Jumble
     gap is some("\n" | "\n\n" | "\r\n" | "\r\n\r\n")
   }
 }
+
+// Returns what a note called "R&D" lists, when the only other note has this text.
+fn listed_for(text: Str) -> List<Text> {
+  listed(applied(files_of([("Diary.md", text), ("R&D.md", "")]))[1])
+}
+
+test "a link that any viewer shows is listed" {
+  text = each(
+    "See [it][r].\n\n[r]: R%26D.md\n---\n",
+    "<see [it](R%26D.md) for more>",
+    "See [it](R&amp;D.md).",
+    `See <a href="R%26D.md">it</a>.`,
+  )
+  expect listed_for(text).size == 1
+}
