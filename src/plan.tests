@@ -201,3 +201,40 @@ test "a link that any viewer shows is listed" {
   )
   expect listed_for(text).size == 1
 }
+
+// In these, @ stands for an address.
+test "a link is listed in each form and spelling, whatever is around it" {
+  link = each(
+    "[it](@)",
+    "[it](<@> 'why')",
+    "[it][r]",
+    "[r]",
+    "<a href='@'>it</a>",
+    `<A id=x HREF = "@">it</A>`,
+    "<a href=@ >it</a>",
+  )
+  for address in ["R&D.md", "R%26D.md", "R&amp;D.md", "./R&#38;D.md#top", "R&#x26;D.md"] {
+    for line in ["See {link}.", "<see {link} >", "# {link}", "> - {link}", "a|b\n-|-\n{link}|c"] {
+      for below in ["", "\n---", "\n===", "\nTitle\n---", "\n- a", "\na|b\n-|-"] {
+        expect listed_for("{line}\n\n[r]: @{below}".replace("@", address)).size == 1
+      }
+    }
+  }
+}
+
+test "in HTML, only an anchor's own address is a link" {
+  expect listed_for("> <p>One.\n> See <a href='R&D.md'>it</a>. Two.</p>")
+    == ["- [Diary](Diary.md): See it."]
+
+  text = each(
+    "<p>[it](@)</p>",
+    "<!-- <a href='@'>it</a> -->",
+    "<script>add(\"<a href='@'>it</a>\")</script>",
+    "<div><textarea><a href='@'>it</a></textarea></div>",
+    "`<a href='@'>it</a>`",
+    "So <a title='@' data-href='@'>it</a href='@'>",
+    "So <link href='@'>",
+    "So [it](R\\&amp;D.md) [it](R&ampD.md)",
+  )
+  expect listed_for(text.replace("@", "R&D.md")) == []
+}
