@@ -196,7 +196,7 @@ fn opening_html(rest: [u8], is_in_paragraph: Bool) -> Open? {
   if named.get(name.size) is some(next) and next is not ' ' | '\t' | '>' | '/' { return none }
   if raw_tags.has(name) and not tag.starts_with("/") { return :html("</{name}>") }
 
-  is_lone_tag = tag.ends_with(">") and not tag.has('<') and tag.find('>') == tag.size - 1
+  is_lone_tag = syntax.tag(rest, 0)?.end == rest.trim_end().size
   if block_tags.has(name) or (is_lone_tag and not is_in_paragraph) { :html(none) } else { none }
 }
 
@@ -255,33 +255,45 @@ fn Reader.read_verbatim(edit self, line: Line) -> Bool {
     :html(none) => rest.is_empty()
   }
 
-  if @open is :html(_) { @blocks[@blocks.size - 1].end = line.text.size }
+  if @open is :html(_) { @extend(line) }
   if is_last { @open = :nothing }
   true
+}
+
+// Makes the last paragraph a heading, but for any link definitions that begin it. Returns false if
+// it has nothing else.
+fn Reader.make_heading(edit self, level: Int) -> Bool {
+  above = @blocks[@blocks.size - 1]
+  text = @unquoted[..above.end]
+  var start = above.start
+  while syntax.definition(text, start) is some(definition) {
+    start = text.skip(definition.end, syntax.space)
+  }
+
+  if start == above.end { return false }
+  @split_last(start, :heading(level))
+  @open = :nothing
+  true
+}
+
+// Makes the last block's lines from `start` a block of another kind.
+fn Reader.split_last(edit self, start: Int, kind: Kind) {
+  above = @blocks.remove(@blocks.size - 1)
+  if start > above.start { @blocks.push(Block { ..above, end: start - 1 }) }
+  @blocks.push(Block { kind, start, end: above.end })
 }
 
 // Returns true if the line turns the paragraph above it into a heading or a table's first row.
 fn Reader.read_underline(edit self, line: Line) -> Bool {
   if line.indent >= code_indent { return false }
-  edit above = @blocks[@blocks.size - 1]
-  if underline_level(line.rest()) is some(level) {
-    above.kind = :heading(level)
-    @open = :nothing
-    return true
-  }
+  if underline_level(line.rest()) is some(level) { return @make_heading(level) }
 
+  above = @blocks[@blocks.size - 1]
   if not is_table_divider(line.rest()) or line.rest().starts_with("- ") { return false }
   start = above.end
     - (line.text[above.start..above.end].cut_last('\n').1?.size else above.end - above.start)
   if cell_count(line.text[start..above.end]) != cell_count(line.rest()) { return false }
-  if start > above.start {
-    header = Block { kind: :table_row, start, end: above.end }
-    above.end = start - 1
-    @blocks.push(header)
-  } else {
-    above.kind = :table_row
-  }
-
+  @split_last(start, :table_row)
   @open = :rows
   true
 }

@@ -5,7 +5,7 @@ import ./extensions
 import ./inline { Inline, Link, Role }
 import ./syntax { Tag }
 
-// A paragraph, a heading or a table's row.
+// A paragraph, a heading, a table's row, or HTML that has links.
 pub data Passage {
   block: Block,
   // How many headings there are up to here.
@@ -113,7 +113,7 @@ pub fn parse(text: Str, start: Int) -> Document {
   var document = Document { roles: List.filled(text.size, Role.hidden), unclosed: layout.unclosed }
   for index, found in take scans {
     block = layout.blocks[index]
-    if block.kind == :html { continue }
+    if block.kind == :html and found.links.is_empty() { continue }
     source =
       layout.unquoted[block.start..block.end].utf8() else panic("a block is whole characters")
     document.add(block, source, found)

@@ -4,8 +4,6 @@ import unicode
 import ./inline { Inline }
 import ./syntax { space }
 
-const reference_part = ascii_set_where(c => c.is_letter() or c.is_digit() or c == '#')
-
 fn is_tag_part(c: Char) -> Bool {
   c is '_' | '-' | '/' or unicode.category(c).label[0] is 'L' | 'M' | 'N'
 }
@@ -73,9 +71,8 @@ pub fn protect(text: Str, edit found: Inline) -> List<Text> {
     if byte == '#' and tag_at(text, at) is some(name) {
       tags.push(name)
       found.fix(at, at + 1 + name.size)
-    } else if byte == '&' {
-      end = text.bytes.skip(at + 1, reference_part)
-      if text.get(end) == ';' { found.fix(at, end + 1) }
+    } else if byte == '&' and syntax.reference(text, at) is some(reference) {
+      found.fix(at, reference.end)
     }
   }
 

@@ -23,6 +23,8 @@ type Scanner {
   roles: List<Role>,
   links: List<Link> = [],
   html_tags: List<Tag> = [],
+  // In a script or the like, an `<a>` is only text.
+  is_in_raw_text: Bool = false,
   brackets: List<Opener> = [],
   runs: List<Run> = [],
   // Ranges whose words can't be linked, such as those in brackets. They may overlap.
@@ -79,6 +81,11 @@ fn Scanner.read_angle(edit self, start: Int) -> Int {
   }
 
   tag = syntax.tag(@text, start) else return @mark(start, start + 1, :fixed)
+  if tag is Tag { name: "a", is_closer: false, href: some(url), .. } and not @is_in_raw_text {
+    @links.push(Link { start, end: tag.end, destination: :url(url) })
+  }
+
+  if tag.name is "script" | "style" | "textarea" { @is_in_raw_text = not tag.is_closer }
   @html_tags.push(tag)
   @mark(start, tag.end, if tag.name == "br" { :gap } else { :hidden })
 }

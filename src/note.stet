@@ -26,7 +26,7 @@ pub fn without_extension(path: Str) -> Str? {
 pub fn file_name(path: Str) -> Str { path.cut_last('/').1 else path }
 
 fn opening_heading(document: Document) -> Str? {
-  first = try document.passages.first()
+  first = try document.passages.first_where(passage => passage.block.kind != :html)
   if first.block.kind == :heading(1) and not first.shown.is_blank() {
     first.shown[..]
   } else {
@@ -72,7 +72,7 @@ pub fn line_number(text: Str, at: Int) -> Int { text.bytes[..at].count(byte => b
 
 test "the title comes from the front matter, an opening heading or the file's name" {
   expect Note("x/a.md", "---\ntitle: B\n---\n# C").title == "B"
-  expect Note("x/a.md", "# The *C*\n").title == "The C"
+  expect Note("x/a.md", each("", "<p><a href=x>y</a>\n\n") + "# The *C*\n").title == "The C"
   expect Note("x/a.b.MD", each("", "d\n# C", "## C", "#")).title == "a.b"
 }
 

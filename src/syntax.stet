@@ -1,18 +1,23 @@
 // Reads the fiddly pieces of Markdown: a link's address, a link definition and an HTML tag. Each
 // function takes the text and where the piece would start, and returns none if it isn't there.
+import html
 import unicode
 
 pub data Address { url: Text, end: Int }
 pub data Definition { label: Text, url: Text, end: Int }
 
 // `name` is in lower case.
-pub data Tag { name: Text, is_closer: Bool, end: Int }
+pub data Tag { name: Text, is_closer: Bool, href: Text? = none, end: Int }
+
+// A character reference, such as `&amp;` or `&#38;`, and the text that it stands for.
+pub data Reference { text: Text, end: Int }
 
 pub const space = ascii_set(" \t\r\n")
 pub const punctuation = ascii_set_where(c => c is '!'..='/' | ':'..='@' | '['..='`' | '{'..='~')
 
 const blank = ascii_set(" \t\r")
 const name_part = ascii_set_where(c => c.is_letter() or c.is_digit() or c is '-' | '_' | ':' | '.')
+const reference_part = ascii_set_where(c => c.is_letter() or c.is_digit() or c == '#')
 const value_part = ascii_set_where(c => c > ' ' and c is not '"' | '\'' | '=' | '<' | '>' | '`')
 
 // A lone CR ends a line too. This puts an LF in its place, so that positions stay the same.
@@ -36,6 +41,36 @@ pub fn unescaped(text: [u8]) -> Text {
   plain.utf8_lossy()
 }
 
+pub fn reference(text: [u8], start: Int) -> Reference? {
+  if text.get(start) != '&' { return none }
+  end = text.skip(start + 1, reference_part)
+  if text.get(end) != ';' { return none }
+  name = text[start + 1..end].utf8_lossy()
+  if not name.starts_with("#") {
+    return Reference { text: try html.entity(name), end: end + 1 }
+  }
+
+  decoded = html.unescape("&{name};")
+  if decoded.char_count() == 1 { Reference { text: decoded, end: end + 1 } } else { none }
+}
+
+// Undoes an address's escapes and character references.
+fn decoded_url(text: [u8]) -> Text {
+  var plain = List<u8>(), at = 0
+  while at < text.size {
+    if reference(text, at) is some(found) {
+      plain.extend(found.text)
+      at = found.end
+    } else {
+      if is_escape(text, at) { at += 1 }
+      plain.push(text[at])
+      at += 1
+    }
+  }
+
+  plain.utf8_lossy()
+}
+
 // Returns the position after the `closer` that matches the opening byte at `start`. They don't
 // nest.
 fn after_pair(text: [u8], start: Int, closer: u8) -> Int? {
@@ -53,7 +88,7 @@ fn address(text: [u8], start: Int) -> Address? {
   if text.get(start) == '<' {
     end = try after_pair(text, start, '>')
     if text[start..end].has('\n') { return none }
-    return Address { url: unescaped(text[start + 1..end - 1]), end }
+    return Address { url: decoded_url(text[start + 1..end - 1]), end }
   }
 
   var at = start, depth = 0
@@ -64,7 +99,7 @@ fn address(text: [u8], start: Int) -> Address? {
   }
 
   if depth > 0 { return none }
-  Address { url: unescaped(text[start..at]), end: at }
+  Address { url: decoded_url(text[start..at]), end: at }
 }
 
 // Returns the position after the quoted title that follows an address.
@@ -134,23 +169,27 @@ pub fn tag(text: [u8], start: Int) -> Tag? {
   is_closer = text.get(start + 1) == '/'
   name_start = if is_closer { start + 2 } else { start + 1 }
   if not (try text.get(name_start)).is_letter() { return none }
-  var at = text.skip(name_start, name_part)
+  var at = text.skip(name_start, name_part), href: Text? = none
   name = text[name_start..at].lower_ascii().utf8_lossy()
   loop {
     at = text.skip(at, space)
     if text[at..].starts_with("/>") { at += 1 }
-    if text[at..].starts_with(">") { return Tag { name, is_closer, end: at + 1 } }
+    if text[at..].starts_with(">") { return Tag { name, is_closer, href, end: at + 1 } }
     if not name_part.has(try text.get(at)) { return none }
 
-    at = text.skip(text.skip(at, name_part), space)
+    attribute = text[at..].span(name_part)
+    at = text.skip(at + attribute.size, space)
     if text.get(at) == '=' {
       at = text.skip(at + 1, space)
-      quote = try text.get(at)
-      at = if quote is '"' | '\'' {
-        at + 2 + (try text[at + 1..].find(quote))
+      is_quoted = text.get(at) is some('"' | '\'')
+      value: [u8] = if is_quoted {
+        text[at + 1..][..try text[at + 1..].find(text[at])]
       } else {
-        text.skip(at, value_part)
+        text[at..].span(value_part)
       }
+
+      at += value.size + (if is_quoted { 2 } else { 0 })
+      if href is none and attribute.equals_no_case_ascii("href") { href = decoded_url(value) }
     }
   }
 }
@@ -169,7 +208,8 @@ test "a definition" {
 }
 
 test "tags and autolinks" {
-  expect tag(`<A href="x>y" b c=d> e`, 0) == Tag { name: "a", is_closer: false, end: 20 }
+  expect tag(`<A href="x>y" b c=d> e`, 0)
+    == Tag { name: "a", is_closer: false, href: "x>y", end: 20 }
   expect tag(each("<3>", "<a, b>", "<a b='>", "<"), 0) is none
   expect after_autolink("<https://a.example> b", 0) == 19
   expect after_autolink(each("<b>", "<a: b>", "<>"), 0) is none
