@@ -121,3 +121,13 @@ test "the longer name wins, even if it starts later" {
 test "a note that has a name twice isn't its own namesake" {
   expect Names([Note("Mars.md", "# MARS"), Note("x/mars.md", "")]).owners["mars"] == [0, 1]
 }
+
+test "a mention is never part of a word or of an emoji" {
+  text = each("Mars\u{ad}hal", "Mars\u{2011}like", "&Eacute;mars", "Team 👩\u{200d}🚀")
+  expect found(["Mars", "Team 👩"], text) == ""
+}
+
+test "a name is found however its characters are typed" {
+  expect found(["か\u{3099}っこう"], "がっこう") == "がっこう"
+  expect found(["Mars rover", "Rover"], "Mars&nbsp;rover") == "Mars&nbsp;rover"
+}
