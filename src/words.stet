@@ -72,3 +72,26 @@ expect split("Node.js, e-mail don't C++ a_b. End.") == "node.js|,|e-mail|don't|c
 expect split("Mars’s 'moons' O'Shea") == "mars|'|s|'|moons|'|o'shea"
 expect split("在北京用Rust") == "在|北|京|用|rust"
 expect key(" CAFE\u{301}\u{a0}de\n  Flore! ") == "café de flore!"
+
+const odd_chars = "aé s.'-1#北か👩🚀❤🇫🇷\u{301}\u{3099}\u{200d}\u{fe0f}\u{1f3fd}\u{20e3}".char_list()
+
+fn odd_text(picks: [u8]) -> Text {
+  picks.map(pick => "{odd_chars[Int(pick) % odd_chars.size]}").join("")
+}
+
+test "no token starts or ends inside what a reader sees as one character" (picks: List<u8>) {
+  text = odd_text(picks)
+  for token in tokens(text) {
+    expect unicode.grapheme_start(text, token.start) == token.start
+    expect token.end == text.size or unicode.grapheme_start(text, token.end) == token.end
+  }
+}
+
+test "texts that look the same have the same tokens" {
+  text = each("Mars's café", "がっこう 北京", "AT&T e-mail", "“Node.js” C++")
+  expect split(unicode.nfd(text)) == split(text)
+  expect split(text.replace("-", "\u{2011}").replace("a", "a\u{ad}")) == split(text)
+  for (at, c) in unicode.char_indices(text) {
+    expect split("{text[..at]}&#{Int(c)};{text[at + c.utf8_size()..]}") == split(text)
+  }
+}
