@@ -1,5 +1,6 @@
 // Splits visible text into words and symbols. A mention has to start and end where they do.
 import unicode
+import ./syntax
 
 // `key` is the same for spellings that differ only in case or in how they were typed.
 pub data Token { start: Int, end: Int, key: Text, follows_space: Bool }
@@ -16,38 +17,68 @@ fn is_word_part(c: Char?) -> Bool {
   c is some(char) and is_word_char(char) and not stands_alone(char)
 }
 
-fn char_at(text: Str, at: Int) -> Char? { text.bytes.decode_char(at)?.0 }
+// What a reader sees as one character: `base`, with any marks and joined emoji after it. `base_end`
+// and `end` are positions in the text.
+data Glyph { base: Char, base_end: Int, end: Int }
+
+fn glyph_at(text: Str, at: Int) -> Glyph? {
+  (c, size) = try text.bytes.decode_char(at)
+  if c == '&' and syntax.reference(text, at) is some(reference) {
+    base = reference.text.char_list()[0]
+    return Glyph { base: plain(base), base_end: reference.end, end: reference.end }
+  }
+
+  is_simple = size == 1 and text.get(at + 1) is none | some(0..=0x7f)
+  whole = if is_simple { 1 } else { unicode.first_graphemes(text[at..], 1).size }
+  Glyph { base: plain(c), base_end: at + size, end: at + whole }
+}
+
+table plain(c: Char) -> Char {
+  '’'                      => '\''
+  '\u{2010}' or '\u{2011}' => '-'
+  else                     => c
+}
+
+// A soft hyphen or a word joiner only says whether a line may break in the word.
+fn is_unseen(c: Char) -> Bool { c is '\u{ad}' | '\u{2060}' }
 
 // Words such as "Node.js", "e-mail", "don't" and "C++" are whole. In "Mars's", "Mars" is.
-fn continues_word(text: Str, at: Int, c: Char) -> Bool {
-  next = char_at(text, at + c.utf8_size())
-  match c {
+fn continues_word(text: Str, glyph: Glyph) -> Bool {
+  match glyph.base {
     '+' | '#' => true
-    '-' | '.' | '/' | '@' | '&' | '\\' => is_word_part(next)
-    '\'' | '’' if next is some('s' | 'S') => is_word_part(char_at(text, at + c.utf8_size() + 1))
-    '\'' | '’' => is_word_part(next)
-    else => is_word_part(c)
+    '-' | '.' | '/' | '@' | '&' | '\\' => is_word_part(glyph_at(text, glyph.end)?.base)
+    '\'' => {
+      next = glyph_at(text, glyph.end) else return false
+      is_word_part(if next.base is 's' | 'S' { glyph_at(text, next.end)?.base } else { next.base })
+    }
+    else => is_word_part(glyph.base) or is_unseen(glyph.base)
   }
 }
 
-fn folded(word: Str) -> Text {
-  if word.is_ascii() { word.lower_ascii() } else { unicode.name_key(word).replace("’", "'") }
+fn Glyph.add_to(self, edit word: Text, text: Str) {
+  if not is_unseen(@base) or word.is_empty() { word.push_char(@base.lower_ascii()) }
+  if @end > @base_end { word.add(text[@base_end..@end]) }
 }
 
 pub fn tokens(text: Str) -> List<Token> {
   var found = List<Token>(), at = 0, follows_space = false
-  while char_at(text, at) is some(first) {
+  while glyph_at(text, at) is some(first) {
     start = at
-    at += first.utf8_size()
-    if is_word_part(first) {
-      while char_at(text, at) is some(c) and continues_word(text, at, c) { at += c.utf8_size() }
+    at = first.end
+    if not first.base.is_space() {
+      var word = ""
+      first.add_to(edit word, text)
+      is_word = is_word_part(first.base)
+      while is_word and glyph_at(text, at) is some(next) and continues_word(text, next) {
+        next.add_to(edit word, text)
+        at = next.end
+      }
+
+      if not word.is_ascii() { word = unicode.name_key(word) }
+      found.push(Token { start, end: at, key: word, follows_space })
     }
 
-    if not first.is_space() {
-      found.push(Token { start, end: at, key: folded(text[start..at]), follows_space })
-    }
-
-    follows_space = first.is_space()
+    follows_space = first.base.is_space()
   }
 
   found
