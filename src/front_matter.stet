@@ -134,3 +134,12 @@ test "where the rest starts" {
   expect parse("\u{feff}---\na: b\n---\nc").end == 16
   expect parse(each("", "a\n---\nb\n---\n", "---\na: b\n")).end == 0
 }
+
+test "a title isn't garbled by an escape, a comment or a later table" {
+  text = each(
+    "---\ntitle: \"Caf\\xE9\"\n---",
+    "---\ntitle: # why\n  - Café\n---",
+    "+++\ntitle = 'Café'\n[[resources]]\ntitle = 'Cover photo'\n+++",
+  )
+  expect parse(text).values(["title"]) == ["Café"]
+}
