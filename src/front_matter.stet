@@ -143,3 +143,32 @@ test "a title isn't garbled by an escape, a comment or a later table" {
   )
   expect parse(text).values(["title"]) == ["Café"]
 }
+
+// In these, @ stands for the string.
+test "a string is read alike in each spelling, wherever it stands" {
+  spelled = each(
+    "C# é 🚀",
+    "'C# é 🚀'",
+    `"C# \xE9 \U0001F680"`,
+    `"C\u0023 \u00e9 \uD83D\uDE80"`,
+    `"C#\té\n🚀"`,
+    "C# é\n    🚀",
+    "\"C# é\\\n    \\ 🚀\"",
+  )
+  field = each(
+    "a: [b, @] # c",
+    "\"a\": [b, @]",
+    "a: # c\n  - b\n  - @",
+    "a:\n- b # c\n- @ # d",
+    "a: [ # c\n  b, # d, e\n  @\n]",
+    "a: # c\n  [b, @]\nz:\n  a: y",
+  )
+  read = parse("---\n{field.replace("@", spelled)}\n---").values(["a"])
+  expect read.map(value => value.words().list().join(" ")) == ["b", "C# é 🚀"]
+}
+
+test "a TOML table's keys are its own" {
+  header = each("[t]", "[[t]]", "[ t ] # c")
+  read = parse("+++\na = [\n  'b # c', # d\n]\n{header}\na = 'e'\n+++")
+  expect read.values(["a"]) == ["b # c"] and read.values(["t.a"]) == ["e"]
+}
