@@ -5,7 +5,8 @@ import ./syntax
 pub data FrontMatter {
   // Where the rest of the note starts.
   end: Int,
-  // Each key is in lower case. A lone string counts as a list of one.
+  // Each key is in lower case, and one in a TOML table is "table.key".
+  // A lone string counts as a list of one.
   fields: Map<Text, List<Text>> = Map(),
 }
 
@@ -14,17 +15,48 @@ const separators = ascii_set(":=")
 const list_ends = ascii_set(",]")
 const item_gaps = ascii_set(", \t\r\n")
 
+fn hex(text: [u8], start: Int, size: Int) -> Int? {
+  Int(try (try text.slice(start, start + size)).parse_digits(16))
+}
+
+// Reads what follows a backslash, and returns its character and its size.
+fn escaped_char(text: [u8]) -> (Char, Int)? {
+  (c, size) = try text.decode_char(0)
+  digits = match c {
+    'x' => 2
+    'u' => 4
+    'U' => 8
+    'n' | 'r' | 't' | '_' => return (' ', 1)  // In a name, any space is as good as another.
+    else => return (c, size)
+  }
+
+  code = hex(text, 1, digits) else return (c, size)
+  if code is 0xd800..=0xdbff and hex(text, 7, 4) is some(low) and low is 0xdc00..=0xdfff {
+    return (try Char.of(u32(0x10000 + (code - 0xd800) * 0x400 + low - 0xdc00)), 11)
+  }
+
+  (try Char.of(u32(code)), 1 + digits)
+}
+
 // Splits a quoted string from what follows it.
 fn quoted(text: Str) -> (Text, Str)? {
   quote = try text.get(0)
   if quote is not '"' | '\'' { return none }
-  var value = List<u8>(), at = 1
-  while text.get(at) is some(byte) {
-    is_escape = if quote == '"' { byte == '\\' } else { text.bytes[at..].starts_with("''") }
-    if byte == quote and not is_escape { return (value.utf8_lossy(), text[at + 1..]) }
-    if is_escape { at += 1 }
-    value.push(try text.get(at))
-    at += 1
+  var value = "", at = 1
+  while text.bytes.decode_char(at) is some((c, size)) {
+    at += size
+    if c == '\\' and quote == '"' {
+      (meant, escape_size) = try escaped_char(text[at..])
+      value.push_char(meant)
+      at += escape_size
+    } else if c != Char(quote) {
+      value.push_char(c)
+    } else if c == '\'' and text.get(at) == quote {
+      value.push_char(c)
+      at += 1
+    } else {
+      return (value, text[at..])
+    }
   }
 
   none
@@ -32,15 +64,22 @@ fn quoted(text: Str) -> (Text, Str)? {
 
 fn string(text: Str) -> Text {
   if quoted(text) is some((value, _)) { return value }
-  plain = text.cut_text(" # ").0.trim()
+  plain = text.lines().map(line => line.cut_text(" # ").0.trim()).join(" ").trim()
   if plain is "~" | "null" { "" } else { plain }
+}
+
+// Without a space after it, a # is taken for a tag's.
+fn is_comment(text: Str) -> Bool {
+  text.starts_with("#") and text.get(1) is none | some(' ' | '\n')
 }
 
 // Reads `a, "b, c"]`.
 fn bracketed_items(text: Str) -> List<Text> {
   var items = List<Text>(), rest = text.trim_start_chars(item_gaps)
   while not rest.is_empty() and not rest.starts_with("]") {
-    if quoted(rest) is some((value, after)) {
+    if is_comment(rest) {
+      rest = (rest.cut('\n').1 else "").trim_start_chars(item_gaps)
+    } else if quoted(rest) is some((value, after)) {
       items.push(value)
       rest = after.trim_start_chars(item_gaps)
     } else {
@@ -53,25 +92,41 @@ fn bracketed_items(text: Str) -> List<Text> {
   items
 }
 
+// Reads `- a` and `- b`, each of which may go on for more lines.
+fn dashed_items(lines: [Str]) -> List<Text> {
+  var items = List<Text>()
+  for line in lines {
+    if items.is_empty() or line.cut(' ').0 == "-" {
+      items.push(line.trim_prefix("-"))
+    } else {
+      items[items.size - 1].add("\n{line}")
+    }
+  }
+
+  items.map(item => string(item.trim()))
+}
+
 // `lines` are what follows a key, up to the next one.
 fn values(lines: [Str]) -> List<Text> {
   filled = lines.filter(line => not line.is_empty())
   first = filled.first() else return []
-  if lines[0].is_empty() and first.starts_with("-") {
-    return filled.filter_map(line => line.strip_prefix("- ").map(item => string(item.trim())))
-  }
+  if lines[0].is_empty() and first.cut(' ').0 == "-" { return dashed_items(filled) }
 
   is_folded = first is ">" | ">-" | "|" | "|-"
-  joined = filled[if is_folded { 1 } else { 0 }..].join(" ")
+  joined = filled[if is_folded { 1 } else { 0 }..].join("\n")
   if joined.strip_prefix("[") is some(items) { bracketed_items(items) } else { [string(joined)] }
 }
 
-fn fields(text: Str) -> Map<Text, List<Text>> {
-  var entries = List<(Str, List<Str>)>()
+fn fields(text: Str, is_toml: Bool) -> Map<Text, List<Text>> {
+  var entries = List<(Text, List<Str>)>(), prefix = ""
   for line in text.lines() {
     if line.trim().starts_with("#") { continue }
-    if line.cut_in(separators) is (key, some(value)) and key.get(0) is not some(' ' | '\t' | '-') {
-      entries.push((key.trim(), [value.trim()]))
+    if is_toml and line.trim().starts_with("[") {
+      prefix = "{line.cut(']').0.trim().trim_start_chars("[").trim()}."
+    } else if line.cut_in(separators) is (key, some(value))
+        and key.get(0) is not some(' ' | '\t' | '-') {
+      first_line = if is_comment(value.trim()) { "" } else { value.trim() }
+      entries.push((prefix + string(key), [first_line]))
     } else if not entries.is_empty() {
       entries[entries.size - 1].1.push(line.trim())
     }
@@ -94,7 +149,10 @@ pub fn parse(source: Str) -> FrontMatter {
   var at = body_start
   for line in lines[1..] {
     if line.trim_end() == opener or (opener == "---" and line.trim_end() == "...") {
-      return FrontMatter { end: at + line.size, fields: fields(text[body_start..at]) }
+      return FrontMatter {
+        end: at + line.size,
+        fields: fields(text[body_start..at], opener == "+++"),
+      }
     }
 
     at += line.size

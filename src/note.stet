@@ -15,7 +15,7 @@ pub data Note {
   tags: Set<Text>,
 }
 
-const tag_gaps = ascii_set(", #")
+const tag_gaps = ascii_set(", #\n")
 
 // Returns a note's path without its extension, or none if the file isn't a note.
 pub fn without_extension(path: Str) -> Str? {
@@ -58,7 +58,7 @@ pub fn Note.new(path: Str, text: Str) -> Note {
   names.append(header.values(["aliases", "alias"]))
 
   var tags = Set<Text>()
-  for listed in header.values(["tags", "tag"]) + parsed.tags {
+  for listed in header.values(["tags", "tag", "taxonomies.tags"]) + parsed.tags {
     for tag in listed.split_in(tag_gaps) {
       if not tag.is_empty() { tags.add(unicode.name_key(tag)) }
     }
@@ -83,4 +83,5 @@ test "names" {
 
 test "tags come from the front matter and the text" {
   expect Note("a.md", "---\ntags: A, #b c\n---\n#D #a `#e`").tags.keys() == ["a", "b", "c", "d"]
+  expect Note("a.md", "+++\n[taxonomies]\ntags = ['a']\n+++").tags.keys() == ["a"]
 }
