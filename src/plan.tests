@@ -238,3 +238,10 @@ test "in HTML, only an anchor's own address is a link" {
   )
   expect listed_for(text.replace("@", "R&D.md")) == []
 }
+
+test "a section that an editor has indented is still the section" {
+  once = applied(files_of([("Diary.md", "Mars"), ("Mars.md", "")]))
+  var edited = copy once
+  edited[1].text = once[1].text.lines().map(line => "  {line}\n").join("")
+  expect applied(edited) == once
+}
