@@ -245,3 +245,27 @@ test "a section that an editor has indented is still the section" {
   edited[1].text = once[1].text.lines().map(line => "  {line}\n").join("")
   expect applied(edited) == once
 }
+
+test "however a section is indented, its entries never count, and an even one is refreshed" {
+  own = each("", "Red.\n", "- Red.\n")
+  once = applied(files_of([("Diary.md", "Mars"), ("Mars.md", own)]))
+  indents: List<Str> = ["", " ", "  ", "   "]
+  for outer in indents {
+    for inner in indents {
+      for ending in ["\n", " \n", "\r\n", "\r"] {
+        var edited = copy once
+        edited[1].text = own
+          + once[1].text[own.size..].lines()
+            .map(line => "{if line.starts_with("<!--") { outer } else { inner }}{line}{ending}")
+            .join("")
+        again = applied(edited) catch _ {
+          expect inner != outer
+          continue
+        }
+
+        expect again[0] == once[0]
+        expect again[1].text.words().list() == once[1].text.words().list()
+      }
+    }
+  }
+}
