@@ -100,26 +100,34 @@ pub fn damage(text: Str, at: Int, fault: Fault) -> Damage {
   Damage { line: note.line_number(text, at), fault }
 }
 
-// A marker in a code block, a quote or a list is just the user's text.
-fn is_marker(text: Str, block: Block, marker: Str) -> Bool {
+// Returns what comes before a block on its first line.
+fn margin(text: Str, block: Block) -> Str {
   before = text[..block.start]
+  before.cut_last('\n').1 else before.trim_prefix("\u{feff}")
+}
+
+// A marker in a code block or a quote, or after a bullet, is just the user's text.
+fn is_marker(text: Str, block: Block, marker: Str) -> Bool {
   block.kind == :html
-    and (before is "" | "\u{feff}" or before.ends_with("\n"))
     and text[block.start..block.end].trim_end() == marker
+    and margin(text, block).is_blank()
 }
 
 // Fails if the user has written one of the lines in `start..end`, which is between two markers.
-fn check_lines(text: Str, start: Int, end: Int) -> List<Doubt> {
+// `indent` is the first marker's.
+fn check_lines(text: Str, start: Int, end: Int, indent: Str) -> List<Doubt> {
   claim if succeeds {
     every line in text[start..end].split_inclusive('\n') {
-      line.is_blank() or line.trim_end() == heading or read_entry(line.trim_end()) is not none
+      bare = line.trim_prefix(indent).trim_end()
+      line.is_blank() or bare == heading or read_entry(bare) is not none
     }
   }
 
   var at = start, listed = Set<Text>(), doubts = List<Doubt>()
   for line in text[start..end].split_inclusive('\n') {
-    if not line.is_blank() and line.trim_end() != heading {
-      entry = read_entry(line.trim_end()) else fail damage(text, at, :foreign_line)
+    bare = line.trim_prefix(indent).trim_end()
+    if not line.is_blank() and bare != heading {
+      entry = read_entry(bare) else fail damage(text, at, :foreign_line)
       if not listed.add(entry.address) { fail damage(text, at, :foreign_line) }
       if looks_typed(entry) { doubts.push(Doubt { at, address: entry.address }) }
     }
@@ -139,10 +147,11 @@ fn find_all(source: Str) -> List<Span> {
       open = block
     } else if is_marker(text, block, end_marker) {
       first = open.take() else fail damage(text, block.start, :no_start)
-      doubts = check_lines(text, first.end, block.start)
+      indent = margin(text, first)
+      doubts = check_lines(text, first.end, block.start, indent)
       last_line = text[block.start..].cut('\n').0
       end = min(block.start + last_line.size + 1, text.size)
-      found.push(Span { start: first.start, end, doubts })
+      found.push(Span { start: first.start - indent.size, end, doubts })
     }
   }
 
