@@ -269,3 +269,9 @@ test "however a section is indented, its entries never count, and an even one is
     }
   }
 }
+
+test "the entry for a link with no words goes when the link does" {
+  var files = applied(files_of([("Diary.md", "[![](p.png)](Mars.md)"), ("Mars.md", "")]))
+  files[0].text = ""
+  expect applied(files)[1].text == ""
+}
