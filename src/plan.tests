@@ -275,3 +275,12 @@ test "the entry for a link with no words goes when the link does" {
   files[0].text = ""
   expect applied(files)[1].text == ""
 }
+
+test "whatever a run lists, the next one can take out again" (a: Jumble, b: Jumble) {
+  link = each("[](Mars.md)", "[ ](Mars.md)", "[[Mars|]]", "<a href=Mars.md>", "[[Mars]]")
+  gap = each(" ", "\n\n")
+  text = jumbled(a) + gap + link + gap + jumbled(b)
+  var files = applied(files_of([("1.md", text), ("Mars.md", "")]))
+  files[0].text = ""
+  expect applied(files)[1].text == ""
+}
