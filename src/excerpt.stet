@@ -56,10 +56,14 @@ fn lead_out(text: Str, end: Int) -> Text {
   "{whole_words}…"
 }
 
-// Returns the sentence that has `start..end` in it, on one line.
+// Returns the sentence that has `start..end` in it, on one line. It's never empty, since an entry
+// with no sentence is taken for a line that the user typed.
 pub fn sentence(text: Str, start: Int, end: Int) -> Text {
+  claim not result.is_empty()
+
   whole = lead_in(text, start) + text[start..end] + lead_out(text, end)
-  whole.trim_chars(edges).words().list().join(" ")
+  line = whole.trim_chars(edges).words().list().join(" ")
+  if line.is_empty() { "…" } else { line }
 }
 
 // Escapes what Markdown would take for a link, a tag or other markup, in the middle of a line.

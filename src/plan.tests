@@ -78,7 +78,7 @@ test "a typed link to a note that doesn't link here stops the run" {
 
 test "a link with no words gets an entry that the next run accepts" {
   files = applied(files_of([("Diary.md", "[![](p.png)](Mars.md)"), ("Mars.md", "")]))
-  expect listed(files[1]) == ["- [Diary](Diary.md)"]
+  expect listed(files[1]) == ["- [Diary](Diary.md): …"]
   expect make(files).changes == []
 }
 
