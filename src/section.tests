@@ -191,3 +191,8 @@ test "words typed anywhere but in an entry are kept, or stop the run" {
     expect own.contains("mine") and own.replace(typed, "").starts_with("Own.")
   }
 }
+
+test "text that's moved up doesn't become front matter, or get other numbers" {
+  expect front_matter.parse(own_text("{written}\n---\nMine.\n\n---\n")).end == 0
+  expect own_text("1. a\n2. b\n\n{written}\n1. c\n") == "1. a\n2. b\n\n<!-- -->\n\n1. c\n"
+}
