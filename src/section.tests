@@ -196,3 +196,17 @@ test "text that's moved up doesn't become front matter, or get other numbers" {
   expect front_matter.parse(own_text("{written}\n---\nMine.\n\n---\n")).end == 0
   expect own_text("1. a\n2. b\n\n{written}\n1. c\n") == "1. a\n2. b\n\n<!-- -->\n\n1. c\n"
 }
+
+fn reading(text: Str) -> List<(blocks.Kind, Text)> {
+  note.Note("a.md", text).document.passages.map(passage => (passage.block.kind, passage.shown))
+}
+
+test "what's typed below a section reads as it would have with a comment in the section's place" {
+  own = each("", "\n", "\u{feff}", "a\n", "- a\n", "> a\n", "<div>\n", "a|b\n-|-\n", "---\n---\n")
+  for a in scraps {
+    for b in scraps {
+      saved = "{attach(own, entries)}{a}{b}Mine\n\n{a}"
+      expect reading(own_text(saved)) == reading(saved.replace(written, "<!-- -->\n"))
+    }
+  }
+}
