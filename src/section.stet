@@ -9,6 +9,7 @@ import ./syntax
 const start_marker = "<!-- linked-from:start -->"
 const heading = "## Linked from"
 const end_marker = "<!-- linked-from:end -->"
+const digits = ascii_set("0123456789")
 
 pub data Entry { title: Text, address: Text, sentence: Text }
 
@@ -159,6 +160,21 @@ fn find_all(source: Str) -> List<Span> {
   found
 }
 
+fn is_numbered(line: Str) -> Bool {
+  rest = line.trim_start_chars(digits)
+  rest.size < line.size and rest.first_bytes(2) is ". " | ") "
+}
+
+// Says whether `below` would read differently with only a blank line between it and `above`. It
+// could become front matter, part of a list's item, or more items with other numbers.
+fn needs_divider(above: Str, below: Str) -> Bool {
+  if above.is_empty() { return front_matter.parse(below).end > 0 }
+  typed = syntax.with_line_feeds(below)
+  first = typed.lines().first_where(line => not line.is_blank()) else return false
+  first[0] is ' ' | '\t'
+    or (is_numbered(first) and syntax.with_line_feeds(above).lines().any(is_numbered))
+}
+
 // Joins the text before a section to what the user has typed after it.
 fn rejoin(before: Str, after: Str, ending: Str) -> Text {
   // Each side is kept whole, but for one line ending beside the section, or an `after` that's
@@ -176,12 +192,10 @@ fn rejoin(before: Str, after: Str, ending: Str) -> Text {
 
   above = if before.ends_with("\n{ending}") { before.trim_suffix(ending) } else { before }
   below = after.trim_prefix(ending)
-  first_line = below.lines().first_where(line => not line.is_blank()) else return above
-  if above.is_empty() { return below }
-
-  // With nothing between them, indented code would become part of a list above it.
-  divider = if first_line[0] is ' ' | '\t' { "<!-- -->{ending}{ending}" } else { "" }
-  "{above}{ending}{divider}{below}"
+  if below.lines().all(line => line.is_blank()) { return above }
+  gap = if above.is_empty() { "" } else { ending }
+  divider = if needs_divider(above, below) { "<!-- -->{ending}{ending}" } else { "" }
+  "{above}{gap}{divider}{below}"
 }
 
 // Takes out the linked-from section. Notes that were merged may have several.
