@@ -284,3 +284,8 @@ test "whatever a run lists, the next one can take out again" (a: Jumble, b: Jumb
   files[0].text = ""
   expect applied(files)[1].text == ""
 }
+
+test "an entry quotes one sentence, and no markup" {
+  text = each("See [it.](R&D.md) Then more.", "[^1]: See [it](R&D.md).")
+  expect listed_for(text) == ["- [Diary](Diary.md): See it."]
+}
