@@ -289,3 +289,15 @@ test "an entry quotes one sentence, and no markup" {
   text = each("See [it.](R&D.md) Then more.", "[^1]: See [it](R&D.md).")
   expect listed_for(text) == ["- [Diary](Diary.md): See it."]
 }
+
+test "the same sentence is quoted, whichever of its words are the link" {
+  words = each("We saw Mars.", "Why is it red?", "She said \"go now!\"").words().list()
+  lead = each("", "First. ", "- [x] ", "> [!tip] ", "[^1]: ", "[^1]: first\n[^2]: ")
+  for start in 0..words.size {
+    for end in start + 1..=words.size {
+      link = "[{words[start..end].join(" ")}](R&D.md)"
+      text = "{lead}{words[..start].join(" ")} {link} {words[end..].join(" ")} Last."
+      expect listed_for(text) == ["- [Diary](Diary.md): {words.join(" ")}"]
+    }
+  }
+}
