@@ -350,7 +350,7 @@ fn Reader.read_line(edit self, take line: Line) {
 
   if not @read_opener(line) {
     // A paragraph's later lines may leave out their containers' markers.
-    if @open is :paragraph { return @extend(line) }
+    if @open is :paragraph and not syntax.starts_footnote(line.rest()) { return @extend(line) }
     if @open is not :rows { @open = :paragraph }
     @begin(if @open is :rows { :table_row } else { :paragraph }, line)
   }

@@ -45,7 +45,14 @@ fn lead_in(text: Str, start: Int) -> Text {
   if from == 0 { window } else { "…" + (window.cut_in(space).1 else window) }
 }
 
-fn lead_out(text: Str, end: Int) -> Text {
+fn lead_out(text: Str, start: Int, end: Int) -> Text {
+  // The link's own words may end the sentence.
+  (words, _) = unicode.split_suffix_where(text[start..end], is_closer)
+  if words.char_list().last() is some(c)
+      and sentence_end(text, start + words.size - c.utf8_size(), c) is some(stop) {
+    return text[end..stop]
+  }
+
   window = text[end..].first_bytes(max_bytes_each_side)
   for (offset, c) in unicode.char_indices(window) {
     if sentence_end(text, end + offset, c) is some(stop) { return text[end..stop] }
@@ -61,7 +68,7 @@ fn lead_out(text: Str, end: Int) -> Text {
 pub fn sentence(text: Str, start: Int, end: Int) -> Text {
   claim not result.is_empty()
 
-  whole = lead_in(text, start) + text[start..end] + lead_out(text, end)
+  whole = lead_in(text, start) + text[start..end] + lead_out(text, start, end)
   line = whole.trim_chars(edges).words().list().join(" ")
   if line.is_empty() { "…" } else { line }
 }

@@ -50,9 +50,10 @@ fn protect_math(text: [u8], edit found: Inline) {
   }
 }
 
-// A task's box or a callout's kind isn't part of the sentence after it.
+// A task's box, a callout's kind or a footnote's label isn't part of the sentence after it.
 fn hide_leading_marker(text: [u8], edit found: Inline) {
   end = syntax.after_label(text, 0) else return
+  if syntax.starts_footnote(text) { found.roles[end] = :hidden }
   is_marker = (end == 3 and text[1] is ' ' | 'x' | 'X') or text[1] == '!'
   if is_marker and found.roles[0] == :fixed {
     for edit role in found.roles[..end] { role = :hidden }

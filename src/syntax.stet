@@ -134,6 +134,12 @@ fn line_end(text: [u8], start: Int) -> Int? {
   if text.get(end) is none | some('\n') { end } else { none }
 }
 
+// Says whether the text begins with `[^label]:`.
+pub fn starts_footnote(text: [u8]) -> Bool {
+  label = text.strip_prefix("[^") else return false
+  label[label.skip(0, name_part)..].starts_with("]:")
+}
+
 // Reads `[label]: url "title"`. A footnote looks the same, but its text is prose.
 pub fn definition(text: [u8], start: Int) -> Definition? {
   colon = try after_label(text, start)
