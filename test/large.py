@@ -47,5 +47,25 @@ def check_awkward_notes(repeats):
         assert '"Mars" -> Mars.md' in link("awkward", "--dry-run"), piece
 
 
+def peak_memory(text):
+    folder = Path("single")
+    folder.mkdir(exist_ok=True)
+    (folder / "Large.md").write_text(text)
+    child = subprocess.Popen([os.environ["PROGRAM"], "single"], stdout=subprocess.DEVNULL)
+    _, status, usage = os.wait4(child.pid, 0)
+    assert status == 0, status
+    return usage.ru_maxrss
+
+
+def check_long_names(count):
+    """Words take about as much memory in a name as they do in a paragraph."""
+    words = " ".join(f"w{n}" for n in range(count))
+    limit = 5 * peak_memory(words)
+    for form in ["# @"]:
+        used = peak_memory(form.replace("@", words))
+        assert used < limit, (form, used, limit)
+
+
+check_long_names(20_000)
 check_many_notes(2_000)
 check_awkward_notes(200_000)
