@@ -61,7 +61,7 @@ def check_long_names(count):
     """Words take about as much memory in a name as they do in a paragraph."""
     words = " ".join(f"w{n}" for n in range(count))
     limit = 5 * peak_memory(words)
-    for form in ["# @"]:
+    for form in ["---\ntitle: @\n---", "---\naliases: [@]\n---", "@\n===", "# @"]:
         used = peak_memory(form.replace("@", words))
         assert used < limit, (form, used, limit)
 
