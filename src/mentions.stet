@@ -5,9 +5,12 @@ import ./words
 pub type Names {
   // For each name's key, the positions of the notes that have it.
   pub readonly owners: Map<Text, List<Int>> = Map(),
-  // Each key, cut after each of its tokens, so that a search can stop early.
-  prefixes: Set<Text> = Set(),
+  // The keys as a tree of tokens, so that a search can stop early. Its root is the first.
+  branches: List<Branch> = [Branch {}],
 }
+
+// `key` is that of the name that ends here, and `next` has the branch for each next token.
+data Branch { key: Text? = none, next: Map<Text, Int> = Map() }
 
 pub data Mention { start: Int, end: Int, key: Text }
 
@@ -21,24 +24,27 @@ pub fn Names.new(notes: [Note]) -> Names {
 }
 
 fn Names.add(edit self, name: Str, owner: Int) {
-  var key = ""
+  var at = 0
   for token in words.tokens(name) {
-    token.add_to(edit key)
-    @prefixes.add(key)
+    unused = @branches.size
+    at = @branches[at].next.get_or_insert(token.in_key(at == 0), unused)
+    if at == unused { @branches.push(Branch {}) }
   }
 
-  if not key.is_empty() { _ = @owners.get_or_insert(key, []).push_unique(owner) }
+  if at == 0 { return }
+  key = words.key(name)
+  @branches[at].key = key
+  _ = @owners.get_or_insert(key, []).push_unique(owner)
 }
 
 fn Names.find_overlapping(self, text: Str) -> List<Mention> {
   tokens = words.tokens(text)
-  var found = List<Mention>(), key = ""
+  var found = List<Mention>()
   for index, first in tokens {
-    key.clear()
+    var at = 0
     for last in tokens[index..] {
-      last.add_to(edit key)
-      if not @prefixes.has(key) { break }
-      if @owners.has(key) {
+      at = @branches[at].next.get(last.in_key(at == 0)) else break
+      if @branches[at].key is some(key) {
         found.push(Mention { start: first.start, end: last.end, key })
       }
     }

@@ -84,16 +84,15 @@ pub fn tokens(text: Str) -> List<Token> {
   found
 }
 
-// Adds the token to the key of the phrase before it.
-pub fn Token.add_to(self, edit phrase: Text) {
-  if @follows_space and not phrase.is_empty() { phrase.push(' ') }
-  phrase.add(@key)
+// Returns what the token adds to a phrase's key.
+pub fn Token.in_key(self, is_first: Bool) -> Text {
+  if @follows_space and not is_first { " {@key}" } else { @key }
 }
 
 // Two names with the same key are the same name.
 pub fn key(name: Str) -> Text {
   var phrase = ""
-  for token in tokens(name) { token.add_to(edit phrase) }
+  for token in tokens(name) { phrase.add(token.in_key(phrase.is_empty())) }
   phrase
 }
 
