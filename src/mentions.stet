@@ -57,6 +57,9 @@ spec fn overlap(a: Mention, b: Mention) -> Bool { max(a.start, b.start) < min(a.
 
 // Returns the mentions in order. Where two overlap, the longer name wins, or else the earlier one.
 pub fn Names.find(self, text: Str) -> List<Mention> {
+  // Each mention is one that the search found, with that place and key.
+  claim every mention in result { @find_overlapping(text).has(mention) }
+
   // No two mentions share a byte.
   claim every i, mention in result {
     every j in 0..i {
