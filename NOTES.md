@@ -6,6 +6,12 @@ SPEC.md is a brief, so these were decided without the owner.
   exactly an entry's form, `- [Venus](Venus.md): plain words`, can't be told from the entry for a
   link that has since been removed, and is dropped like one. That falls short of rule 7. A checksum
   in each entry would close the gap, but would change the format of every section.
+- **Should links in front matter count?** Today `related: "[[Mars]]"` isn't listed under Mars, since
+  it isn't the note's visible text and has no sentence. Obsidian would count it.
+- **Which other dialects should be left alone?** Today `\( math \)`, `%% comments %%` and template
+  tags such as `{{< ref "Mars" >}}` are prose, as in CommonMark, so a name in them gets linked. A
+  footnote's indented paragraphs are code, so links in them aren't listed. Each could be added, but
+  would be misread in notes that don't use that dialect.
 - **What is a note, and what is a link?** A note is a Markdown file. New links are standard
   Markdown, `[words](path.md)`, which every viewer shows as the same words. Wiki links are read,
   but never written.
@@ -33,24 +39,34 @@ SPEC.md is a brief, so these were decided without the owner.
 - Nothing is linked in front matter, headings, HTML blocks, math, tags, bare addresses or any
   square brackets. Nor is a mention that markup runs through, or one that a bracket would disturb,
   as after `!`. The section's next mention is linked instead.
+- A bare address is a word with `://` or `www.` in it.
+- Nothing is linked in `<a>`, `<code>`, `<pre>` and the like, even across blank lines. If such a tag
+  is never closed, that holds to the end of its paragraph, or for `<pre>` to the end of the note.
+- Display math ends at a line that starts or ends with `$$`, or at a backtick fence.
+- In front matter, a `#` after a key starts a comment only if a space follows it. Keys in TOML
+  tables don't count, except for `tags` under `[taxonomies]`.
+- A link never cuts an emoji or parts a letter from its accent. Soft hyphens are ignored, and a
+  reference such as `&amp;` counts as its character, though words that contain one aren't linked.
 - A word joined to another by `-`, `.`, `/` or an apostrophe isn't a mention, but `Mars's` is.
 - A longer name keeps its words even where it isn't linked, as in a tie or a second mention.
 - A note never links to itself, and means itself by a name that it shares with others.
 - Links are never removed, even if a namesake appears later or a name becomes common.
 - A wiki link is looked for beside its note, then at the folder's top, then by file name anywhere,
   then by title or alias. If that finds several notes, it counts for none.
-- Links in front matter, HTML blocks and `<a>` tags aren't counted as links.
+- `<a href>` counts as a link. Markdown links in an HTML block don't.
 - A section lists notes in order of path, each with the sentence of its first link, as plain text.
-  A sentence is cut with "…" 200 bytes from the link. A note that nothing links to has no section.
+  A sentence is cut with "…" 200 bytes from the link, and is just "…" if there are no words.
+  A note that nothing links to has no section.
 - A note that gets a section also gets a final line ending. The section uses the note's own kind.
-- If indented text was typed below a section, `<!-- -->` takes the section's place, so that the
-  text doesn't join a list above it.
+- If text that was typed below a section would join a list above it as indented text or numbered
+  items, or would become front matter, `<!-- -->` takes the section's place.
+- A section may be evenly indented. One that's quoted or in code is the user's own text.
 - A note that can't be read as UTF-8, a section that has lost a marker, or a line of the user's
-  inside a section stops the run before anything is changed.
+  inside a section stops the run before anything is changed. A start marker directly below a line
+  of HTML, with no blank line, counts as lost.
 - A line in a section is the user's unless it's blank, the heading, or an entry: a bullet, a Markdown
   link to a note's relative path, and perhaps a colon and a sentence. A second entry for an address
-  is the user's too. So is one with unescaped markup or no sentence, unless its note links here. So
-  the entry for a link that had no words around it has to be deleted by hand once that link is gone.
+  is the user's too. So is one with unescaped markup or no sentence, unless its note links here.
 - A note that ends inside an unclosed code block or comment gets no section, and is reported.
 - A note that can't be saved, or was edited during the run, is left as it is and reported. The
   other notes' sections then count only the links that it really has.
