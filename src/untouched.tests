@@ -180,3 +180,8 @@ test "the kind of line ending makes no difference to what's linked" (seed: u32) 
     }
   }
 }
+
+test "a mail address or an upper-case one is left alone" {
+  text = each("mailto:a@example.org?subject=Mars", "WWW.example.org/?q=Mars")
+  expect linked(text) == text
+}
