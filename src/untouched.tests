@@ -185,3 +185,14 @@ test "a mail address or an upper-case one is left alone" {
   text = each("mailto:a@example.org?subject=Mars", "WWW.example.org/?q=Mars")
   expect linked(text) == text
 }
+
+test "a bare address is left alone in any case, whatever is joined to it" (seed: u32) {
+  var rng = random.new(seed)
+  for sign in ["ftp://", "www.", "mailto:"] {
+    spelled = sign.bytes.map(byte => if rng.below(2) == 0 { byte } else { byte.upper_ascii() })
+    for lead in ["", "(", "Mars,", "(*", "a**", "\"_"] {
+      word = "{lead}{spelled.utf8_lossy()}example.org?q=Mars"
+      expect linked("So {word} then Mars.") == "So {word} then [Mars](Mars.md)."
+    }
+  }
+}
