@@ -39,7 +39,7 @@ SPEC.md is a brief, so these were decided without the owner.
 - Nothing is linked in front matter, headings, HTML blocks, math, tags, bare addresses or any
   square brackets. Nor is a mention that markup runs through, or one that a bracket would disturb,
   as after `!`. The section's next mention is linked instead.
-- A bare address is a word with `://` or `www.` in it.
+- A bare address is a word with `://`, `www.` or `mailto:` in it, in any case.
 - Nothing is linked in `<a>`, `<code>`, `<pre>` and the like, even across blank lines. If such a tag
   is never closed, that holds to the end of its paragraph, or for `<pre>` to the end of the note.
 - Display math ends at a line that starts or ends with `$$`, or at a backtick fence.

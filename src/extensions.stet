@@ -1,7 +1,7 @@
 // Finds what plain Markdown calls prose but a link would break: tags, bare addresses, math and
 // character references.
 import unicode
-import ./inline { Inline }
+import ./inline { Inline, Role }
 import ./syntax { space }
 
 fn is_tag_part(c: Char) -> Bool {
@@ -15,13 +15,26 @@ fn tag_at(text: Str, at: Int) -> Str? {
   if name.bytes.all(byte => byte.is_digit()) { none } else { name }
 }
 
+// Says whether a sign of an address starts at `at`, outside code and links. Its first or last byte
+// may be fixed just for being beside an emphasis mark.
+fn is_address_sign(text: [u8], roles: [Role], at: Int) -> Bool {
+  sign: Str = match text[at] {
+    ':' => "://"
+    'w' | 'W' => "www."
+    'm' | 'M' => "mailto:"
+    else => return false
+  }
+
+  text[at..].first_items(sign.size).equals_no_case_ascii(sign)
+    and roles[at..at + sign.size].has(:prose)
+}
+
 fn protect_addresses(text: [u8], edit found: Inline) {
   var start = 0
   while start < text.size {
     end = start + text[start..].find_in_or_end(space)
     for at in start..end {
-      rest = text[at..end]
-      if found.roles[at] == :prose and (rest.starts_with("://") or rest.starts_with("www.")) {
+      if is_address_sign(text, found.roles, at) {
         found.fix(start, end)
         break
       }
