@@ -106,6 +106,18 @@ test "so does a damaged section" with scenarios {
   })
 }
 
+test "so does a start marker directly below HTML, and the message says how to mend it"
+    with scenarios {
+  with_notes(() => {
+    damaged = mars_with_section.replace("red.\n\n", "red.\n\n<img src=\"m.png\">\n")
+    write_file("notes/space/Mars.md", damaged)
+    message = "space/Mars.md:4: put a blank line above this marker"
+    expect run_command("notes") == CommandResult { exit_code: 1, stderr: "linknotes: {message}\n" }
+    expect read_file("notes/space/Mars.md") == damaged
+    expect read_file("notes/Diary.md") == diary
+  })
+}
+
 test "a wrong command line" with scenarios {
   with_notes(() => {
     expect run_command("").exit_code == 2
