@@ -210,3 +210,25 @@ test "what's typed below a section reads as it would have with a comment in the 
     }
   }
 }
+
+test "with HTML typed above a marker, mending the line that's named mends the section" {
+  html = each("<img src=x>", "<div>", "</details>", "<p>a</p>\nb", "<a name=x>", "<p><tt>a</tt>")
+  for ending in ["\n", " \n", "\r\n", "\r"] {
+    for indent in ["", "  "] {
+      for body in [written, written.replace("\n\n", "\n")] {
+        lines = body.lines().map(line => indent + line)
+        typed = html.lines().map(line => Text(line))
+        expect line_at_fault((typed + lines).join(ending)) == typed.size + 1
+        expect line_at_fault((typed + [""] + lines).join(ending)) is none
+
+        last = lines.size - 1
+        expect line_at_fault((lines[..last] + typed + lines[last..]).join(ending)) == last + 1
+      }
+    }
+  }
+}
+
+fn line_at_fault(text: Str) -> Int? {
+  _ = detach(text) catch found { return found.line }
+  none
+}
