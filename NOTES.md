@@ -62,8 +62,8 @@ SPEC.md is a brief, so these were decided without the owner.
   items, or would become front matter, `<!-- -->` takes the section's place.
 - A section may be evenly indented. One that's quoted or in code is the user's own text.
 - A note that can't be read as UTF-8, a section that has lost a marker, or a line of the user's
-  inside a section stops the run before anything is changed. A start marker directly below a
-  line of HTML, with no blank line, counts as lost.
+  inside a section stops the run before anything is changed. So does a start marker directly below
+  a line of HTML that only a blank line would end, and the message gives that marker's line.
 - A line in a section is the user's unless it's blank, the heading, or an entry: a bullet, a
   Markdown link to a note's relative path, and perhaps a colon and a sentence. A second entry for an
   address is the user's too. So is one with unescaped markup or no sentence, unless its note links

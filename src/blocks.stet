@@ -200,6 +200,11 @@ fn opening_html(rest: [u8], is_in_paragraph: Bool) -> Open? {
   if block_tags.has(name) or (is_lone_tag and not is_in_paragraph) { :html(none) } else { none }
 }
 
+// Says whether an HTML block goes on to the next blank line, as a comment or a `<pre>` doesn't.
+pub fn ends_at_blank_line(html: [u8]) -> Bool {
+  opening_html(html.cut('\n').0, is_in_paragraph: false) is some(:html(none))
+}
+
 type Reader {
   blocks: List<Block> = [],
   unquoted: List<u8>,

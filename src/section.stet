@@ -1,14 +1,13 @@
 // Writes a note's linked-from section, and takes it out again to leave the note's own text.
 import ./addresses
-import ./blocks { Block }
+import ./blocks
 import ./excerpt
 import ./front_matter
+import ./markers { Marker, end_marker, start_marker }
 import ./note
 import ./syntax
 
-const start_marker = "<!-- linked-from:start -->"
 const heading = "## Linked from"
-const end_marker = "<!-- linked-from:end -->"
 const digits = ascii_set("0123456789")
 
 pub data Entry { title: Text, address: Text, sentence: Text }
@@ -17,6 +16,7 @@ pub data Entry { title: Text, address: Text, sentence: Text }
 pub table Fault | message: Str {
   no_start      | "a linked-from section ends here, but its start marker is missing"
   no_end        | "a linked-from section starts here, but its end marker is missing"
+  below_html    | "put a blank line above this marker"
   foreign_line  | "this line would be lost: move it out of the linked-from section"
 }
 
@@ -101,19 +101,6 @@ pub fn damage(text: Str, at: Int, fault: Fault) -> Damage {
   Damage { line: note.line_number(text, at), fault }
 }
 
-// Returns what comes before a block on its first line.
-fn margin(text: Str, block: Block) -> Str {
-  before = text[..block.start]
-  before.cut_last('\n').1 else before.trim_prefix("\u{feff}")
-}
-
-// A marker in a code block or a quote, or after a bullet, is just the user's text.
-fn is_marker(text: Str, block: Block, marker: Str) -> Bool {
-  block.kind == :html
-    and text[block.start..block.end].trim_end() == marker
-    and margin(text, block).is_blank()
-}
-
 // Fails if the user has written one of the lines in `start..end`, which is between two markers.
 // `indent` is the first marker's.
 fn check_lines(text: Str, start: Int, end: Int, indent: Str) -> List<Doubt> {
@@ -141,17 +128,19 @@ fn check_lines(text: Str, start: Int, end: Int, indent: Str) -> List<Doubt> {
 
 fn find_all(source: Str) -> List<Span> {
   text = syntax.with_line_feeds(source)
-  var found = List<Span>(), open: Block? = none
-  for block in blocks.layout(text, front_matter.parse(text).end).blocks {
-    if is_marker(text, block, start_marker) {
+  layout = blocks.layout(text, front_matter.parse(text).end)
+  var found = List<Span>(), open: Marker? = none
+  for marker in markers.find(text, layout.blocks) {
+    if marker.is_start {
+      if marker.is_below_html { fail damage(text, marker.start, :below_html) }
       if open is not none { break }
-      open = block
-    } else if is_marker(text, block, end_marker) {
-      first = open.take() else fail damage(text, block.start, :no_start)
-      indent = margin(text, first)
-      doubts = check_lines(text, first.end, block.start, indent)
-      last_line = text[block.start..].cut('\n').0
-      end = min(block.start + last_line.size + 1, text.size)
+      open = marker
+    } else if open is not none or not marker.is_below_html {
+      first = open.take() else fail damage(text, marker.start, :no_start)
+      indent = markers.margin(text, first.start)
+      doubts = check_lines(text, first.end, marker.start, indent)
+      last_line = text[marker.start..].cut('\n').0
+      end = min(marker.start + last_line.size + 1, text.size)
       found.push(Span { start: first.start - indent.size, end, doubts })
     }
   }

@@ -50,6 +50,12 @@ test "a section that's quoted or in code is the note's own" {
   expect own_text(text) == text
 }
 
+test "so is one in HTML code" {
+  (opener, closer) = each(("<pre>", "</pre>"), ("<pre>", ""), ("<div><code>", "</code></div>"))
+  text = "{opener}\n{written.replace("\n\n", "\n")}{closer}"
+  expect own_text(text) == text
+}
+
 test "a formatted section is still recognized" {
   expect own_text(written.replace("\n- ", "\n*   ").replace("\n", "\n\n")) == ""
 }
