@@ -1,4 +1,5 @@
 // Whole runs on notes that have marks from other dialects than plain Markdown.
+import random
 import ./plan { File }
 
 const others: List<File> = [
@@ -44,4 +45,95 @@ test "template code is left alone, and the text between two tags is prose" {
     `We saw {% if late %} Mars {% endif %} rise.`,
   ]
   expect_one_link(paragraphs.join("\n\n") + "\n")
+}
+
+const hiding_marks: List<(Text, Text)> = [(`{{`, `}}`), (`{%`, `%}`), ("<%", "%>")]
+
+// None of these makes code, where a closer wouldn't count.
+const scraps: List<Text> = [
+  " Mars ",
+  " Venus ",
+  " #space ",
+  "\n",
+  "\n",
+  "\n\n",
+  "\r\n",
+  "\r",
+  "> ",
+  "- ",
+  "# ",
+  "\n===\n",
+  "\n\n[r]: Venus.md\n",
+  "<a href=Venus.md>",
+  "\n<div>",
+  "a|b\n-|-\n",
+]
+  + `[[Venus]] [it](Venus.md) é. [ * <code> www. {{ }} {% %} <% %> %% \( \)`.words()
+    .map(word => Text(word))
+
+fn jumble(edit rng: random.Rng) -> Text {
+  List.filled_by(rng.below(12), _ => scraps[rng.below(scraps.size)]).join("")
+}
+
+// In these, @ stands for what's hidden.
+const settings: List<Text> = [
+  "We saw @ Mars and Mercury rise. See [r].\n\nMars again.",
+  "> - We *saw Mars @ rise*. Then Venus.",
+  "@\n\n# Diary\nMars",
+  "See [it @ rise](Mars.md) now.",
+  "So @ Mars @ rose.",
+]
+
+test "whatever is hidden, a run goes as it does with an empty HTML comment" (seed: u32) {
+  var rng = random.new(seed)
+  for (opener, closer) in hiding_marks {
+    hidden = "{opener} {jumble(edit rng).replace(closer, "x")} {closer}"
+    setting = settings[rng.below(settings.size)]
+    plain = outcome(setting.replace("@", "<!-- -->"))
+    expect outcome(setting.replace("@", hidden))
+      == Outcome { ..plain, text: plain.text.replace("<!-- -->", hidden) }
+  }
+}
+
+test "what's hidden isn't copied from a title, a link's words, a table or HTML" {
+  setting = each(
+    "# Diary @\nMars",
+    "# @\nMars",
+    "[[Mars|it @]]",
+    "a|b\n-|-\n@|Mars",
+    "<p>@ <a href=Mars.md>it @</a></p>",
+  )
+  for (opener, closer) in hiding_marks {
+    expect outcome(setting.replace("@", "{opener} secret {closer}")).entries
+      == outcome(setting.replace("@", "")).entries
+  }
+}
+
+test "a mark in code, math, an HTML comment or front matter opens and closes nothing" {
+  shelter = each(
+    "`@`",
+    "```\n@\n```",
+    "    @",
+    "So <code>@</code>",
+    "<pre>\n\n@\n</pre>",
+    "$a @ b$",
+    "$$\n@\n$$",
+    "So <!-- @ -->",
+    "<!--\n\n@ -->",
+  )
+  for (opener, closer) in hiding_marks {
+    (no_opener, no_closer) = (shelter.replace("@", opener), shelter.replace("@", closer))
+    expect_one_link("{no_opener}\n\nWe saw Mars rise.\n\n{closer}")
+    expect_one_link("{opener}\n\nWe saw Mars rise.\n\n{no_closer}")
+    expect_one_link("{opener}\n\n{no_closer}\n\nMARS {closer}\n\nWe saw Mars rise.")
+    expect_one_link("---\na: {opener}\n---\nWe saw Mars rise.\n\n{closer}")
+  }
+}
+
+test "dollar signs in code or in addresses don't make math of what's hidden between them" {
+  dollar = each("`$a`", "[a](b?$c)", "<code>$a</code>", "<!--$a-->")
+  for (opener, closer) in hiding_marks {
+    text = "So {dollar}. We saw [[Mars]] {opener} secret {closer} rise. So {dollar}."
+    expect outcome(text) == Outcome { text, entries: ["- [A](A.md): We saw Mars rise."] }
+  }
 }
