@@ -137,3 +137,27 @@ test "dollar signs in code or in addresses don't make math of what's hidden betw
     expect outcome(text) == Outcome { text, entries: ["- [A](A.md): We saw Mars rise."] }
   }
 }
+
+test "a closer in a link or an address doesn't make prose of the rest of it" {
+  kept = each(
+    "[a @ MARS](b)",
+    "[a](b@?q=MARS)",
+    "https://example.org/@?q=MARS",
+    "<a href=b>@ MARS</a>",
+    "[r]: b@?q=MARS",
+  )
+  for (opener, closer) in hiding_marks {
+    expect_one_link("So {opener}\n\n{kept.replace("@", closer)}\n\nWe saw Mars rise.")
+  }
+}
+
+test "code is left alone where what's hidden joins two blocks" {
+  for (opener, closer) in hiding_marks {
+    kept = each("So ` @ `MARS`", "- So @\n\n    MARS").replace("@", "{opener}\n\n{closer}")
+    expect_one_link("{kept}\n\nWe saw Mars rise.")
+  }
+}
+
+test "a link whose address is a template tag is still a link" {
+  expect_one_link(`We saw Mars [pass VENUS]({{< ref "VENUS" >}}).`, "We saw Mars pass VENUS.")
+}

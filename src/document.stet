@@ -3,7 +3,7 @@ import ./blocks { Block, Kind }
 import ./elements
 import ./extensions
 import ./inline { Inline, Link, Role }
-import ./syntax { Tag }
+import ./pairs { Mask }
 
 // A paragraph, a heading, a table's row, or HTML that has links.
 pub data Passage {
@@ -34,20 +34,6 @@ pub fn origins(roles: [Role], block: Block) -> List<Int> {
   found
 }
 
-// Returns the link definitions, and moves each paragraph's start past those that begin it.
-fn take_definitions(text: [u8], edit found: List<Block>) -> Map<Text, Text> {
-  var definitions = Map<Text, Text>()
-  for edit block in found {
-    if block.kind != :paragraph { continue }
-    while syntax.definition(text[..block.end], block.start) is some(definition) {
-      _ = definitions.get_or_insert(definition.label, definition.url)
-      block.start = text[..block.end].skip(definition.end, syntax.space)
-    }
-  }
-
-  definitions
-}
-
 fn allows_new_links(kind: Kind, text: Str) -> Bool {
   match kind {
     :paragraph => true
@@ -59,11 +45,7 @@ fn allows_new_links(kind: Kind, text: Str) -> Bool {
 
 // `scans` has what was found in each block of the layout.
 fn protect_elements(layout: blocks.Layout, edit scans: List<Inline>) {
-  var tags = List<Tag>()
-  for index, block in layout.blocks {
-    for tag in scans[index].html_tags { tags.push(Tag { ..tag, end: block.start + tag.end }) }
-  }
-
+  tags = inline.html_tags(layout.blocks, scans)
   var done = 0
   for (opened, end) in elements.verbatim_ranges(tags, layout.blocks) {
     if end <= done { continue }
@@ -77,9 +59,24 @@ fn protect_elements(layout: blocks.Layout, edit scans: List<Inline>) {
   }
 }
 
-fn Document.add(edit self, block: Block, text: Str, take found: Inline) {
+// Such a paragraph is no passage, as an HTML comment isn't, so a heading below can open the note.
+fn is_all_hidden(text: [u8], limits: [Role]) -> Bool {
+  for at, limit in limits {
+    if limit != :hidden and not text[at].is_space() { return false }
+  }
+
+  not text.is_empty()
+}
+
+fn Document.add(edit self, block: Block, text: Str, take found: Inline, mask: Mask?) {
   @tags.append(extensions.protect(text, edit found))
   if not allows_new_links(block.kind, text) { found.fix(0, text.size) }
+  if mask is some(Mask { limits, .. }) {
+    own = limits[block.start..block.end]
+    if block.kind == :paragraph and is_all_hidden(text, own) { return }
+    found.limit(own)
+  }
+
   for at, role in found.roles { @roles[block.start + at] = role }
 
   places = origins(@roles, block)
@@ -102,21 +99,19 @@ fn Document.add(edit self, block: Block, text: Str, take found: Inline) {
 
 // Reads the text from `start`, which is just after any front matter.
 pub fn parse(text: Str, start: Int) -> Document {
-  var layout = blocks.layout(text, start)
-  definitions = take_definitions(layout.unquoted, edit layout.blocks)
-  var scans = layout.blocks.map(block => {
-    source = layout.unquoted[block.start..block.end]
-    if block.kind == :html { inline.scan_html(source) } else { inline.scan(source, definitions) }
-  })
-
+  mask = pairs.mask(text, start)
+  var layout = blocks.layout(mask?.text else text, start)
+  var scans = inline.scan_blocks(edit layout)
   protect_elements(layout, edit scans)
-  var document = Document { roles: List.filled(text.size, Role.hidden), unclosed: layout.unclosed }
+
+  unclosed = if mask is some(masked) { masked.unclosed } else { layout.unclosed }
+  var document = Document { roles: List.filled(text.size, Role.hidden), unclosed }
   for index, found in take scans {
     block = layout.blocks[index]
     if block.kind == :html and found.links.is_empty() { continue }
     source =
       layout.unquoted[block.start..block.end].utf8() else panic("a block is whole characters")
-    document.add(block, source, found)
+    document.add(block, source, found, mask)
   }
 
   document

@@ -27,6 +27,11 @@ pub fn code_ranges(tags: [Tag]) -> List<(Int, Int)> {
   pair_up(tags.filter(tag => tag.name != "a")).0
 }
 
+// The same, for links.
+pub fn link_ranges(tags: [Tag]) -> List<(Int, Int)> {
+  pair_up(tags.filter(tag => tag.name == "a")).0
+}
+
 // Returns the ranges that all those elements cover, in order of their starts. They may overlap.
 // `tags` are all those in `blocks`.
 pub fn verbatim_ranges(tags: [Tag], blocks: [Block]) -> List<(Int, Int)> {

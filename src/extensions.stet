@@ -29,7 +29,7 @@ fn is_address_sign(text: [u8], roles: [Role], at: Int) -> Bool {
     and roles[at..at + sign.size].has(:prose)
 }
 
-fn protect_addresses(text: [u8], edit found: Inline) {
+pub fn protect_addresses(text: [u8], edit found: Inline) {
   var start = 0
   while start < text.size {
     end = start + text[start..].find_in_or_end(space)
@@ -45,8 +45,8 @@ fn protect_addresses(text: [u8], edit found: Inline) {
 }
 
 // Math is `$$x$$`, or `$x$` with no space just inside, so that "$5 or $6" is still prose.
-fn protect_math(text: [u8], edit found: Inline) {
-  var opener: Int? = none, is_display = false, at = 0
+pub fn math_ranges(text: [u8]) -> List<(Int, Int)> {
+  var ranges = List<(Int, Int)>(), opener: Int? = none, is_display = false, at = 0
   while text[at..].find('$') is some(offset) {
     start = at + offset
     is_double = text.get(start + 1) == '$'
@@ -54,13 +54,15 @@ fn protect_math(text: [u8], edit found: Inline) {
     if text.get(start - 1) == '\\' { continue }
     if opener is some(from)
         and (if is_display { is_double } else { not space.has(text[start - 1]) }) {
-      found.fix(from, at)
+      ranges.push((from, at))
       (opener, is_display) = (none, false)
     } else if not is_display
         and (is_double or (text.get(at) is some(next) and not space.has(next))) {
       (opener, is_display) = (start, is_double)
     }
   }
+
+  ranges
 }
 
 // A task's box, a callout's kind or a footnote's label isn't part of the sentence after it.
@@ -76,7 +78,7 @@ fn hide_leading_marker(text: [u8], edit found: Inline) {
 // Protects them all, and returns the tags.
 pub fn protect(text: Str, edit found: Inline) -> List<Text> {
   protect_addresses(text, edit found)
-  protect_math(text, edit found)
+  for (start, end) in math_ranges(text) { found.fix(start, end) }
   hide_leading_marker(text, edit found)
 
   var tags = List<Text>()

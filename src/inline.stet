@@ -1,5 +1,5 @@
 // Reads the inside of one block: finds its links, and says what each byte is to a reader.
-import ./blocks { run_size }
+import ./blocks { Block, Layout, run_size }
 import ./emphasis { Run }
 import ./syntax { Tag }
 
@@ -12,8 +12,13 @@ pub type Role =
 pub type Destination = url(Text) | wiki(Text)
 pub data Link { start: Int, end: Int, destination: Destination }
 
-// `roles` has an item for each byte of the block.
-pub data Inline { roles: List<Role>, links: List<Link>, html_tags: List<Tag> }
+// `roles` has an item for each byte of the block. `literals` are its code spans and HTML comments.
+pub data Inline {
+  roles: List<Role>,
+  links: List<Link>,
+  html_tags: List<Tag>,
+  literals: List<(Int, Int)>,
+}
 
 // A `[` or a `![` that's waiting to be closed.
 data Opener { start: Int, size: Int }
@@ -23,6 +28,7 @@ type Scanner {
   roles: List<Role>,
   links: List<Link> = [],
   html_tags: List<Tag> = [],
+  literals: List<(Int, Int)> = [],
   // In a script or the like, an `<a>` is only text.
   is_in_raw_text: Bool = false,
   brackets: List<Opener> = [],
@@ -61,6 +67,7 @@ fn Scanner.read_code(edit self, start: Int) -> Int {
     if at - closer == size {
       _ = @mark(start, at, :hidden)
       _ = @mark(start + size, closer, :fixed)
+      @literals.push((start, at))
       return at
     }
   }
@@ -71,6 +78,7 @@ fn Scanner.read_code(edit self, start: Int) -> Int {
 fn Scanner.read_angle(edit self, start: Int) -> Int {
   if syntax.comment_closer(@text[start..]) is some(closer)
       and @find(start + 2, closer) is some(at) {
+    @literals.push((start, at + closer.size))
     return @mark(start, at + closer.size, :hidden)
   }
 
@@ -184,18 +192,29 @@ pub fn Inline.fix(edit self, start: Int, end: Int) {
   }
 }
 
+// Hides or fixes each byte whose limit says so.
+pub fn Inline.limit(edit self, limits: [Role]) {
+  for at, limit in limits {
+    if limit == :hidden or @roles[at] == :prose { @roles[at] = limit }
+  }
+}
+
+fn Scanner.finish(take self) -> Inline {
+  Inline { roles: @roles, links: @links, html_tags: @html_tags, literals: @literals }
+}
+
 // `definitions` has the address for each label's key.
-pub fn scan(text: [u8], definitions: Map<Text, Text>) -> Inline {
+fn scan(text: [u8], definitions: Map<Text, Text>) -> Inline {
   var scanner = Scanner { text, roles: List.filled(text.size, Role.prose) }, at = 0
   while at < text.size { at = scanner.read_next(at, definitions) }
 
   pairing = emphasis.pair(text, scanner.runs)
   for run in pairing.paired { _ = scanner.mark(run.start, run.end, :hidden) }
 
-  var found = Inline { roles: scanner.roles, links: scanner.links, html_tags: scanner.html_tags }
-  var done = 0
+  guarded = scanner.guarded.sorted()
+  var found = scanner.finish(), done = 0
   for position in pairing.bound { found.fix(position, position + 1) }
-  for (start, end) in scanner.guarded.sorted() {
+  for (start, end) in guarded {
     if end > done { found.fix(max(start, done), end) }
     done = max(done, end)
   }
@@ -207,5 +226,38 @@ pub fn scan(text: [u8], definitions: Map<Text, Text>) -> Inline {
 pub fn scan_html(text: [u8]) -> Inline {
   var scanner = Scanner { text, roles: List.filled(text.size, Role.fixed) }, at = 0
   while text[at..].find('<') is some(offset) { at = scanner.read_angle(at + offset) }
-  Inline { roles: scanner.roles, links: scanner.links, html_tags: scanner.html_tags }
+  scanner.finish()
+}
+
+// Returns the link definitions, and moves each paragraph's start past those that begin it.
+fn take_definitions(text: [u8], edit found: List<Block>) -> Map<Text, Text> {
+  var definitions = Map<Text, Text>()
+  for edit block in found {
+    if block.kind != :paragraph { continue }
+    while syntax.definition(text[..block.end], block.start) is some(definition) {
+      _ = definitions.get_or_insert(definition.label, definition.url)
+      block.start = text[..block.end].skip(definition.end, syntax.space)
+    }
+  }
+
+  definitions
+}
+
+// Reads each block, once its link definitions have been taken out of it.
+pub fn scan_blocks(edit layout: Layout) -> List<Inline> {
+  definitions = take_definitions(layout.unquoted, edit layout.blocks)
+  layout.blocks.map(block => {
+    source = layout.unquoted[block.start..block.end]
+    if block.kind == :html { scan_html(source) } else { scan(source, definitions) }
+  })
+}
+
+// Returns the tags in all the blocks, with their positions in the whole text.
+pub fn html_tags(found: [Block], scans: [Inline]) -> List<Tag> {
+  var tags = List<Tag>()
+  for index, block in found {
+    for tag in scans[index].html_tags { tags.push(Tag { ..tag, end: block.start + tag.end }) }
+  }
+
+  tags
 }

@@ -1,0 +1,59 @@
+// A first reading of a note, as plain Markdown, which says where another dialect's marks can count.
+import ./blocks { Block }
+import ./elements
+import ./extensions
+import ./inline
+
+pub type Ground =
+  | open
+  | kept     // A link, an address or markup. A mark in it counts, but doesn't make the rest prose.
+  | literal  // Code, `$` math, an HTML comment or front matter. A mark in it means nothing.
+
+// `ground` has an item for each byte of the text.
+pub data Survey { ground: List<Ground>, unclosed: Int? }
+
+// The ranges may overlap.
+fn cover(edit ground: [Ground], ranges: [(Int, Int)], kind: Ground) {
+  var done = 0
+  for (start, end) in ranges.sorted() {
+    for at in max(start, done)..end { ground[at] = kind }
+    done = max(done, end)
+  }
+}
+
+// A `$` in code or in a link's address isn't math's, so it mustn't cancel a mark.
+fn cover_math(edit ground: [Ground], text: [u8], roles: [inline.Role]) {
+  shown = List.filled_by(text.size, at => {
+    is_aside = text[at] == '$' and (ground[at] == :literal or roles[at] == :hidden)
+    if is_aside { u8('x') } else { text[at] }
+  })
+
+  cover(edit ground, extensions.math_ranges(shown), :literal)
+}
+
+// Reads the text from `start`, which is just after any front matter.
+pub fn Survey.new(text: Str, start: Int) -> Survey {
+  var layout = blocks.layout(text, start), ground = List.filled(text.size, Ground.literal)
+  cover(edit ground, layout.blocks.map(block => (block.start, block.end)), :kept)
+
+  var scans = inline.scan_blocks(edit layout)
+  for index, block in layout.blocks {
+    extensions.protect_addresses(layout.unquoted[block.start..block.end], edit scans[index])
+    for at, role in scans[index].roles {
+      is_open = if block.kind == :html { role == :fixed } else { role == :prose }
+      if is_open { ground[block.start + at] = :open }
+    }
+  }
+
+  tags = inline.html_tags(layout.blocks, scans)
+  cover(edit ground, elements.link_ranges(tags), :kept)
+  cover(edit ground, elements.code_ranges(tags), :literal)
+  for index, block in layout.blocks {
+    edit own = ground[block.start..block.end]
+    cover(edit own, scans[index].literals, :literal)
+    cover_math(edit own, layout.unquoted[block.start..block.end], scans[index].roles)
+  }
+
+  if layout.unclosed is some(at) { cover(edit ground, [(at, text.size)], :literal) }
+  Survey { ground, unclosed: layout.unclosed }
+}
