@@ -161,3 +161,9 @@ test "code is left alone where what's hidden joins two blocks" {
 test "a link whose address is a template tag is still a link" {
   expect_one_link(`We saw Mars [pass VENUS]({{< ref "VENUS" >}}).`, "We saw Mars pass VENUS.")
 }
+
+test "a hidden comment isn't linked or quoted, and its links and tags don't count" {
+  text = each("Hi %% secret Mars plan %% there.\n", "We saw Mercury. %% #space %%\n")
+  expect outcome(text) == Outcome { text }
+  expect_one_link("%%\nsecret\n\nMARS plan\n%%\n\nWe saw Mars %% ask about [[Venus]] %% rise.\n")
+}
