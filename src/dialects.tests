@@ -47,7 +47,7 @@ test "template code is left alone, and the text between two tags is prose" {
   expect_one_link(paragraphs.join("\n\n") + "\n")
 }
 
-const hiding_marks: List<(Text, Text)> = [(`{{`, `}}`), (`{%`, `%}`), ("<%", "%>")]
+const hiding_marks: List<(Text, Text)> = [(`{{`, `}}`), (`{%`, `%}`), ("<%", "%>"), ("%%", "%%")]
 
 // None of these makes code, where a closer wouldn't count.
 const scraps: List<Text> = [
