@@ -1,6 +1,7 @@
 // Whole runs on notes that have marks from other dialects than plain Markdown.
 import random
 import ./plan { File }
+import ./section
 
 const others: List<File> = [
   File { path: "Mars.md", text: "Red.\n" },
@@ -166,4 +167,32 @@ test "a hidden comment isn't linked or quoted, and its links and tags don't coun
   text = each("Hi %% secret Mars plan %% there.\n", "We saw Mercury. %% #space %%\n")
   expect outcome(text) == Outcome { text }
   expect_one_link("%%\nsecret\n\nMARS plan\n%%\n\nWe saw Mars %% ask about [[Venus]] %% rise.\n")
+}
+
+test "an opener with no closer is plain text, and a pair after it is still one" {
+  expect_one_link("I am 100%% sure of Mars.\n", `I am 100%\% sure of Mars.`)
+  expect_one_link(
+    "Type `\{\{` before Mars and `\}\}` after.\n",
+    `Type {{ before Mars and }} after.`,
+  )
+  expect_one_link(`So {{ a. We saw %% MARS %% Mars rise.`)
+}
+
+test "pairs don't nest or overlap" {
+  expect_one_link(`{{ a {{ MARS }} We saw Mars rise. Then }}`)
+  expect_one_link(`%% {{ MARS %% We saw Mars rise. Then }}`)
+}
+
+fn section_with(sentence: Str) -> Text {
+  section.attach("", [section.Entry { title: "A", address: "A.md", sentence }])
+}
+
+test "a section that quotes marks is refreshed, whatever marks are above it" {
+  own = each("Red.\n", "Red \{\{ \{% <% %% \\( \\[\n")
+  quoted = each(`{{< ref "Mars" >}}`, `Hi %% Mars %% <% a %> {% b %} }} {{`, `\( Mars \) [a]`)
+  saved = after_run([
+    File { path: "A.md", text: "Hi %% secret [Mars](Mars.md) plan %% there.\n" },
+    File { path: "Mars.md", text: "{own}\n{section_with(quoted)}" },
+  ])
+  expect saved[1].text == own
 }

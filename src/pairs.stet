@@ -7,6 +7,7 @@ table Kind   | opener: Str | closer: Str {
   expression | `{{`        | `}}`
   statement  | `{%`        | `%}`
   script     | "<%"        | "%>"
+  comment    | "%%"        | "%%"
 }
 
 // `start..end` includes both marks.
