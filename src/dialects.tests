@@ -196,3 +196,8 @@ test "a section that quotes marks is refreshed, whatever marks are above it" {
   ])
   expect saved[1].text == own
 }
+
+test "a section that I've commented out stays in its comment" {
+  text = "%%\nIt looked like this:\n\n{section_with("Old.")}%%\n"
+  expect outcome(text) == Outcome { text }
+}
