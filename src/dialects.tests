@@ -201,3 +201,16 @@ test "a section that I've commented out stays in its comment" {
   text = "%%\nIt looked like this:\n\n{section_with("Old.")}%%\n"
   expect outcome(text) == Outcome { text }
 }
+
+test "a hidden section is the note's own, whatever it quotes, and the real one is refreshed" {
+  quoted = each("Venus.", `}} %} %> %% Venus`, `Venus {{ {% <% %%`)
+  for (opener, closer) in hiding_marks {
+    for above in ["", "<div>\n"] {
+      own = "{opener}\n{above}{section_with(quoted)}{closer}\n"
+      diary = File { path: "A.md", text: "See [[Mars]].\n" }
+      stale = File { path: "Mars.md", text: "{own}\n{section_with(quoted)}" }
+      expect after_run([diary, stale, others[1]])
+        == [diary, File { ..stale, text: "{own}\n{section_with("See Mars.")}" }, others[1]]
+    }
+  }
+}
