@@ -42,3 +42,15 @@ fn in_html(text: Str, block: Block) -> List<Marker> {
 pub fn find(text: Str, found: [Block]) -> List<Marker> {
   found.filter(block => block.kind == :html).flat_map(block => in_html(text, block))
 }
+
+// Returns the range of each section that has both its markers.
+pub fn sections(found: [Marker]) -> List<(Int, Int)> {
+  var ranges = List<(Int, Int)>()
+  for index, marker in found {
+    if marker.is_start and found.get(index + 1) is some(next) and not next.is_start {
+      ranges.push((marker.start, next.end))
+    }
+  }
+
+  ranges
+}

@@ -5,6 +5,7 @@ import ./excerpt
 import ./front_matter
 import ./markers { Marker, end_marker, start_marker }
 import ./note
+import ./pairs
 import ./syntax
 
 const heading = "## Linked from"
@@ -126,11 +127,20 @@ fn check_lines(text: Str, start: Int, end: Int, indent: Str) -> List<Doubt> {
   doubts
 }
 
+// A whole section in a hidden comment or a template tag is the user's text.
+fn markers_in_use(text: Str) -> List<Marker> {
+  start = front_matter.parse(text).end
+  found = markers.find(text, blocks.layout(text, start).blocks)
+  if found.is_empty() { return [] }
+  mask = pairs.mask(text, start) else return found
+  hidden = markers.sections(found).filter(((from, _)) => mask.limits[from] == :hidden)
+  found.filter(marker => not hidden.any(((from, to)) => from <= marker.start < to))
+}
+
 fn find_all(source: Str) -> List<Span> {
   text = syntax.with_line_feeds(source)
-  layout = blocks.layout(text, front_matter.parse(text).end)
   var found = List<Span>(), open: Marker? = none
-  for marker in markers.find(text, layout.blocks) {
+  for marker in markers_in_use(text) {
     if marker.is_start {
       if marker.is_below_html { fail damage(text, marker.start, :below_html) }
       if open is not none { break }

@@ -3,6 +3,8 @@ import ./blocks { Block }
 import ./elements
 import ./extensions
 import ./inline
+import ./markers
+import ./syntax
 
 pub type Ground =
   | open
@@ -54,6 +56,9 @@ pub fn Survey.new(text: Str, start: Int) -> Survey {
     cover_math(edit own, layout.unquoted[block.start..block.end], scans[index].roles)
   }
 
+  // The marks in a section were only quoted from other notes.
+  found = markers.find(syntax.with_line_feeds(text), layout.blocks)
+  cover(edit ground, markers.sections(found), :literal)
   if layout.unclosed is some(at) { cover(edit ground, [(at, text.size)], :literal) }
   Survey { ground, unclosed: layout.unclosed }
 }
