@@ -214,3 +214,7 @@ test "a hidden section is the note's own, whatever it quotes, and the real one i
     }
   }
 }
+
+test "a formula is left alone" {
+  expect_one_link("So \\( x + MARS \\) holds.\n\n\\[\nMARS = 1\n\\]\n\nWe saw Mars rise.\n")
+}
