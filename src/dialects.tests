@@ -218,3 +218,35 @@ test "a hidden section is the note's own, whatever it quotes, and the real one i
 test "a formula is left alone" {
   expect_one_link("So \\( x + MARS \\) holds.\n\n\\[\nMARS = 1\n\\]\n\nWe saw Mars rise.\n")
 }
+
+const formula_marks: List<(Text, Text)> = [(`\(`, `\)`), (`\[`, `\]`)]
+
+const formula_scraps: List<Text> = [" MARS ", " VENUS ", "\nx", " `\\) \\]` ", ` $a\) \]$ `]
+  + `é _ * ( ) \\ \( \[ {{ }} %% {% <%`.words().map(word => Text(word))
+
+test "whatever is in a formula stays as it is, and the prose between two is linked" (seed: u32) {
+  var rng = random.new(seed)
+  for (opener, closer) in formula_marks {
+    terms = List.filled_by(rng.below(10), _ => formula_scraps[rng.below(formula_scraps.size)])
+    formula = "{opener}{terms.join("")} {closer}"
+    for lead in ["", "> ", "- "] {
+      text = "{lead}{formula} and Mars and {formula}"
+      expect outcome(text).text == text.replace("Mars", "[Mars](Mars.md)")
+    }
+  }
+}
+
+test "a formula has to close in its own paragraph" {
+  gap = each("\n\n", "\n- ", "\n# ", "\n> ")
+  for (opener, closer) in formula_marks {
+    expect_one_link(
+      "One {opener} here. We saw Mars rise.{gap}One {closer} and {opener} MARS {closer}"
+    )
+  }
+}
+
+test "a formula may be only escaped brackets, so its links, tags and words count" {
+  expect outcome(`See \[ [it](Mars.md) \] too.`).entries == [`- [A](A.md): See \[ it \] too.`]
+  expect outcome(`Mercury. \( #space \)`).text.starts_with("[Mercury](Mercury%20%28planet")
+  expect_one_link(`Mars has \( x^{{2}} \).`, `Mars has ( x^{{2}} ).`)
+}
