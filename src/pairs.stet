@@ -3,11 +3,15 @@ import ./inline { Role }
 import ./survey { Ground, Survey }
 import ./syntax
 
-table Kind   | opener: Str | closer: Str {
-  expression | `{{`        | `}}`
-  statement  | `{%`        | `%}`
-  script     | "<%"        | "%>"
-  comment    | "%%"        | "%%"
+// A formula closes in its own block, and is shown, since its marks may be only escaped brackets.
+// The other kinds are hidden, as HTML comments are.
+table Kind     | opener: Str | closer: Str | is_formula: Bool {
+  expression   | `{{`        | `}}`        | false
+  statement    | `{%`        | `%}`        | false
+  script       | "<%"        | "%>"        | false
+  comment      | "%%"        | "%%"        | false
+  inline_math  | `\(`        | `\)`        | true
+  display_math | `\[`        | `\]`        | true
 }
 
 // `start..end` includes both marks.
@@ -53,7 +57,8 @@ fn find(text: [u8], plain: Survey) -> List<Pair> {
     inside = start + kind.opener.size
     edit closer = closers[Int(kind)]
     if closer < inside { closer = next_mark(text, plain.ground, inside, kind.closer) }
-    if closer < text.size {
+    reach = if kind.is_formula { plain.block_end(start) } else { text.size }
+    if closer < reach {
       at = closer + kind.closer.size
       found.push(Pair { kind, start, end: at })
     }
@@ -79,8 +84,9 @@ pub fn mask(text: Str, start: Int) -> Mask? {
   var masked = syntax.with_line_feeds(text).into_bytes()
   var limits = plain.ground.map(ground => if ground == :open { Role.prose } else { Role.fixed })
   for pair in found {
-    for at in pair.start..pair.end { limits[at] = :hidden }
-    blot(edit masked[pair.start..pair.end])
+    limit: Role = if pair.kind.is_formula { :fixed } else { :hidden }
+    for at in pair.start..pair.end { limits[at] = limit }
+    if limit == :hidden { blot(edit masked[pair.start..pair.end]) }
   }
 
   Mask {

@@ -12,7 +12,7 @@ pub type Ground =
   | literal  // Code, `$` math, an HTML comment or front matter. A mark in it means nothing.
 
 // `ground` has an item for each byte of the text.
-pub data Survey { ground: List<Ground>, unclosed: Int? }
+pub data Survey { ground: List<Ground>, blocks: List<Block>, unclosed: Int? }
 
 // The ranges may overlap.
 fn cover(edit ground: [Ground], ranges: [(Int, Int)], kind: Ground) {
@@ -60,5 +60,10 @@ pub fn Survey.new(text: Str, start: Int) -> Survey {
   found = markers.find(syntax.with_line_feeds(text), layout.blocks)
   cover(edit ground, markers.sections(found), :literal)
   if layout.unclosed is some(at) { cover(edit ground, [(at, text.size)], :literal) }
-  Survey { ground, unclosed: layout.unclosed }
+  Survey { ground, blocks: layout.blocks, unclosed: layout.unclosed }
+}
+
+// Returns the end of the block that has the byte at `at`.
+pub fn Survey.block_end(self, at: Int) -> Int {
+  @blocks[@blocks.partition_point(block => block.end <= at)].end
 }
