@@ -131,8 +131,8 @@ test "a mark in code, math, an HTML comment or front matter opens and closes not
   }
 }
 
-test "dollar signs in code or in addresses don't make math of what's hidden between them" {
-  dollar = each("`$a`", "[a](b?$c)", "<code>$a</code>", "<!--$a-->")
+test "dollar signs in code, addresses or prices don't make math of what's hidden between them" {
+  dollar = each("`$a`", "[a](b?$c)", "<code>$a</code>", "<!--$a-->", "US$5")
   for (opener, closer) in hiding_marks {
     text = "So {dollar}. We saw [[Mars]] {opener} secret {closer} rise. So {dollar}."
     expect outcome(text) == Outcome { text, entries: ["- [A](A.md): We saw Mars rise."] }

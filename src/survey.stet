@@ -23,14 +23,17 @@ fn cover(edit ground: [Ground], ranges: [(Int, Int)], kind: Ground) {
   }
 }
 
-// A `$` in code or in a link's address isn't math's, so it mustn't cancel a mark.
+// To take too much for math only costs a link elsewhere, but here it would show a hidden comment.
+// So a `$` in code or in a link's address doesn't count, and nor does a closing one that's a
+// price's.
 fn cover_math(edit ground: [Ground], text: [u8], roles: [inline.Role]) {
   shown = List.filled_by(text.size, at => {
     is_aside = text[at] == '$' and (ground[at] == :literal or roles[at] == :hidden)
     if is_aside { u8('x') } else { text[at] }
   })
 
-  cover(edit ground, extensions.math_ranges(shown), :literal)
+  math = extensions.math_ranges(shown).filter(((_, end)) => text.get(end) is not some('0'..='9'))
+  cover(edit ground, math, :literal)
 }
 
 // Reads the text from `start`, which is just after any front matter.
