@@ -221,8 +221,8 @@ test "a formula is left alone" {
 
 const formula_marks: List<(Text, Text)> = [(`\(`, `\)`), (`\[`, `\]`)]
 
-const formula_scraps: List<Text> = [" MARS ", " VENUS ", "\nx", " `\\) \\]` ", ` $a\) \]$ `]
-  + `é _ * ( ) \\ \( \[ {{ }} %% {% <%`.words().map(word => Text(word))
+const formula_scraps: List<Text> = [" MARS ", " VENUS ", "\nx", " `\\) \\]` ", ` $a\) \]$ `, `\\ `]
+  + `é _ * ( ) \( \[ {{ }} %% {% <%`.words().map(word => Text(word))
 
 test "whatever is in a formula stays as it is, and the prose between two is linked" (seed: u32) {
   var rng = random.new(seed)
@@ -234,6 +234,11 @@ test "whatever is in a formula stays as it is, and the prose between two is link
       expect outcome(text).text == text.replace("Mars", "[Mars](Mars.md)")
     }
   }
+}
+
+test "a backslash before a mark doesn't cancel it" {
+  pair = each(`\\( MARS \\)`, `\( MARS \\)`, `\%% MARS \%%`)
+  expect_one_link("{pair}. We saw Mars rise. Then \\) %%")
 }
 
 test "a formula has to close in its own paragraph" {

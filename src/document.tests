@@ -50,7 +50,7 @@ const fragments: List<Text> = [
   "a", "é", " ", "    ", "\t", "\n", "\r\n", "\n\n", "> ", "- ", "1. ", "#", "```", "`", "[", "]",
   "(", ")", "!", "<", ">", "<a>", "</a>", "<!--", "-->", "*", "_", "\\", "|", "-|-", "=", "$", ":",
   "^", "&", "\"",
-]
+] + `%% {{ }} \( \)`.words().map(word => Text(word))
 
 test "any text can be read" (picks: List<u8>) {
   parts = picks.map(pick => fragments[Int(pick) % fragments.size])

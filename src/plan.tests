@@ -151,6 +151,7 @@ const scraps: List<Text> = [
 ]
   + `Mars 北京 é # [ ] ]( ( ) ! < > <a> </a> <!-- --> * ** _ ~~ == \ --- | -|- $ : ^ & " .`.words()
     .map(word => Text(word))
+  + `{{ }} {% %} <% %> %% \( \) \[ \]`.words().map(word => Text(word))
   + ["`", "```"]
 
 type Jumble = List<u8> where it.size <= 60

@@ -135,6 +135,7 @@ const scraps: List<Text> = [
   "a|b\n-|-\n",
   "[a]:",
   "\\",
+  "%%",
   heading,
   "- [E](e.md): e\n",
   "> {start_marker}\n",
@@ -183,7 +184,11 @@ test "any note comes back, whatever its section quotes" (
 test "what's typed below a section comes back below the note" (above: Scraps, below: Scraps) {
   (own, typed) = ("Above\n{text_of(above)}\n", "Below{text_of(below)}")
   if can_have_section(own) {
-    expect own_text(attach(own, entries) + typed) == "{own}\n{typed}"
+    // What's typed may close a hidden comment around the section, which then stays whole.
+    is_hidden = pairs.mask("{own}\n<!-- -->\n{typed}", 0) is some(mask)
+      and mask.limits[own.size + 1] == :hidden
+    saved = attach(own, entries) + typed
+    expect own_text(saved) == if is_hidden { saved } else { "{own}\n{typed}" }
   }
 }
 

@@ -41,6 +41,7 @@ def check_awkward_notes(repeats):
     (folder / "Mars.md").write_text("")
     pieces = ["Mars ", "[", "[^", "[a](", "[a] ", "*a ", "<a>", "<!-- ", "> ", "- ", "$a "]
     pieces += ["[[Mars]] ", "# Mars\nMars\n"]
+    pieces += ["{{ ", "{{ `}}` ", "%% a\n\n", "<% a %> ", "\\( \n\n", "\\[ a \\] ", "<a>%%"]
     closers = "]" * repeats + "-->\n"
     for piece in pieces:
         (folder / "Large.md").write_text(f"Mars\n# More\n{piece * repeats}{closers}")
