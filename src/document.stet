@@ -68,7 +68,17 @@ fn is_all_hidden(text: [u8], limits: [Role]) -> Bool {
   not text.is_empty()
 }
 
+spec fn obeys(roles: [Role], mask: Mask?) -> Bool {
+  if mask is some(masked) {
+    every at, role in roles {
+      role == :hidden or (masked.limits.get(at) is some(limit) and inline.is_within(role, limit))
+    }
+  }
+}
+
 fn Document.add(edit self, block: Block, text: Str, take found: Inline, mask: Mask?) {
+  claim if obeys(old @roles, mask) { obeys(@roles, mask) }
+
   @tags.append(extensions.protect(text, edit found))
   if not allows_new_links(block.kind, text) { found.fix(0, text.size) }
   if mask is some(Mask { limits, .. }) {
@@ -99,6 +109,9 @@ fn Document.add(edit self, block: Block, text: Str, take found: Inline, mask: Ma
 
 // Reads the text from `start`, which is just after any front matter.
 pub fn parse(text: Str, start: Int) -> Document {
+  // No byte of a template tag or a hidden comment is shown, and none of a formula is prose.
+  claim obeys(result.roles, pairs.mask(text, start))
+
   mask = pairs.mask(text, start)
   var layout = blocks.layout(mask?.text else text, start)
   var scans = inline.scan_blocks(edit layout)

@@ -192,8 +192,15 @@ pub fn Inline.fix(edit self, start: Int, end: Int) {
   }
 }
 
+pub spec fn is_within(role: Role, limit: Role) -> Bool {
+  role == :hidden or (limit != :hidden and (role != :prose or limit == :prose))
+}
+
 // Hides or fixes each byte whose limit says so.
 pub fn Inline.limit(edit self, limits: [Role]) {
+  require limits.size == @roles.size
+  claim @roles.size == limits.size and every at, role in @roles { is_within(role, limits[at]) }
+
   for at, limit in limits {
     if limit == :hidden or @roles[at] == :prose { @roles[at] = limit }
   }
