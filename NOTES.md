@@ -1,23 +1,7 @@
 # Notes
 
 ## Open questions
-SPEC.md is a brief, so these were decided without the owner.
-- **Should a section record what the command wrote?** Today it doesn't, so a typed line that has
-  exactly an entry's form, `- [Venus](Venus.md): plain words`, can't be told from the entry for a
-  link that has since been removed, and is dropped like one. That falls short of rule 7. A checksum
-  in each entry would close the gap, but would change the format of every section.
-- **Should links in front matter count?** Today `related: "[[Mars]]"` isn't listed under Mars, since
-  it isn't the note's visible text and has no sentence. Obsidian would count it.
-- **Which other dialects should be left alone?** Today `\( math \)`, `%% comments %%` and template
-  tags such as `{{< ref "Mars" >}}` are prose, as in CommonMark, so a name in them gets linked. A
-  footnote's indented paragraphs are code, so links in them aren't listed. Each could be added, but
-  would be misread in notes that don't use that dialect.
-- **What is a note, and what is a link?** A note is a Markdown file. New links are standard
-  Markdown, `[words](path.md)`, which every viewer shows as the same words. Wiki links are read,
-  but never written.
-- **What is "overly common"?** Everyday English words, and any one-word name that most notes use.
-- **What if a section already links to a note, after a plain mention of it?** It gets no second
-  link.
+None.
 
 ## Rules that must always hold
 1. My notes read the same after linking: no word is added, lost or changed.
@@ -28,18 +12,27 @@ SPEC.md is a brief, so these were decided without the owner.
 5. A section gains at most one link to a note, on its first mention, and the longer title wins.
 6. Running the command again changes nothing.
 7. I never lose what I wrote, even if the command is killed or I edit a note while it runs.
-   Two exceptions: words typed onto a generated entry's own line are rewritten with it, and an edit
-   saved in the instant between the last comparison and the rename can't be seen.
-   The first open question is a case where this rule isn't met yet.
+   Two exceptions: between the markers, a line in exactly an entry's form belongs to the command,
+   with any words added to it, and an edit saved in the instant between the last comparison and the
+   rename can't be seen.
+8. My template tags, hidden comments, formulas and addresses stay byte for byte as I wrote them.
+9. Nothing in a hidden comment or a template tag is ever copied into another note.
 
 ## Other rules
 - Notes are `.md` and `.markdown` files at any depth. Hidden files, hidden folders and symbolic
   links are passed over.
 - Markdown is read as CommonMark, with GitHub's tables. Front matter is YAML or TOML.
+- Only Markdown links are written. Wiki links are read, but never written.
 - Nothing is linked in front matter, headings, HTML blocks, math, tags, bare addresses or any
   square brackets. Nor is a mention that markup runs through, or one that a bracket would disturb,
   as after `!`. The section's next mention is linked instead.
 - A bare address is a word with `://`, `www.` or `mailto:` in it, in any case.
+- A backslash doesn't cancel a mark of README.md's six pairs, and marks count in links and in HTML.
+  They don't in indented code, in `<code>`, `<pre>` and the like if it's closed, or between a
+  section's markers. Two prices, as in `$5 … US$6`, aren't math that would cancel a mark.
+- A formula's paragraph is Markdown's, so a line that starts a list or a quote ends it.
+- A heading in a template tag or a hidden comment is no title, and starts no section. A sentence
+  goes on after one, even if it has blank lines in it.
 - Nothing is linked in `<a>`, `<code>`, `<pre>` and the like, even across blank lines. If such a tag
   is never closed, that holds to the end of its paragraph, or for `<pre>` to the end of the note.
 - Display math ends at a line that starts or ends with `$$`, or at a backtick fence.
@@ -60,7 +53,8 @@ SPEC.md is a brief, so these were decided without the owner.
 - A note that gets a section also gets a final line ending. The section uses the note's own kind.
 - If text that was typed below a section would join a list above it as indented text or numbered
   items, or would become front matter, `<!-- -->` takes the section's place.
-- A section may be evenly indented. One that's quoted or in code is the user's own text.
+- A section may be evenly indented. One that's quoted, in code, or wholly in a template tag or a
+  hidden comment is the user's own text.
 - A note that can't be read as UTF-8, a section that has lost a marker, or a line of the user's
   inside a section stops the run before anything is changed. So does a start marker directly below
   a line of HTML that only a blank line would end, and the message gives that marker's line.
@@ -72,4 +66,3 @@ SPEC.md is a brief, so these were decided without the owner.
 - A note that can't be saved, or was edited during the run, is left as it is and reported. The
   other notes' sections then count only the links that it really has.
 - Runs on the same folder take turns.
-- Saving replaces a note's file, so a hard link to it keeps the old text.

@@ -23,9 +23,8 @@ fn cover(edit ground: [Ground], ranges: [(Int, Int)], kind: Ground) {
   }
 }
 
-// To take too much for math only costs a link elsewhere, but here it would show a hidden comment.
-// So a `$` in code or in a link's address doesn't count, and nor does a closing one that's a
-// price's.
+// Math cancels the marks in it, so a wrong guess could show a hidden comment. A `$` in code or in a
+// link's address doesn't count here, and one before a digit, as in a price, closes nothing.
 fn cover_math(edit ground: [Ground], text: [u8], roles: [inline.Role]) {
   shown = List.filled_by(text.size, at => {
     is_aside = text[at] == '$' and (ground[at] == :literal or roles[at] == :hidden)
