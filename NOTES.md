@@ -1,22 +1,27 @@
 # Notes
 
 ## Open questions
-None.
+- Should `--unlink` take out a refused link that's joined to a word or a sign, as in
+  `[rust](Rust.md)y` or `@[Mark](Mark.md)`? The command writes no links there, so for now it stays.
 
 ## Rules that must always hold
-1. My notes read the same after linking: no word is added, lost or changed.
-2. My code and the links that I already have are never touched.
+1. My notes read the same after linking or unlinking: no word is added, lost or changed.
+2. My code and the links that I already have are never touched. The one exception is `--unlink`,
+   which removes only refused links. Removing one that the command added gives back the very bytes
+   that it replaced.
 3. When my tags don't settle which of two namesakes I mean, the mention stays unlinked.
 4. A linked-from section lists exactly the notes whose own text links there. What the command
    wrote in such a section never counts as a link, a mention or a tag.
-5. A section gains at most one link to a note, on its first mention, and the longer title wins.
-6. Running the command again changes nothing.
+5. A section gains at most one link to a note, on its first allowed mention, and the longer title
+   wins.
+6. Running the same command again changes nothing, with or without `--unlink`.
 7. I never lose what I wrote, even if the command is killed or I edit a note while it runs.
    Two exceptions: between the markers, a line in exactly an entry's form belongs to the command,
    with any words added to it, and an edit saved in the instant between the last comparison and the
    rename can't be seen.
 8. My template tags, hidden comments, formulas and addresses stay byte for byte as I wrote them.
 9. Nothing in a hidden comment or a template tag is ever copied into another note.
+10. A mention that my rules refuse never gets a link.
 
 ## Other rules
 - Notes are `.md` and `.markdown` files at any depth. Hidden files, hidden folders and symbolic
@@ -43,7 +48,17 @@ None.
 - A word joined to another by `-`, `.`, `/` or an apostrophe isn't a mention, but `Mars's` is.
 - A longer name keeps its words even where it isn't linked, as in a tie or a second mention.
 - A note never links to itself, and means itself by a name that it shares with others.
-- Links are never removed, even if a namesake appears later or a name becomes common.
+- A link isn't removed because a namesake appears later or a name becomes common.
+- In `.linknotes`, `skip` and `exact` are in lower case, and NAME is the rest of the line, with any
+  `#` in it. `exact` compares only capitals, so spacing and how an accent was typed don't matter.
+- A PATH is spelled as the report spells it, in the same case, perhaps after `./`. Its folder needn't
+  have notes. It can't be FOLDER itself, a symbolic link or anything inside a hidden folder.
+- A `.linknotes` that isn't UTF-8, or is a symbolic link that leads nowhere or out of FOLDER, is
+  unreadable.
+- `--unlink` removes a refused link even if it leads to its own note, or its name is common, tied or
+  now part of a longer one.
+- A place is one where the command writes links only if it would be so both without that link and
+  without all the note's links of that form. So in `<x [a](a.md) [b](b.md)>`, both stay.
 - A wiki link is looked for beside its note, then at the folder's top, then by file name anywhere,
   then by title or alias. If that finds several notes, it counts for none.
 - `<a href>` counts as a link. Markdown links in an HTML block don't.
