@@ -5,6 +5,7 @@ import ./document { Passage }
 import ./mentions { Mention }
 import ./namesakes
 import ./note { Note }
+import ./rules { Rulebook }
 import ./wrapping { Wrap }
 
 // A mention that could become a link. `start..end` is in the note's text, and `key` is its name's.
@@ -68,10 +69,12 @@ fn first_in_each_section(candidates: [Candidate], existing: Set<(Int, Int)>) -> 
   chosen
 }
 
-fn sites(all: Collection, index: Int, skipped: Set<Text>) -> List<Site> {
-  // No site has a common or a skipped name, or any byte of code, markup or a link.
+fn sites(all: Collection, index: Int, rulebook: Rulebook) -> List<Site> {
+  // No site has a common or a refused name, or any byte of code, markup or a link.
   claim every site in result {
-    not all.too_common.has(site.key) and not skipped.has(site.key)
+    own = all.notes[index]
+    not all.too_common.has(site.key)
+      and not rulebook.refuses(own.path, site.key, own.text[site.start..site.end])
   }
 
   claim every site in result {
@@ -85,9 +88,10 @@ fn sites(all: Collection, index: Int, skipped: Set<Text>) -> List<Site> {
     origins = document.origins(roles, passage.block)
     for mention in all.mentions[index][at] {
       (start, end) = (origins[mention.start], origins[mention.end - 1] + 1)
-      if all.too_common.has(mention.key) or skipped.has(mention.key) { continue }
+      if all.too_common.has(mention.key) { continue }
       if roles[start..end].any(role => role != :prose) { continue }
       if not has_room(writer, passage, mention, start, end) { continue }
+      if rulebook.refuses(writer.path, mention.key, writer.text[start..end]) { continue }
       found.push(Site { section: passage.section, start, end, key: mention.key })
     }
   }
@@ -110,9 +114,8 @@ spec fn asks_for(site: Site, meaning: namesakes.Meaning, link: Candidate) -> Boo
   site.section == link.section and meaning is :other(target) and target == link.target
 }
 
-// `skipped` has the keys of names that the user doesn't want linked.
-pub fn propose(all: Collection, index: Int, skipped: Set<Text>) -> Proposal {
-  spec mentioned = sites(all, index, skipped)
+pub fn propose(all: Collection, index: Int, rulebook: Rulebook) -> Proposal {
+  spec mentioned = sites(all, index, rulebook)
 
   // Each link is on a name that `meaning` settled, so never on a tie. It leads to the note that was
   // chosen, and no earlier site in its section means that note.
@@ -149,7 +152,7 @@ pub fn propose(all: Collection, index: Int, skipped: Set<Text>) -> Proposal {
   }
 
   var candidates = List<Candidate>(), ties = Map<Text, Tie>()
-  found = sites(all, index, skipped)
+  found = sites(all, index, rulebook)
   for at, site in found {
     invariant every link in candidates { link.target != index }
     invariant every k, link in candidates {

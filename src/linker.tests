@@ -12,9 +12,9 @@ fn library(text: Str) -> Collection {
   ])
 }
 
-fn linked(text: Str) -> Text {
+fn linked(text: Str, given: [rules.Rule] = []) -> Text {
   all = library(text)
-  (with_links(all, 0, propose(all, 0, Set()).links) else panic("the check failed")).text
+  (with_links(all, 0, propose(all, 0, Rulebook(given)).links) else panic("the check failed")).text
 }
 
 test "the first mention in each section is linked, by any of the note's names" {
@@ -78,8 +78,20 @@ test "a mention in code doesn't use up the section's link" {
 
 test "tags choose between namesakes, and a tie is reported once" {
   expect linked("Mercury #metal") == "[Mercury](b/Mercury.md) #metal"
-  expect propose(library(each("Mercury mercury", "Mercury #metal #space")), 0, Set())
+  expect propose(library(each("Mercury mercury", "Mercury #metal #space")), 0, Rulebook([]))
     == Proposal { links: [], ties: [Tie { start: 0, end: 7, owners: [5, 6] }] }
+}
+
+test "a refused mention isn't its section's first, and keeps its words from shorter names" {
+  expect linked("> Mars Rover, Mars\n> rover", [rules.Rule { kind: :exact, name: "Mars rover" }])
+    == "> Mars Rover, [Mars\n> rover](Mars%20rover.md)"
+  expect linked("Mars, the red planet", [rules.Rule { kind: :skip, name: "Mars" }])
+    == "Mars, the [red planet](Mars.md)"
+}
+
+test "a refused mention isn't a tie" {
+  rulebook = Rulebook([rules.Rule { kind: :exact, name: "Mercury" }])
+  expect propose(library("mercury Mercury"), 0, rulebook).ties.map(tie => tie.start) == [8]
 }
 
 test "a word that most notes use isn't linked" {
@@ -87,7 +99,7 @@ test "a word that most notes use isn't linked" {
   all = Collection(
     [Note("Meeting.md", "")] + List.filled_by(count, i => Note("n{i}.md", "A meeting"))
   )
-  expect propose(all, 1, Set()).links.size == (if count == 9 { 1 } else { 0 })
+  expect propose(all, 1, Rulebook([])).links.size == (if count == 9 { 1 } else { 0 })
 }
 
 test "the check refuses a link that would come out as a picture" {

@@ -5,7 +5,7 @@ import io
 import ./folder
 import ./plan { Change, Plan, Problem }
 import ./report
-import ./words
+import ./rules { Rule }
 
 // The only way that a file is changed is to replace it whole, if it's still as it was read.
 claim never uses files except [
@@ -38,7 +38,7 @@ Options is cli.Cli {
 
 // Returns what was done. If a note can't be saved, other notes may have been told of links that it
 // doesn't have, so the run starts over and leaves that note as it is.
-fn link_folder(top: Path, skipped: Set<Text>) -> Plan {
+fn link_folder(top: Path, skipped: [Rule]) -> Plan {
   _lock = io.lock("{top}/")
   var saved = Map<Text, Change>(), unsaved = List<Problem>()
   loop {
@@ -66,7 +66,7 @@ fn run(options: Options) -> Plan {
   claim if options.dry_run { file_changes.Snapshot.replace_if_unchanged never called }
 
   top = options.folder.path()
-  skipped = Set.of(options.skip.map(name => words.key(name)))
+  skipped = options.skip.map(name => Rule { kind: :skip, name })
   if options.dry_run {
     plan.make(folder.read_notes(top), skipped)
   } else {

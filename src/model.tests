@@ -1,6 +1,7 @@
 // A model, written from the spec. It builds notes from parts whose meaning it knows, so it needs no
 // parser, and says what each file must hold after any series of edits and runs.
 import ./plan { File }
+import ./rules
 
 // Three of them go by "Mercury".
 pub table Page | folder: Str    | stem: Str         | title: Str        | other_name: Str {
@@ -50,8 +51,13 @@ pub type Edit =
   | delete_or_create(Page)
   | add_five_notes(mentioning: Name)
 
+pub type Scope = note(Page) | folder_of(Page)
+
+// A rule's name is spelled as it's mentioned, or else in capitals.
+pub data Rule { kind: rules.Kind, name: Name, is_in_capitals: Bool, scope: Scope }
+
 // A `frozen` note is one that couldn't be saved.
-pub data Run { skipped: Name? = none, frozen: Page? = none }
+pub data Run { skipped: Name? = none, rules: List<Rule> = [], frozen: Page? = none }
 
 data Sheet {
   folder: Text,
@@ -77,6 +83,39 @@ fn Page.blank(self) -> Sheet {
 fn Sheet.path(self) -> Text { "{@folder}{@stem}.md" }
 pub fn Page.path(self) -> Text { @blank().path() }
 fn Name.is_spelled(self, text: Str) -> Bool { @words.equals_no_case_ascii(text) }
+
+fn Rule.spelling(self) -> Text {
+  if @is_in_capitals { @name.words.upper_ascii() } else { @name.words }
+}
+
+// Returns the run's rules, as the program takes them.
+pub fn Run.given(self) -> List<rules.Rule> {
+  var given = @rules.map(rule => {
+    scope: Text? = match rule.scope {
+      :note(page) => page.path()
+      :folder_of(page) if page.folder == "" => none
+      :folder_of(page) => page.folder.trim_suffix("/")
+    }
+
+    rules.Rule { kind: rule.kind, name: rule.spelling(), scope }
+  })
+
+  if @skipped is some(name) { given.push(rules.Rule { kind: :skip, name: name.words }) }
+  given
+}
+
+fn Run.refuses(self, writer: Sheet, name: Name) -> Bool {
+  applying = @rules.filter(
+    rule => rule.name == name and match rule.scope {
+      :note(page) => page.stem == writer.stem
+      :folder_of(page) => writer.folder.starts_with(page.folder)
+    }
+  )
+
+  @skipped == name
+    or applying.any(rule => rule.kind == :skip)
+    or (applying.size > 0 and applying.all(rule => rule.spelling() != name.words))
+}
 
 fn address(folder: Str, path: Str) -> Text {
   if path.strip_prefix(folder) is some(rest) {
@@ -199,12 +238,12 @@ fn Folder.link_in(self, part: Part) -> (Page, Text)? {
   }
 }
 
-fn Folder.with_links(self, writer: Sheet, skipped: Name?) -> List<Part> {
+fn Folder.with_links(self, writer: Sheet, run: Run) -> List<Part> {
   var parts = copy writer.parts, start = 0
   for at, part in writer.parts {
     if part == :heading { start = at + 1 }
     if part is :mention(name)
-        and skipped != @name_in(name)
+        and not run.refuses(writer, @name_in(name))
         and @meaning(writer, @name_in(name)) is some(target) {
       end = start + (parts[start..].find(:heading) else parts.size - start)
       if not parts[start..end].any(other => @link_in(other)?.0 == target) {
@@ -234,7 +273,7 @@ pub fn Folder.run(edit self, run: Run) {
   for edit sheet in @sheets { sheet.parts.extend(sheet.below_section) }
   before = copy self
   for i, sheet in before.sheets {
-    if run.frozen?.stem != sheet.stem { @sheets[i].parts = before.with_links(sheet, run.skipped) }
+    if run.frozen?.stem != sheet.stem { @sheets[i].parts = before.with_links(sheet, run) }
   }
 
   sections = @sheets.map(sheet => @section_for(sheet))

@@ -5,6 +5,7 @@ import ./collection { Collection }
 import ./excerpt
 import ./linker
 import ./note { Note }
+import ./rules { Rule, Rulebook }
 import ./section
 import ./wrapping
 
@@ -55,9 +56,9 @@ spec fn matches_its_text(held: Note) -> Bool {
   if Note(held.path, held.text) returns reread { identical(held, reread) }
 }
 
-fn link_note(all: Collection, index: Int, skipped: Set<Text>) -> Linked {
+fn link_note(all: Collection, index: Int, rulebook: Rulebook) -> Linked {
   spec own = all.notes[index]
-  spec proposed = linker.propose(all, index, skipped).links
+  spec proposed = linker.propose(all, index, rulebook).links
   claim if result.is_refused or proposed.is_empty() {
     identical(result.note, own)
   } else {
@@ -69,7 +70,7 @@ fn link_note(all: Collection, index: Int, skipped: Set<Text>) -> Linked {
   claim if matches_its_text(own) { matches_its_text(result.note) }
 
   writer = all.notes[index]
-  proposal = linker.propose(all, index, skipped)
+  proposal = linker.propose(all, index, rulebook)
   ties = proposal.ties.map(tie => Tie {
     path: writer.path,
     line: note.line_number(writer.text, tie.start),
@@ -89,13 +90,13 @@ fn link_note(all: Collection, index: Int, skipped: Set<Text>) -> Linked {
   Linked { note: linked, links, ties }
 }
 
-fn link_notes(all: Collection, skipped: Set<Text>, frozen: Set<Text>) -> List<Linked> {
+fn link_notes(all: Collection, rulebook: Rulebook, frozen: Set<Text>) -> List<Linked> {
   claim result.size == all.notes.size
   claim every i, own in all.notes {
     if frozen.has(own.path) {
       identical(result[i].note, own)
     } else {
-      identical(result[i], link_note(all, i, skipped))
+      identical(result[i], link_note(all, i, rulebook))
     }
   }
 
@@ -106,7 +107,7 @@ fn link_notes(all: Collection, skipped: Set<Text>, frozen: Set<Text>) -> List<Li
 
   List.filled_by(all.notes.size, index => {
     own = all.notes[index]
-    if frozen.has(own.path) { Linked { note: own } } else { link_note(all, index, skipped) }
+    if frozen.has(own.path) { Linked { note: own } } else { link_note(all, index, rulebook) }
   })
 }
 
@@ -230,11 +231,11 @@ fn problems_in(linked: [Linked], incoming: [List<Backlink>]) -> List<Problem> {
   problems
 }
 
-// `skipped` has the keys of the names that aren't to be linked. `frozen` has the paths of notes
-// that have to stay as they are, so only the links that they already have count.
-pub fn make(files: [File], skipped: Set<Text> = Set(), frozen: Set<Text> = Set()) -> Plan {
+// `frozen` has the paths of notes that have to stay as they are, so only the links that they
+// already have count.
+pub fn make(files: [File], given: [Rule] = [], frozen: Set<Text> = Set()) -> Plan {
   spec read = own_notes(files)
-  spec drafts = link_notes(read, skipped, frozen)
+  spec drafts = link_notes(read, Rulebook(given), frozen)
   spec lists = sources(read, drafts)
   claim succeeds == (own_notes(files) succeeds)
 
@@ -252,7 +253,7 @@ pub fn make(files: [File], skipped: Set<Text> = Set(), frozen: Set<Text> = Set()
       if frozen.has(own.path) or drafts[i].is_refused {
         drafts[i].note.text == own.text
       } else {
-        proposed = linker.propose(read, i, skipped).links
+        proposed = linker.propose(read, i, Rulebook(given)).links
         drafts[i].note.text.bytes == wrapping.wrapped(own.text, linker.wraps(read, i, proposed))
       }
     }
@@ -298,7 +299,7 @@ pub fn make(files: [File], skipped: Set<Text> = Set(), frozen: Set<Text> = Set()
 
   all = own_notes(files)
   too_common = all.too_common.keys().sorted()
-  linked = link_notes(all, skipped, frozen)
+  linked = link_notes(all, Rulebook(given), frozen)
   incoming = sources(all, linked)
   var changes = List<Change>()
   for index, file in files {

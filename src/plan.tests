@@ -2,10 +2,9 @@ import random
 import ./model { Edit, Folder, Name, Page, Part, Run, Tag }
 
 fn applied(files: [File], run: Run = Run {}) -> List<File> {
-  var skipped = Set<Text>(), frozen = Set<Text>()
-  if run.skipped is some(name) { skipped.add(name.words.lower_ascii()) }
+  var frozen = Set<Text>()
   if run.frozen is some(page) { frozen.add(page.path()) }
-  changes = make(files, skipped, frozen).changes
+  changes = make(files, run.given(), frozen).changes
   files.map(file => File {
     path: file.path,
     text: changes.first_where(change => change.path == file.path)?.after else file.text,
@@ -116,6 +115,18 @@ test "matches the model" (history: History) { expect_like_model(history) }
 
 fn pick<T: Copy>(edit rng: random.Rng, choices: [T]) -> T { choices[rng.below(choices.size)] }
 
+fn some_rules(edit rng: random.Rng) -> List<model.Rule> {
+  List.filled_by(rng.below(8), _ => {
+    page = pick(edit rng, Page.all)
+    model.Rule {
+      kind: pick(edit rng, rules.Kind.all),
+      name: pick(edit rng, Name.all),
+      is_in_capitals: rng.below(2) == 0,
+      scope: if rng.below(3) == 0 { :note(page) } else { :folder_of(page) },
+    }
+  })
+}
+
 // Most steps write, so that notes fill up, and tags come to settle ties and unsettle them.
 fn busy_step(edit rng: random.Rng) -> Step {
   (page, other) = (pick(edit rng, Page.all), pick(edit rng, Page.all))
@@ -130,13 +141,14 @@ fn busy_step(edit rng: random.Rng) -> Step {
     else => :mention(name)
   }
 
-  match rng.below(30) {
+  match rng.below(32) {
     0 | 1 => :run(Run {})
     2 => :run(Run { skipped: name, frozen: page })
     3 => :by_hand(:add_five_notes(name))
     4 => :by_hand(:delete_or_create(page))
     5..=7 => :by_hand(:erase(page, u8(rng.below(256))))
     8..=11 => :by_hand(:write_below_section(page, part))
+    12 | 13 => :run(Run { rules: some_rules(edit rng) })
     else => :by_hand(:write(page, part))
   }
 }

@@ -96,6 +96,18 @@ pub fn key(name: Str) -> Text {
   phrase
 }
 
+// Says of each letter that has a case whether it's a capital.
+pub fn capitals(name: Str) -> List<Bool> {
+  var found = List<Bool>(), at = 0
+  while glyph_at(name, at) is some(glyph) {
+    is_capital = unicode.is_upper(glyph.base)
+    if is_capital or unicode.is_lower(glyph.base) { found.push(is_capital) }
+    at = glyph.end
+  }
+
+  found
+}
+
 fn split(text: Str) -> Text { tokens(text).map(token => token.key).join("|") }
 
 expect split("Node.js, e-mail don't C++ a_b. End.") == "node.js|,|e-mail|don't|c++|a_b|.|end|."
