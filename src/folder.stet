@@ -1,16 +1,21 @@
-// Reads and saves the notes in a folder.
+// Reads a folder's notes and rules, and saves its notes.
 import file_changes { Snapshot }
+import file_details
 import io
 import ./note
 import ./plan { Change, File, Problem, Unusable }
+import ./rules { Rule }
+import ./rules_file
+
+pub data Contents { files: List<File>, rules: List<Rule> }
 
 fn is_hidden(path: Str) -> Bool { note.file_name(path).starts_with(".") }
 
 // Returns the notes in order of their paths. One that can't be read might be a namesake or hold a
 // link, so the others can't be linked without it.
-pub fn read_notes(folder: Path) -> List<File> {
+fn read_notes(entries: [io.WalkEntry]) -> List<File> {
   var files = List<File>(), problems = List<Problem>()
-  for entry in io.walk(folder, below => not is_hidden(below)) {
+  for entry in entries {
     is_note = note.without_extension(entry.name) is not none and not is_hidden(entry.name)
     if not is_note or entry.stat.kind != :file { continue }
     text = io.read_text(entry.path) catch e {
@@ -23,6 +28,33 @@ pub fn read_notes(folder: Path) -> List<File> {
 
   if not problems.is_empty() { fail Unusable { problems } }
   files
+}
+
+// Unlike `io.read_text`, this doesn't wait for a pipe.
+fn read_regular_file(path: Path) -> Text {
+  file = file_details.open_regular_file(path)
+  file.read_all().into_text() else fail file.error(:not_utf8)
+}
+
+fn read_rules(entries: [io.WalkEntry], files: [File]) -> List<Rule> {
+  entry = entries.first_where(each => each.name == rules_file.name) else return []
+  text = read_regular_file(entry.path) catch e {
+    fail Unusable { problems: [Problem { path: entry.name, message: "can't be read: {e.reason}" }] }
+  }
+
+  var places = Set.of(files.map(file => file.path))
+  for each in entries {
+    if each.stat.kind == :folder { places.add("{each.name}/") }
+  }
+
+  rules_file.parse(text, places)
+}
+
+pub fn load(folder: Path) -> Contents {
+  entries = io.walk(folder, below => not is_hidden(below))
+  files = read_notes(entries)
+  given = read_rules(entries, files)
+  Contents { files, rules: given }
 }
 
 fn path_in(folder: Path, name: Str) -> Path {

@@ -15,14 +15,19 @@ claim never uses files except [
   file_changes.Snapshot.replace_if_unchanged,
 ]
 
-// All that's saved is changes from the latest plan, which was made from the notes as last read.
+// All that's saved is changes from the latest plan, which was made from the notes and the rules as
+// last read.
 claim never uses file_changes.Snapshot.replace_if_unchanged except [folder.save]
 
 claim before folder.save(_, change) {
   last plan.make returned planned and planned.changes.has(change)
 }
 
-claim before plan.make(files, _, _) { last folder.read_notes returned found and found == files }
+claim before plan.make(files, given, _) {
+  last folder.load returned found
+    and found.files == files
+    and every rule in found.rules { given.has(rule) }
+}
 
 // Links the Markdown notes in a folder to the notes that they mention, and ends each note with a
 // list of those that link to it.
@@ -43,9 +48,9 @@ fn link_folder(top: Path, skipped: [Rule]) -> Plan {
   var saved = Map<Text, Change>(), unsaved = List<Problem>()
   loop {
     frozen = Set.of(unsaved.map(problem => problem.path))
-    files = folder.read_notes(top)
-    planned = plan.make(files, skipped, frozen)
-    folder.settle(top, files)
+    found = folder.load(top)
+    planned = plan.make(found.files, found.rules + skipped, frozen)
+    folder.settle(top, found.files)
     for change in planned.changes {
       folder.save(top, change) catch e {
         unsaved.push(Problem { path: change.path, message: "can't be saved: {e.reason}" })
@@ -68,7 +73,8 @@ fn run(options: Options) -> Plan {
   top = options.folder.path()
   skipped = options.skip.map(name => Rule { kind: :skip, name })
   if options.dry_run {
-    plan.make(folder.read_notes(top), skipped)
+    found = folder.load(top)
+    plan.make(found.files, found.rules + skipped)
   } else {
     link_folder(top, skipped)
   }

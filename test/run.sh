@@ -33,6 +33,14 @@ ls -l notes/Diary.md > listing
 expect_text listing '-rw-------'
 echo 'Mars' | diff - outside.md
 
+# A rules file that's no file isn't taken for one with no rules.
+for make in mkdir mkfifo 'ln -s gone' 'ln -s ../outside.md'; do
+  $make notes/.linknotes
+  expect_exit 1 "$PROGRAM" notes
+  expect_text err "linknotes: .linknotes: can't be read"
+  rm -r notes/.linknotes
+done
+
 expect_exit 1 "$PROGRAM" missing
 expect_text err 'no such file or folder'
 

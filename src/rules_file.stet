@@ -1,0 +1,40 @@
+// Reads the text of a folder's rules file.
+import unicode
+import ./plan { Problem, Unusable }
+import ./rules { Kind, Rule }
+import ./syntax
+
+pub const name = ".linknotes"
+
+// `places` has the path of each note, and that of each folder with a slash at its end.
+fn find_scope(typed: Str, places: Set<Text>) -> Text? {
+  path = typed.trim_prefix("./")
+  if places.has(path) or places.has("{path}/") { path.trim_suffix("/") } else { none }
+}
+
+fn problem(index: Int, message: Str) -> Problem { Problem { path: name, line: index + 1, message } }
+
+// Fails with all the lines that are wrong.
+pub fn parse(text: Str, places: Set<Text>) -> List<Rule> {
+  var found = List<Rule>(), problems = List<Problem>(), scope: Text? = none
+  for index, padded in syntax.with_line_feeds(text).lines() {
+    line = unicode.trim(padded)
+    if line.is_empty() or line.starts_with("#") { continue }
+
+    (word, rest) = unicode.split_prefix_where(line, c => not c.is_space())
+    if Kind.from_name(word) is some(kind) {
+      if rest.is_empty() { problems.push(problem(index, "{word} needs a name")) }
+      found.push(Rule { kind, name: unicode.trim(rest), scope })
+    } else if line.strip_prefix("[") is some(opened) and opened.strip_suffix("]") is some(path) {
+      scope = find_scope(path, places)
+      if scope is none {
+        problems.push(problem(index, "there's no note or folder \"{path}\""))
+      }
+    } else {
+      problems.push(problem(index, "expected skip NAME, exact NAME or [PATH]"))
+    }
+  }
+
+  if not problems.is_empty() { fail Unusable { problems } }
+  found
+}
