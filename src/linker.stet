@@ -23,7 +23,7 @@ pub data Proposal { links: List<Candidate>, ties: List<Tie> }
 const binds_forward = ascii_set(`!\[]^$@./#&<`)
 
 // Says whether brackets around `start..end` would be read as a link, and change nothing near it.
-fn has_room(writer: Note, passage: Passage, mention: Mention, start: Int, end: Int) -> Bool {
+pub fn has_room(writer: Note, passage: Passage, mention: Mention, start: Int, end: Int) -> Bool {
   if passage.shown.get(mention.start - 1) is some(byte) and binds_forward.has(byte) { return false }
   if writer.text.get(start - 1) == ']' or writer.text[start] is '^' | '!' { return false }
 
@@ -197,6 +197,10 @@ fn reads_the_same(before: Note, after: Note) -> Bool {
     == after.document.passages.map(passage => (passage.block.kind, passage.shown[..]))
 }
 
+pub fn only_gains_links(before: Note, after: Note, count: Int) -> Bool {
+  reads_the_same(before, after) and link_count(after) == link_count(before) + count
+}
+
 pub fn wraps(all: Collection, index: Int, links: [Candidate]) -> List<Wrap> {
   // Each link is given the address of its own target.
   claim result.size == links.size
@@ -225,7 +229,5 @@ pub fn with_links(all: Collection, index: Int, links: [Candidate]) -> Note? {
   writer = all.notes[index]
   bytes = wrapping.apply(writer.text, writer.document.roles, wraps(all, index, links))
   linked = Note(writer.path, bytes.utf8() else panic("a mention is whole characters"))
-  is_right =
-    reads_the_same(writer, linked) and link_count(linked) == link_count(writer) + links.size
-  if is_right { linked } else { none }
+  if only_gains_links(writer, linked, links.size) { linked } else { none }
 }

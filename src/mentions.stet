@@ -37,7 +37,7 @@ fn Names.add(edit self, name: Str, owner: Int) {
   _ = @owners.get_or_insert(key, []).push_unique(owner)
 }
 
-fn Names.find_overlapping(self, text: Str) -> List<Mention> {
+pub fn Names.find_overlapping(self, text: Str) -> List<Mention> {
   tokens = words.tokens(text)
   var found = List<Mention>()
   for index, first in tokens {

@@ -1,4 +1,5 @@
-// Makes parts of a text into links. This is the only way that a note's own text is changed.
+// Makes parts of a text into links, and back. These are the only ways that a note's own text is
+// changed.
 import ./inline { Role }
 
 pub data Wrap { start: Int, end: Int, address: Text }
@@ -111,6 +112,39 @@ pub fn apply(text: [u8], roles: [Role], wraps: [Wrap]) -> List<u8> {
   linked
 }
 
+// In a text that has the link, with its words at `start..end`, this is the position after it.
+pub fn Wrap.link_end(self) -> Int { @end + "](".size + @address.size + ")".size }
+
+// Says whether `start..end` is the words of `[words](address)`.
+pub fn Wrap.is_applied(self, text: [u8]) -> Bool {
+  0 < @start < @end
+    and @link_end() <= text.size
+    and text[@start - 1] == '['
+    and text[@end] == ']'
+    and text[@end + 1] == '('
+    and text[@end + 2..@link_end() - 1] == @address.bytes
+    and text[@link_end() - 1] == ')'
+}
+
+// Returns the text with just the words of each link, and the wraps that would put the links back.
+pub fn undo(text: [u8], links: [Wrap]) -> (List<u8>, List<Wrap>) {
+  require every i, link in links {
+    link.is_applied(text) and (i == 0 or links[i - 1].link_end() < link.start)
+  }
+
+  var bare = List<u8>(), wraps = List<Wrap>(), done = 0
+  for link in links {
+    bare.extend(text[done..link.start - 1])
+    start = bare.size
+    bare.extend(text[link.start..link.end])
+    wraps.push(Wrap { start, end: bare.size, address: link.address })
+    done = link.link_end()
+  }
+
+  bare.extend(text[done..])
+  (bare, wraps)
+}
+
 fn wrap(start: Int, end: Int) -> Wrap { Wrap { start, end, address: "x.md" } }
 
 test "words are wrapped where they stand" {
@@ -120,6 +154,11 @@ test "words are wrapped where they stand" {
 test "each link has its own address, even where two touch" {
   wraps = [Wrap { start: 0, end: 1, address: "a.md" }, Wrap { start: 1, end: 2, address: "b.md" }]
   expect apply("ab.", [Role.prose; 3], wraps) == "[a](a.md)[b](b.md).".bytes
+}
+
+test "undoing links gives back the text and its wraps" {
+  (bare, wraps) = undo("[a](x.md)[b](x.md) [c](x.md).", [wrap(1, 2), wrap(10, 11), wrap(20, 21)])
+  expect bare == "ab c.".bytes and wraps == [wrap(0, 1), wrap(1, 2), wrap(3, 4)]
 }
 
 test "wraps that overlap or hold code don't fit" {
