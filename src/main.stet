@@ -1,4 +1,4 @@
-// linknotes FOLDER [--dry-run] [--skip NAME]...
+// linknotes FOLDER [--dry-run] [--unlink] [--skip NAME]...
 import cli
 import file_changes
 import io
@@ -23,7 +23,7 @@ claim before folder.save(_, change) {
   last plan.make returned planned and planned.changes.has(change)
 }
 
-claim before plan.make(files, given, _) {
+claim before plan.make(files, given, _, _) {
   last folder.load returned found
     and found.files == files
     and every rule in found.rules { given.has(rule) }
@@ -34,6 +34,7 @@ claim before plan.make(files, given, _) {
 data Options {
   folder: cli.File,
   dry_run: Bool,     // say what would change, and change nothing
+  unlink: Bool,      // first remove the links that FOLDER/.linknotes or --skip refuses
   skip: List<Text>,  // don't link this title or alias
 }
 
@@ -43,13 +44,13 @@ Options is cli.Cli {
 
 // Returns what was done. If a note can't be saved, other notes may have been told of links that it
 // doesn't have, so the run starts over and leaves that note as it is.
-fn link_folder(top: Path, skipped: [Rule]) -> Plan {
+fn link_folder(top: Path, skipped: [Rule], unlink: Bool) -> Plan {
   _lock = io.lock("{top}/")
   var saved = Map<Text, Change>(), unsaved = List<Problem>()
   loop {
     frozen = Set.of(unsaved.map(problem => problem.path))
     found = folder.load(top)
-    planned = plan.make(found.files, found.rules + skipped, frozen)
+    planned = plan.make(found.files, found.rules + skipped, frozen, unlink)
     folder.settle(top, found.files)
     for change in planned.changes {
       folder.save(top, change) catch e {
@@ -57,8 +58,13 @@ fn link_folder(top: Path, skipped: [Rule]) -> Plan {
         continue
       }
 
+      earlier_removed = saved.get(change.path)?.removed else []
       earlier_links = saved.get(change.path)?.links else []
-      saved[change.path] = Change { ..change, links: earlier_links + change.links }
+      saved[change.path] = Change {
+        ..change,
+        removed: earlier_removed + change.removed,
+        links: earlier_links + change.links,
+      }
     }
 
     if unsaved.size == frozen.size {
@@ -74,9 +80,9 @@ fn run(options: Options) -> Plan {
   skipped = options.skip.map(name => Rule { kind: :skip, name })
   if options.dry_run {
     found = folder.load(top)
-    plan.make(found.files, found.rules + skipped)
+    plan.make(found.files, found.rules + skipped, unlink: options.unlink)
   } else {
-    link_folder(top, skipped)
+    link_folder(top, skipped, options.unlink)
   }
 }
 
@@ -95,7 +101,7 @@ fn main() -> u8 {
     }
   }
 
-  io.with_stdout(add => add(report.describe(done, options.dry_run))) catch e {
+  io.with_stdout(add => add(report.describe(done, options.dry_run, options.unlink))) catch e {
     _ = print_problems(done.problems)
     return io.report(1, "linknotes: the report is incomplete: {e}")
   }

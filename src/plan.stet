@@ -7,18 +7,20 @@ import ./linker
 import ./note { Note }
 import ./rules { Rule, Rulebook }
 import ./section
+import ./unlinker
 import ./wrapping
 
 // `path` is relative to the folder of notes.
 pub data File { path: Text, text: Text }
 
-pub data NewLink { words: Text, target: Text }
+pub data Link { words: Text, target: Text }
 
 pub data Change {
   path: Text,
   before: Text,
   after: Text,
-  links: List<NewLink>,
+  removed: List<Link>,
+  links: List<Link>,
   // How many notes its linked-from section lists.
   source_count: Int,
 }
@@ -39,12 +41,7 @@ pub data Plan {
 
 // A note with its new links in it. It `is_refused` if they were left out, since they would have
 // changed how it reads.
-data Linked {
-  note: Note,
-  links: List<NewLink> = [],
-  ties: List<Tie> = [],
-  is_refused: Bool = false,
-}
+data Linked { note: Note, links: List<Link> = [], ties: List<Tie> = [], is_refused: Bool = false }
 
 fn words_at(writer: Note, start: Int, end: Int) -> Text {
   writer.text[start..end].words().filter(word => word != ">").join(" ")
@@ -54,6 +51,45 @@ fn words_at(writer: Note, start: Int, end: Int) -> Text {
 spec fn matches_its_text(held: Note) -> Bool {
   opaque
   if Note(held.path, held.text) returns reread { identical(held, reread) }
+}
+
+// A note without its refused links.
+data Cleared { note: Note, removed: List<Link> = [] }
+
+fn unlink_note(all: Collection, index: Int, rulebook: Rulebook, frozen: Set<Text>) -> Cleared {
+  writer = all.notes[index]
+  if frozen.has(writer.path) { return Cleared { note: writer } }
+  unlinked = unlinker.unlink(all, index, rulebook) else return Cleared { note: writer }
+  removed = unlinked.removed.map(link => Link {
+    words: words_at(writer, link.wrap.start, link.wrap.end),
+    target: all.notes[link.target].path,
+  })
+
+  Cleared { note: unlinked.note, removed }
+}
+
+// The notes that are to be linked, and the links that each has lost.
+data Remaining { all: Collection, removed: List<List<Link>> }
+
+fn remaining(
+  take all: Collection,
+  rulebook: Rulebook,
+  frozen: Set<Text>,
+  unlink: Bool,
+) -> Remaining {
+  if not unlink {
+    removed = List.filled(all.notes.size, List<Link>())
+    return Remaining { all, removed }
+  }
+
+  var notes = List<Note>(), removed = List<List<Link>>()
+  for index in 0..all.notes.size {
+    cleared = unlink_note(all, index, rulebook, frozen)
+    notes.push(cleared.note)
+    removed.push(cleared.removed)
+  }
+
+  Remaining { all: Collection(notes), removed }
 }
 
 fn link_note(all: Collection, index: Int, rulebook: Rulebook) -> Linked {
@@ -82,7 +118,7 @@ fn link_note(all: Collection, index: Int, rulebook: Rulebook) -> Linked {
   linked = linker.with_links(all, index, proposal.links)
     else return Linked { note: writer, ties, is_refused: true }
 
-  links = proposal.links.map(link => NewLink {
+  links = proposal.links.map(link => Link {
     words: words_at(writer, link.start, link.end),
     target: all.notes[link.target].path,
   })
@@ -233,10 +269,16 @@ fn problems_in(linked: [Linked], incoming: [List<Backlink>]) -> List<Problem> {
 
 // `frozen` has the paths of notes that have to stay as they are, so only the links that they
 // already have count.
-pub fn make(files: [File], given: [Rule] = [], frozen: Set<Text> = Set()) -> Plan {
+pub fn make(
+  files: [File],
+  given: [Rule] = [],
+  frozen: Set<Text> = Set(),
+  unlink: Bool = false,
+) -> Plan {
   spec read = own_notes(files)
-  spec drafts = link_notes(read, Rulebook(given), frozen)
-  spec lists = sources(read, drafts)
+  spec left = remaining(read, Rulebook(given), frozen, unlink).all
+  spec drafts = link_notes(left, Rulebook(given), frozen)
+  spec lists = sources(left, drafts)
   claim succeeds == (own_notes(files) succeeds)
 
   // There's a plan only if no section is damaged, and it's made from the files' own text.
@@ -247,14 +289,17 @@ pub fn make(files: [File], given: [Rule] = [], frozen: Set<Text> = Set()) -> Pla
     }
   }
 
-  // A file's draft is that own text, with each proposed link and no other change.
+  // Only `unlink` takes anything out of that text.
+  claim if succeeds and not unlink { identical(left, read) }
+
+  // A file's draft is what's left, with each proposed link and no other change.
   claim if succeeds {
-    drafts.size == files.size and every i, own in read.notes {
+    drafts.size == files.size and every i, own in left.notes {
       if frozen.has(own.path) or drafts[i].is_refused {
         drafts[i].note.text == own.text
       } else {
-        proposed = linker.propose(read, i, Rulebook(given)).links
-        drafts[i].note.text.bytes == wrapping.wrapped(own.text, linker.wraps(read, i, proposed))
+        proposed = linker.propose(left, i, Rulebook(given)).links
+        drafts[i].note.text.bytes == wrapping.wrapped(own.text, linker.wraps(left, i, proposed))
       }
     }
   }
@@ -297,9 +342,10 @@ pub fn make(files: [File], given: [Rule] = [], frozen: Set<Text> = Set()) -> Pla
     }
   }
 
-  all = own_notes(files)
+  rulebook = Rulebook(given)
+  Remaining { all, removed } = remaining(own_notes(files), rulebook, frozen, unlink)
   too_common = all.too_common.keys().sorted()
-  linked = link_notes(all, Rulebook(given), frozen)
+  linked = link_notes(all, rulebook, frozen)
   incoming = sources(all, linked)
   var changes = List<Change>()
   for index, file in files {
@@ -312,6 +358,7 @@ pub fn make(files: [File], given: [Rule] = [], frozen: Set<Text> = Set()) -> Pla
       path: file.path,
       before: file.text,
       after,
+      removed: removed[index],
       links,
       source_count: listed.size,
     })

@@ -2,13 +2,15 @@
 import printf
 import ./plan { Plan, Problem }
 
-fn summary(done: Plan, is_dry_run: Bool) -> Text {
+fn summary(done: Plan, is_dry_run: Bool, unlink: Bool) -> Text {
   links = done.changes.sum(change => change.links.size).with_noun("link", "links")
   notes = "{done.changes.size} of {done.note_count.with_noun("note", "notes")}"
-  if is_dry_run {
-    "Would add {links} and change {notes}."
-  } else {
-    "Added {links} and changed {notes}."
+  removed = done.changes.sum(change => change.removed.size).with_noun("link", "links")
+  match (is_dry_run, unlink) {
+    (true, true) => "Would remove {removed}, add {links} and change {notes}."
+    (true, false) => "Would add {links} and change {notes}."
+    (false, true) => "Removed {removed}, added {links} and changed {notes}."
+    (false, false) => "Added {links} and changed {notes}."
   }
 }
 
@@ -17,14 +19,18 @@ fn printable(lines: [Text]) -> Text {
   lines.map(line => printf.replace_control_chars(line) + "\n").join("")
 }
 
-pub fn describe(done: Plan, is_dry_run: Bool) -> Text {
+pub fn describe(done: Plan, is_dry_run: Bool, unlink: Bool) -> Text {
   var lines = List<Text>()
   for change in done.changes {
+    for link in change.removed {
+      lines.push("{change.path}: \"{link.words}\" unlinked from {link.target}")
+    }
+
     for link in change.links {
       lines.push("{change.path}: \"{link.words}\" -> {link.target}")
     }
 
-    if change.source_count > 0 or change.links.is_empty() {
+    if change.source_count > 0 or (change.links.is_empty() and change.removed.is_empty()) {
       lines.push("{change.path}: linked from {change.source_count.with_noun("note", "notes")}")
     }
   }
@@ -38,7 +44,7 @@ pub fn describe(done: Plan, is_dry_run: Bool) -> Text {
     lines.push("Too common to link: {done.too_common.join(", ")}")
   }
 
-  lines.push(summary(done, is_dry_run))
+  lines.push(summary(done, is_dry_run, unlink))
   printable(lines)
 }
 
