@@ -57,8 +57,8 @@
   unreadable.
 - `--unlink` removes a refused link even if it leads to its own note, or its name is common, tied or
   now part of a longer one.
-- A place is one where the command writes links only if it would be so both without that link and
-  without all the note's links of that form. So in `<x [a](a.md) [b](b.md)>`, both stay.
+- Whether the command writes links in a place is judged without any of the note's links of that
+  form, refused or not. So in `<x [a](a.md) [b](b.md)>`, both stay.
 - A wiki link is looked for beside its note, then at the folder's top, then by file name anywhere,
   then by title or alias. If that finds several notes, it counts for none.
 - `<a href>` counts as a link. Markdown links in an HTML block don't.

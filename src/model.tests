@@ -57,7 +57,12 @@ pub type Scope = note(Page) | folder_of(Page)
 pub data Rule { kind: rules.Kind, name: Name, is_in_capitals: Bool, scope: Scope }
 
 // A `frozen` note is one that couldn't be saved.
-pub data Run { skipped: Name? = none, rules: List<Rule> = [], frozen: Page? = none }
+pub data Run {
+  skipped: Name? = none,
+  rules: List<Rule> = [],
+  frozen: Page? = none,
+  unlink: Bool = false,
+}
 
 data Sheet {
   folder: Text,
@@ -255,6 +260,13 @@ fn Folder.with_links(self, writer: Sheet, run: Run) -> List<Part> {
   parts
 }
 
+// A link goes only if its words are a name of the note that it leads to.
+fn Folder.unlinked(self, writer: Sheet, part: Part, run: Run) -> Part {
+  :linked(name, page) = part else return part
+  words: Name = if name == :long and page == :mars { :mars } else { name }
+  if @owners(words).has(page) and run.refuses(writer, words) { :mention(name) } else { part }
+}
+
 fn Folder.section_for(self, sheet: Sheet) -> Text {
   var entries = ""
   for source in @sheets {
@@ -271,6 +283,12 @@ fn Folder.section_for(self, sheet: Sheet) -> Text {
 
 pub fn Folder.run(edit self, run: Run) {
   for edit sheet in @sheets { sheet.parts.extend(sheet.below_section) }
+  for i, sheet in copy @sheets {
+    if run.unlink and run.frozen?.stem != sheet.stem {
+      @sheets[i].parts = sheet.parts.map(part => @unlinked(sheet, part, run))
+    }
+  }
+
   before = copy self
   for i, sheet in before.sheets {
     if run.frozen?.stem != sheet.stem { @sheets[i].parts = before.with_links(sheet, run) }

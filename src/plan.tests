@@ -4,7 +4,7 @@ import ./model { Edit, Folder, Name, Page, Part, Run, Tag }
 fn applied(files: [File], run: Run = Run {}) -> List<File> {
   var frozen = Set<Text>()
   if run.frozen is some(page) { frozen.add(page.path()) }
-  changes = make(files, run.given(), frozen).changes
+  changes = make(files, run.given(), frozen, run.unlink).changes
   files.map(file => File {
     path: file.path,
     text: changes.first_where(change => change.path == file.path)?.after else file.text,
@@ -141,7 +141,7 @@ fn busy_step(edit rng: random.Rng) -> Step {
     else => :mention(name)
   }
 
-  match rng.below(32) {
+  match rng.below(35) {
     0 | 1 => :run(Run {})
     2 => :run(Run { skipped: name, frozen: page })
     3 => :by_hand(:add_five_notes(name))
@@ -149,6 +149,8 @@ fn busy_step(edit rng: random.Rng) -> Step {
     5..=7 => :by_hand(:erase(page, u8(rng.below(256))))
     8..=11 => :by_hand(:write_below_section(page, part))
     12 | 13 => :run(Run { rules: some_rules(edit rng) })
+    14 | 15 => :run(Run { rules: some_rules(edit rng), unlink: true })
+    16 => :run(Run { skipped: name, frozen: page, unlink: true })
     else => :by_hand(:write(page, part))
   }
 }
@@ -197,6 +199,53 @@ test "in any jumble of Markdown, only links are added, and only once" (a: Jumble
     gap == ""
   } else {
     gap is some("\n" | "\n\n" | "\r\n" | "\r\n\r\n")
+  }
+}
+
+fn beside_mars(text: Str) -> List<File> {
+  files_of([("1.md", text), ("Mars.md", ""), ("Mars rover.md", "")])
+}
+
+fn own_text(file: File) -> Text { section.detach(file.text).own }
+
+test "in any jumble, unlinking gives back the very bytes that were linked" (a: Jumble, b: Jumble) {
+  text = "{jumbled(a)} Mars, Mars rover {jumbled(b)}\n"
+  linked = applied(beside_mars(text))
+  partly = applied(linked, Run { skipped: :mars, unlink: true })
+  expect own_text(partly[0]) == own_text(linked[0]).replace("[Mars](Mars.md)", "Mars")
+
+  no_rover = model.Rule {
+    kind: :skip,
+    name: :long,
+    is_in_capitals: false,
+    scope: :folder_of(:mars),
+  }
+
+  refusing = Run { skipped: :mars, rules: [no_rover] }
+  wholly = applied(linked, Run { ..refusing, unlink: true })
+  expect own_text(wholly[0]) == text and wholly == applied(beside_mars(text), refusing)
+}
+
+test "in any jumble of typed links, unlinking again changes nothing" (seed: u32) {
+  var rng = random.new(seed)
+  links: List<Text> = [
+    "[Mars](Mars.md)",
+    " [mars](Mars.md) ",
+    "[Mars rover](Mars%20rover.md)",
+    " Mars rover",
+    "<b ",
+    "[a](",
+  ]
+  for _ in 0..10 {
+    parts = List.filled_by(rng.below(24), _ => {
+      if rng.below(3) == 0 { pick(edit rng, links) } else { pick(edit rng, scraps) }
+    })
+
+    run = Run { skipped: :mars, unlink: true }
+    text = parts.join("")
+    once = applied(beside_mars(text), run)
+    expect applied(once, run) == once
+    expect once[0].text.count("rover.md") >= text.count("rover.md")
   }
 }
 

@@ -75,6 +75,16 @@ fn Unlinked.left_as_prose(self, writer: Note) -> List<Written> {
   found
 }
 
+// A link that has to stay may change what the text around another one is, so the rest are tried
+// again beside it.
+fn in_linkable_places(writer: Note, take links: List<Written>) -> List<Written> {
+  loop {
+    placed = without(writer, links).left_as_prose(writer)
+    if placed.size == links.size { return placed }
+    links = placed
+  }
+}
+
 // The note reads differently without all these links. Returns the position of one that's to blame.
 fn find_needed(writer: Note, links: [Written]) -> Int {
   List
@@ -87,14 +97,14 @@ fn find_needed(writer: Note, links: [Written]) -> Int {
 // Returns none if no link is to go.
 pub fn unlink(all: Collection, index: Int, rulebook: Rulebook) -> Unlinked? {
   writer = all.notes[index]
+  links = written_links(all, writer)
+  if not links.any(link => link.is_refused(writer, rulebook)) { return none }
 
-  // The first trial leaves out the allowed links too. So the links that this run goes on to add
+  // Places are judged without the allowed links too. So the links that this run goes on to add
   // can't make the next run decide otherwise.
-  var going = written_links(all, writer)
-  while going.any(link => link.is_refused(writer, rulebook)) {
+  var going = in_linkable_places(writer, links).filter(link => link.is_refused(writer, rulebook))
+  while not going.is_empty() {
     trial = without(writer, going)
-    going = trial.left_as_prose(writer).filter(link => link.is_refused(writer, rulebook))
-    if going != trial.removed { continue }
     if linker.only_gains_links(trial.note, writer, going.size) { return trial }
     _ = going.remove(find_needed(writer, going))
   }

@@ -92,3 +92,12 @@ test "a link stays if the note would read differently without it, but those besi
   expect_kept(text)
   expect unlinked("[rust](Rust.md)\n\n{text} or [rust](Rust.md)") == "rust\n\n{text} or rust"
 }
+
+test "an allowed link doesn't decide whether a refused one goes" {
+  expect unlinked("[a]( [Rust](Rust.md) [Mark](Mark.md)") == "[a]( Rust [Mark](Mark.md)"
+  expect_kept(each("a <b [Rust](Rust.md) Mark>", "a <b [Rust](Rust.md) [Mark](Mark.md)>"))
+}
+
+test "a link stays in math that's only there because of another link" {
+  expect_kept("a <b [Mark](Mark.md) c='$d'> [Rust](Rust.md) e$")
+}
