@@ -34,6 +34,24 @@ def check_many_notes(count):
         assert sorted(re.findall(r"^- \[(.*?)\]", section, re.M)) == sorted(expected[title]), title
     assert link("many") == f"Added 0 links and changed 0 of {count:,} notes.\n"
 
+    (folder / ".linknotes").write_text("".join(f"exact {title.upper()}\n" for title in titles))
+    removed = sum(len(sources) for sources in expected.values())
+    assert f"\nRemoved {removed:,} links, added 0 links " in link("many", "--unlink")
+    for title in titles:
+        assert (folder / f"{title}.md").read_text() == originals[title], title
+
+
+def check_many_links(repeats):
+    """Refused links go, among as many that have to stay."""
+    folder = Path("linked")
+    folder.mkdir()
+    (folder / "Mars.md").write_text("")
+    for kept in ["", "#@ ", "![@](Mars.md) ", "<b @> ", "a*@ ", "\n# @\n", "\\( @ \\)\n\n"]:
+        kept = kept.replace("@", "[Mars](Mars.md)")
+        (folder / "Large.md").write_text(f"[Mars](Mars.md) {kept}" * repeats)
+        link("linked", "--unlink", "--skip", "Mars")
+        assert (folder / "Large.md").read_text() == f"Mars {kept}" * repeats, kept
+
 
 def check_awkward_notes(repeats):
     folder = Path("awkward")
@@ -69,4 +87,5 @@ def check_long_names(count):
 
 check_long_names(20_000)
 check_many_notes(2_000)
+check_many_links(50_000)
 check_awkward_notes(200_000)
