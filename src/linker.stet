@@ -74,7 +74,8 @@ fn sites(all: Collection, index: Int, rulebook: Rulebook) -> List<Site> {
   claim every site in result {
     own = all.notes[index]
     not all.too_common.has(site.key)
-      and not rulebook.refuses(own.path, site.key, own.text[site.start..site.end])
+      and own.text.slice(site.start, site.end) is some(spelled)
+      and not rulebook.refuses(own.path, site.key, spelled)
   }
 
   claim every site in result {
@@ -127,6 +128,17 @@ pub fn propose(all: Collection, index: Int, rulebook: Rulebook) -> Proposal {
         and every j in 0..i {
           not asks_for(mentioned[j], meaning_at(all, index, mentioned[j]), link)
         }
+    }
+  }
+
+  // No link is on words that the rules refuse in this note.
+  claim every link in result.links {
+    own = all.notes[index]
+    any site in mentioned {
+      site.start == link.start
+        and site.end == link.end
+        and own.text.slice(link.start, link.end) is some(spelled)
+        and not rulebook.refuses(own.path, site.key, spelled)
     }
   }
 

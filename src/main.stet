@@ -76,6 +76,9 @@ fn link_folder(top: Path, skipped: [Rule], unlink: Bool) -> Plan {
 fn run(options: Options) -> Plan {
   claim if options.dry_run { file_changes.Snapshot.replace_if_unchanged never called }
 
+  // Links are only removed on request.
+  claim before plan.make(_, _, _, unlink) { unlink == options.unlink }
+
   top = options.folder.path()
   skipped = options.skip.map(name => Rule { kind: :skip, name })
   if options.dry_run {

@@ -57,6 +57,16 @@ spec fn matches_its_text(held: Note) -> Bool {
 data Cleared { note: Note, removed: List<Link> = [] }
 
 fn unlink_note(all: Collection, index: Int, rulebook: Rulebook, frozen: Set<Text>) -> Cleared {
+  spec own = all.notes[index]
+  claim if not frozen.has(own.path) and unlinker.unlink(all, index, rulebook) is some(done) {
+    identical(result.note, done.note)
+  } else {
+    identical(result.note, own)
+  }
+
+  claim result.note.path == own.path
+  claim if matches_its_text(own) { matches_its_text(result.note) }
+
   writer = all.notes[index]
   if frozen.has(writer.path) { return Cleared { note: writer } }
   unlinked = unlinker.unlink(all, index, rulebook) else return Cleared { note: writer }
@@ -77,6 +87,16 @@ fn remaining(
   frozen: Set<Text>,
   unlink: Bool,
 ) -> Remaining {
+  claim if not unlink { identical(result.all, old all) }
+  claim result.all.notes.size == (old all).notes.size
+  claim every i, own in (old all).notes {
+    result.all.notes[i].path == own.path
+      and (if matches_its_text(own) { matches_its_text(result.all.notes[i]) })
+      and if unlink {
+        identical(result.all.notes[i], unlink_note(old all, i, rulebook, frozen).note)
+      }
+  }
+
   if not unlink {
     removed = List.filled(all.notes.size, List<Link>())
     return Remaining { all, removed }

@@ -126,14 +126,39 @@ pub fn Wrap.is_applied(self, text: [u8]) -> Bool {
     and text[@link_end() - 1] == ')'
 }
 
+proof fn ignores_what_follows(text: [u8], more: [u8], wraps: [Wrap]) {
+  require every wrap in wraps { wrap.start <= text.size and wrap.end <= text.size }
+  claim through_last(text + more, wraps) == through_last(text, wraps)
+
+  if wraps.size > 0 { ignores_what_follows(text, more, wraps[..wraps.size - 1]) }
+}
+
 // Returns the text with just the words of each link, and the wraps that would put the links back.
 pub fn undo(text: [u8], links: [Wrap]) -> (List<u8>, List<Wrap>) {
   require every i, link in links {
     link.is_applied(text) and (i == 0 or links[i - 1].link_end() < link.start)
   }
 
+  // Linking the words again would give back the very same text, so all that's gone is the marks
+  // and the addresses.
+  claim wrapped(result.0, result.1) == text
+  claim result.1.size == links.size and every i, link in links {
+    result.1[i].address == link.address
+      and part(result.0, result.1[i].start, result.1[i].end) == text[link.start..link.end]
+  }
+
   var bare = List<u8>(), wraps = List<Wrap>(), done = 0
-  for link in links {
+  for at, link in links {
+    invariant wraps.size == at and end_of(wraps) == bare.size
+    invariant done == if at == 0 { 0 } else { links[at - 1].link_end() }
+    invariant through_last(bare, wraps) == text[..done]
+    invariant every i, each in wraps {
+      0 <= each.start <= each.end <= bare.size
+        and each.address == links[i].address
+        and bare[each.start..each.end] == text[links[i].start..links[i].end]
+    }
+
+    proof ignores_what_follows(bare, text[done..link.start - 1] + text[link.start..link.end], wraps)
     bare.extend(text[done..link.start - 1])
     start = bare.size
     bare.extend(text[link.start..link.end])
@@ -141,6 +166,7 @@ pub fn undo(text: [u8], links: [Wrap]) -> (List<u8>, List<Wrap>) {
     done = link.link_end()
   }
 
+  proof ignores_what_follows(bare, text[done..], wraps)
   bare.extend(text[done..])
   (bare, wraps)
 }
