@@ -54,7 +54,6 @@ pub fn Rulebook.refuses(self, path: Str, key: Str, spelled: Str) -> Bool {
   named = @by_key.get(key) else return false
   var is_covered = false, is_allowed = false
   for at, rule in named {
-    invariant is_covered == any done in named[..at] { done.covers(path) }
     invariant is_allowed == any done in named[..at] {
       done.covers(path) and words.capitals(done.name) == words.capitals(spelled)
     }

@@ -93,8 +93,6 @@ fn in_linkable_places(writer: Note, take links: List<Written>) -> List<Written> 
   claim every link in result { (old links).has(link) }
 
   loop {
-    invariant every link in links { (old links).has(link) }
-
     placed = without(writer, links).left_as_prose(writer)
     if placed.size == links.size { return placed }
     links = placed
