@@ -3,6 +3,8 @@
 ## Open questions
 - Should `--unlink` take out a refused link that's joined to a word or a sign, as in
   `[rust](Rust.md)y` or `@[Mark](Mark.md)`? The command writes no links there, so for now it stays.
+- May ordinary runs change, to mend an old breach of rules 6 and 8? In `Rust,[a](www.x and Mars`,
+  the `)` of the first run's link to Mars hides the address, so a second run links Rust.
 
 ## Rules that must always hold
 1. My notes read the same after linking or unlinking: no word is added, lost or changed.
