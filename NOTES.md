@@ -1,10 +1,9 @@
 # Notes
 
 ## Open questions
-- Should `--unlink` take out a refused link that's joined to a word or a sign, as in
-  `[rust](Rust.md)y` or `@[Mark](Mark.md)`? The command writes no links there, so for now it stays.
-- May ordinary runs change, to mend an old breach of rules 6 and 8? In `Rust,[a](www.x and Mars`,
-  the `)` of the first run's link to Mars hides the address, so a second run links Rust.
+- Should `leave` take out a linked-from section that a note already has? Left as it is, the section
+  would go out of date and break rule 4. So for now it's kept up to date where it stands. If you
+  delete it, it doesn't come back.
 
 ## Rules that must always hold
 1. My notes read the same after linking or unlinking: no word is added, lost or changed.
@@ -24,6 +23,11 @@
 8. My template tags, hidden comments, formulas and addresses stay byte for byte as I wrote them.
 9. Nothing in a hidden comment or a template tag is ever copied into another note.
 10. A mention that my rules refuse never gets a link.
+11. What I wrote in a note that `leave` covers stays byte for byte, with or without `--unlink`.
+    Rule 7's two exceptions apply here too.
+
+A known fault breaks rules 6 and 8. In `Rust,[a](www.x and Mars`, the `)` of the first run's link to
+Mars hides the address, so a second run links Rust. Ordinary runs may change to mend it.
 
 ## Other rules
 - Notes are `.md` and `.markdown` files at any depth. Hidden files, hidden folders and symbolic
@@ -51,14 +55,17 @@
 - A longer name keeps its words even where it isn't linked, as in a tie or a second mention.
 - A note never links to itself, and means itself by a name that it shares with others.
 - A link isn't removed because a namesake appears later or a name becomes common.
-- In `.linknotes`, `skip` and `exact` are in lower case, and NAME is the rest of the line, with any
-  `#` in it. `exact` compares only capitals, so spacing and how an accent was typed don't matter.
+- In `.linknotes`, `skip`, `exact` and `leave` are in lower case, and NAME is the rest of the line,
+  with any `#` in it. `exact` compares only capitals, so spacing and how an accent was typed don't
+  matter.
 - A PATH is spelled as the report spells it, in the same case, perhaps after `./`. Its folder needn't
   have notes. It can't be FOLDER itself, a symbolic link or anything inside a hidden folder.
 - A `.linknotes` that isn't UTF-8, or is a symbolic link that leads nowhere or out of FOLDER, is
   unreadable.
 - `--unlink` removes a refused link even if it leads to its own note, or its name is common, tied or
   now part of a longer one.
+- A refused link that's joined to a word or a sign stays, as in `[rust](Rust.md)y` or
+  `@[Mark](Mark.md)`.
 - Whether the command writes links in a place is judged without any of the note's links of that
   form, refused or not. So in `<x [a](a.md) [b](b.md)>`, both stay.
 - A wiki link is looked for beside its note, then at the folder's top, then by file name anywhere,
@@ -79,7 +86,13 @@
   Markdown link to a note's relative path, and perhaps a colon and a sentence. A second entry for an
   address is the user's too. So is one with unescaped markup or no sentence, unless its note links
   here.
-- A note that ends inside an unclosed code block or comment gets no section, and is reported.
+- A note that ends inside an unclosed code block or comment gets no section. It's reported, unless
+  `leave` covers it.
+- In a note that `leave` covers, a section keeps its place and its indent, and text below it isn't
+  moved. When nothing links there any more, the section goes, with the blank line that was put
+  above it. If there's text on both sides, a blank line still parts them.
+- A note that `leave` covers still stops the run if it can't be read or its section is damaged, and
+  its words still count toward which names are common.
 - A note that can't be saved, or was edited during the run, is left as it is and reported. The
   other notes' sections then count only the links that it really has.
 - Runs on the same folder take turns.
