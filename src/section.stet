@@ -1,4 +1,5 @@
-// Writes a note's linked-from section, and takes it out again to leave the note's own text.
+// Writes a note's linked-from section, refreshes it in place, or takes it out again to leave the
+// note's own text.
 import ./addresses
 import ./blocks
 import ./excerpt
@@ -9,6 +10,7 @@ import ./pairs
 import ./syntax
 
 const heading = "## Linked from"
+const divider = "<!-- -->"
 const digits = ascii_set("0123456789")
 
 pub data Entry { title: Text, address: Text, sentence: Text }
@@ -174,6 +176,10 @@ fn needs_divider(above: Str, below: Str) -> Bool {
     or (is_numbered(first) and syntax.with_line_feeds(above).lines().any(is_numbered))
 }
 
+fn without_gap(before: Str, ending: Str) -> Str {
+  if before.ends_with("\n{ending}") { before.trim_suffix(ending) } else { before }
+}
+
 // Joins the text before a section to what the user has typed after it.
 fn rejoin(before: Str, after: Str, ending: Str) -> Text {
   // Each side is kept whole, but for one line ending beside the section, or an `after` that's
@@ -189,12 +195,12 @@ fn rejoin(before: Str, after: Str, ending: Str) -> Text {
     }
   }
 
-  above = if before.ends_with("\n{ending}") { before.trim_suffix(ending) } else { before }
+  above = without_gap(before, ending)
   below = after.trim_prefix(ending)
   if below.lines().all(line => line.is_blank()) { return above }
   gap = if above.is_empty() { "" } else { ending }
-  divider = if needs_divider(above, below) { "<!-- -->{ending}{ending}" } else { "" }
-  "{above}{gap}{divider}{below}"
+  between = if needs_divider(above, below) { "{divider}{ending}{ending}" } else { "" }
+  "{above}{gap}{between}{below}"
 }
 
 // Takes out the linked-from section. Notes that were merged may have several.
@@ -206,4 +212,42 @@ pub fn detach(text: Str) -> Parts {
   }
 
   Parts { own, doubts: spans.flat_map(span => span.doubts) }
+}
+
+fn leading_space(text: Str) -> Str { text[..text.size - text.trim_start().size] }
+
+// Joins the text on the two sides of a section, as `rejoin` does, but keeps every byte of `after`.
+fn close_up(before: Str, after: Str, ending: Str) -> Text {
+  above = without_gap(before, ending)
+  if after.trim().is_empty() { return above + after }
+  gap = if above.is_empty() { "" } else { ending }
+  below = after.trim_prefix(ending)
+
+  // A line that only looks blank, such as a no-break space, can join a list too.
+  is_indented = leading_space(after).last_bytes(1) is " " | "\t"
+  if needs_divider(above, below) or (is_indented and not above.is_empty()) {
+    return "{above}{gap}{divider}{ending}{ending}{below}"
+  }
+
+  if after.starts_with(ending) { above + after } else { "{above}{gap}{after}" }
+}
+
+// Returns a section with these entries, and with the indent and the line endings of `stale`.
+fn rewrite(stale: Str, entries: [Entry]) -> Text {
+  indent = leading_space(stale)
+  lines = attach("", entries).lines().map(line => if line.is_empty() { "" } else { indent + line })
+  lines.join(line_ending(stale)) + stale[stale.trim_end().size..]
+}
+
+fn refresh_span(text: Str, span: Span, entries: [Entry]) -> Text {
+  (before, stale, after) = (text[..span.start], text[span.start..span.end], text[span.end..])
+  if entries.is_empty() { return close_up(before, after, line_ending(stale)) }
+  before + rewrite(stale, entries) + after
+}
+
+// Brings each section that the file already has up to date, where it stands. It never adds one.
+pub fn refresh(text: Str, entries: [Entry]) -> Text {
+  var fresh = Text(text)
+  for span in find_all(text).reversed() { fresh = refresh_span(fresh, span, entries) }
+  fresh
 }

@@ -243,3 +243,69 @@ fn line_at_fault(text: Str) -> Int? {
   _ = detach(text) catch found { return found.line }
   none
 }
+
+test "refreshing adds no section, and changes none that's up to date" {
+  text = each(
+    "Own.",
+    "```\n{written}```\n",
+    "%%\n{written}%%",
+    "a\n{written}b\n\n{written} \n\n",
+    attach("Own.\r\n", entries),
+    written.trim_end(),
+  )
+  expect refresh(text, entries) == text
+}
+
+test "a section is refreshed where it stands, with its own indent and line endings" {
+  (above, below) = each(("", ""), ("- a\n\n", "\n  b"), ("a\n", " \n\n"), ("\u{feff}", "```\n"))
+  (indent, ending) = (each("", "  "), each("\n", "\r\n"))
+  lines = written.lines().map(line => if line.is_empty() { "\n" } else { "{indent}{line}\n" })
+  fresh = (above + lines.join("") + below).replace("\n", ending)
+  expect refresh(fresh.replace("e.md", "gone.md"), entries) == fresh
+}
+
+test "a section with nothing to list goes, and blank lines that were typed below it stay" {
+  own = each("", "a\n", "a\n\n\n")
+  typed = each("", "\n", " \n\t\n", "\nb", "\n\nb\n\n")
+  expect refresh(attach(own, entries) + typed, []) == own + typed
+}
+
+test "the text on its two sides doesn't run together" {
+  expect refresh("a\n{each("", "\n")}{written}b", []) == "a\n\nb"
+  expect refresh("a\n\n{written}\u{feff}", []) == "a\n\n\u{feff}"
+  code = each("    code", "    \u{feff}")
+  expect refresh("- a\n\n{written}\n{code}", []) == "- a\n\n<!-- -->\n\n{code}"
+  expect refresh("{written}---\na: b\n---\n", []) == "<!-- -->\n\n---\na: b\n---\n"
+}
+
+test "each section of a merged note is refreshed" {
+  merged = "a\n\n@\nb\n\n@\n@ \n"
+  stale = merged.replace("@", attach("", entries[1..]))
+  expect refresh(stale, entries) == merged.replace("@", written)
+  expect refresh(stale, []) == "a\n\nb\n \n"
+}
+
+test "refreshing keeps each byte around a section, and how it reads" (
+  above: Scraps,
+  below: Scraps,
+) {
+  (own, typed) = ("Above\n{text_of(above)}\n", text_of(below))
+  saved = attach(own, entries[1..]) + typed
+
+  // An open block or a hidden comment may take in one marker, or make the section the user's text.
+  if line_at_fault(saved) is not none {
+    expect refresh(saved, entries) fails Damage { .. }
+    return
+  }
+
+  if own_text(saved) == saved {
+    expect refresh(saved, entries) == saved and refresh(saved, []) == saved
+    return
+  }
+
+  expect refresh(saved, entries) == attach(own, entries) + typed
+  bare = refresh(saved, [])
+  added = (bare.strip_prefix(own) else panic("the text above is kept")).strip_suffix(typed)
+  expect added is some(between) and between.trim() is "" | "<!-- -->"
+  expect reading(bare) == reading("{own}\n<!-- -->\n{typed}")
+}
