@@ -53,7 +53,7 @@ pub type Edit =
 
 pub type Scope = note(Page) | folder_of(Page)
 
-// A rule's name is spelled as it's mentioned, or else in capitals.
+// A rule's name is spelled as it's mentioned, or else in capitals. A `leave` ignores it.
 pub data Rule { kind: rules.Kind, name: Name, is_in_capitals: Bool, scope: Scope }
 
 // A `frozen` note is one that couldn't be saved.
@@ -102,21 +102,30 @@ pub fn Run.given(self) -> List<rules.Rule> {
       :folder_of(page) => page.folder.trim_suffix("/")
     }
 
-    rules.Rule { kind: rule.kind, name: rule.spelling(), scope }
+    name = if rule.kind == :leave { "" } else { rule.spelling() }
+    rules.Rule { kind: rule.kind, name, scope }
   })
 
   if @skipped is some(name) { given.push(rules.Rule { kind: :skip, name: name.words }) }
   given
 }
 
-fn Run.refuses(self, writer: Sheet, name: Name) -> Bool {
-  applying = @rules.filter(
-    rule => rule.name == name and match rule.scope {
-      :note(page) => page.stem == writer.stem
-      :folder_of(page) => writer.folder.starts_with(page.folder)
-    }
-  )
+fn Rule.covers(self, sheet: Sheet) -> Bool {
+  match @scope {
+    :note(page) => page.stem == sheet.stem
+    :folder_of(page) => sheet.folder.starts_with(page.folder)
+  }
+}
 
+fn Run.leaves(self, sheet: Sheet) -> Bool {
+  @rules.any(rule => rule.kind == :leave and rule.covers(sheet))
+}
+
+fn Run.may_edit(self, sheet: Sheet) -> Bool { @frozen?.stem != sheet.stem and not @leaves(sheet) }
+
+fn Run.refuses(self, writer: Sheet, name: Name) -> Bool {
+  applying =
+    @rules.filter(rule => rule.kind != :leave and rule.name == name and rule.covers(writer))
   @skipped == name
     or applying.any(rule => rule.kind == :skip)
     or (applying.size > 0 and applying.all(rule => rule.spelling() != name.words))
@@ -284,22 +293,25 @@ fn Folder.section_for(self, sheet: Sheet) -> Text {
 pub fn Folder.run(edit self, run: Run) {
   for edit sheet in @sheets { sheet.parts.extend(sheet.below_section) }
   for i, sheet in copy @sheets {
-    if run.unlink and run.frozen?.stem != sheet.stem {
+    if run.unlink and run.may_edit(sheet) {
       @sheets[i].parts = sheet.parts.map(part => @unlinked(sheet, part, run))
     }
   }
 
   before = copy self
   for i, sheet in before.sheets {
-    if run.frozen?.stem != sheet.stem { @sheets[i].parts = before.with_links(sheet, run) }
+    if run.may_edit(sheet) { @sheets[i].parts = before.with_links(sheet, run) }
   }
 
   sections = @sheets.map(sheet => @section_for(sheet))
   for i, edit sheet in @sheets {
-    if run.frozen?.stem == sheet.stem {
-      sheet.parts.truncate(sheet.parts.size - sheet.below_section.size)
-    } else {
+    if run.may_edit(sheet) {
       (sheet.section, sheet.below_section) = (sections[i], [])
+      continue
     }
+
+    // A note that's left alone gains no section, but any section lists just those that link there.
+    sheet.parts.truncate(sheet.parts.size - sheet.below_section.size)
+    if run.frozen?.stem != sheet.stem and sheet.section != "" { sheet.section = sections[i] }
   }
 }

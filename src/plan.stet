@@ -40,8 +40,14 @@ pub data Plan {
 }
 
 // A note with its new links in it. It `is_refused` if they were left out, since they would have
-// changed how it reads.
-data Linked { note: Note, links: List<Link> = [], ties: List<Tie> = [], is_refused: Bool = false }
+// changed how it reads, and it `is_left` if a `leave` rule covers it.
+data Linked {
+  note: Note,
+  links: List<Link> = [],
+  ties: List<Tie> = [],
+  is_refused: Bool = false,
+  is_left: Bool = false,
+}
 
 fn words_at(writer: Note, start: Int, end: Int) -> Text {
   writer.text[start..end].words().filter(word => word != ">").join(" ")
@@ -68,7 +74,7 @@ fn unlink_note(all: Collection, index: Int, rulebook: Rulebook, frozen: Set<Text
   claim if matches_its_text(own) { matches_its_text(result.note) }
 
   writer = all.notes[index]
-  if frozen.has(writer.path) { return Cleared { note: writer } }
+  if frozen.has(writer.path) or rulebook.leaves(writer.path) { return Cleared { note: writer } }
   unlinked = unlinker.unlink(all, index, rulebook) else return Cleared { note: writer }
   removed = unlinked.removed.map(link => Link {
     words: words_at(writer, link.wrap.start, link.wrap.end),
@@ -163,7 +169,12 @@ fn link_notes(all: Collection, rulebook: Rulebook, frozen: Set<Text>) -> List<Li
 
   List.filled_by(all.notes.size, index => {
     own = all.notes[index]
-    if frozen.has(own.path) { Linked { note: own } } else { link_note(all, index, rulebook) }
+    is_left = rulebook.leaves(own.path)
+    if is_left or frozen.has(own.path) {
+      Linked { note: own, is_left }
+    } else {
+      link_note(all, index, rulebook)
+    }
   })
 }
 
@@ -243,7 +254,13 @@ fn sources(all: Collection, linked: [Linked]) -> List<List<Backlink>> {
   backlinks.invert(linked.map(each => all.references(each.note)))
 }
 
-// Returns what a note's linked-from section should list. None can follow a block that's still open.
+// Returns the start of a block that's still open, if the note's section would have to follow it.
+// A note that's left alone has nothing put at its end.
+fn Linked.blocked_at(self) -> Int? {
+  if @is_left { none } else { @note.document.unclosed }
+}
+
+// Returns what a note's linked-from section should list.
 fn entries(linked: [Linked], index: Int, incoming: [Backlink]) -> List<section.Entry> {
   spec here = linked[index].note
   claim result.size == if here.document.unclosed is none { incoming.size } else { 0 }
@@ -255,8 +272,15 @@ fn entries(linked: [Linked], index: Int, incoming: [Backlink]) -> List<section.E
   }
 
   target = linked[index].note
-  if target.document.unclosed is not none { return [] }
+  if linked[index].blocked_at() is not none { return [] }
   incoming.map(backlink => entry(target, linked[backlink.source].note, backlink))
+}
+
+// Returns what a file should hold. A note that's left alone gains no section, but one that it
+// already has mustn't go on listing the wrong notes.
+fn finished(file: File, draft: Linked, listed: [section.Entry]) -> Text {
+  if not draft.is_left { return section.attach(draft.note.text, listed) }
+  section.refresh(file.text, listed) catch _ { panic("a damaged section has stopped the run") }
 }
 
 spec fn falls_short(draft: Linked, incoming: [Backlink]) -> Bool {
@@ -273,12 +297,12 @@ fn problems_in(linked: [Linked], incoming: [List<Backlink>]) -> List<Problem> {
 
   var problems = List<Problem>()
   for index, each in linked {
-    Note { path, text, document, .. } = each.note
+    Note { path, text, .. } = each.note
     if each.is_refused {
       problems.push(Problem { path, message: "not linked, since that would change how it reads" })
     }
 
-    if document.unclosed is some(at) and not incoming[index].is_empty() {
+    if each.blocked_at() is some(at) and not incoming[index].is_empty() {
       message = "this block is never closed, so a linked-from section can't follow it"
       problems.push(Problem { path, line: note.line_number(text, at), message })
     }
@@ -371,7 +395,7 @@ pub fn make(
   for index, file in files {
     if frozen.has(file.path) { continue }
     listed = entries(linked, index, incoming[index])
-    after = section.attach(linked[index].note.text, listed)
+    after = finished(file, linked[index], listed)
     if after == file.text { continue }
     links = linked[index].links
     changes.push(Change {

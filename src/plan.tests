@@ -89,6 +89,19 @@ test "a section is never written into code that isn't closed" {
     == [("Mars.md", 2)]
 }
 
+test "a note that's left alone keeps its section above a block that isn't closed" {
+  var files = applied(files_of([("Diary.md", "Mars"), ("Mars.md", "Red.\n")]))
+  files[1].text += "```\ncode"
+  expect make(files, [Rule { kind: :leave, scope: "Mars.md" }]) == Plan { note_count: 2 }
+}
+
+test "a note that's left alone still counts toward what's common" {
+  drafts = List.filled_by(10, n => File { path: "Old/{n}.md", text: "Mars" })
+  files = files_of([("Diary.md", "Mars"), ("Mars.md", "")]) + drafts
+  expect make(files, [Rule { kind: :leave, scope: "Old" }])
+    == Plan { note_count: 12, too_common: ["mars"] }
+}
+
 expect make([]) == Plan { note_count: 0 }
 
 type Step = by_hand(Edit) | run(Run)
@@ -119,12 +132,17 @@ fn some_rules(edit rng: random.Rng) -> List<model.Rule> {
   List.filled_by(rng.below(8), _ => {
     page = pick(edit rng, Page.all)
     model.Rule {
-      kind: pick(edit rng, rules.Kind.all),
+      kind: pick(edit rng, [rules.Kind.skip, rules.Kind.exact]),
       name: pick(edit rng, Name.all),
       is_in_capitals: rng.below(2) == 0,
       scope: if rng.below(3) == 0 { :note(page) } else { :folder_of(page) },
     }
   })
+}
+
+fn leaving(page: Page, with_folder: Bool = false) -> model.Rule {
+  scope: model.Scope = if with_folder { :folder_of(page) } else { :note(page) }
+  model.Rule { kind: :leave, name: :mars, is_in_capitals: false, scope }
 }
 
 // Most steps write, so that notes fill up, and tags come to settle ties and unsettle them.
@@ -141,7 +159,7 @@ fn busy_step(edit rng: random.Rng) -> Step {
     else => :mention(name)
   }
 
-  match rng.below(35) {
+  match rng.below(38) {
     0 | 1 => :run(Run {})
     2 => :run(Run { skipped: name, frozen: page })
     3 => :by_hand(:add_five_notes(name))
@@ -151,6 +169,10 @@ fn busy_step(edit rng: random.Rng) -> Step {
     12 | 13 => :run(Run { rules: some_rules(edit rng) })
     14 | 15 => :run(Run { rules: some_rules(edit rng), unlink: true })
     16 => :run(Run { skipped: name, frozen: page, unlink: true })
+    17..=19 => {
+      given = some_rules(edit rng) + [leaving(page), leaving(other, with_folder: true)]
+      :run(Run { rules: given, unlink: rng.below(2) == 0 })
+    }
     else => :by_hand(:write(page, part))
   }
 }
@@ -224,6 +246,18 @@ test "in any jumble, unlinking gives back the very bytes that were linked" (a: J
   refusing = Run { skipped: :mars, rules: [no_rover] }
   wholly = applied(linked, Run { ..refusing, unlink: true })
   expect own_text(wholly[0]) == text and wholly == applied(beside_mars(text), refusing)
+}
+
+test "any jumble that's left alone stays as it is, and its links still count" (
+  a: Jumble,
+  b: Jumble,
+) {
+  text = "{jumbled(a)} [Mars rover](Mars%20rover.md), Diary {jumbled(b)}"
+  files = files_of([("Diary.md", "[[Mars.md]]"), ("Mars.md", text), ("Mars rover.md", "")])
+  given = [Rule { kind: :leave, scope: "Mars.md" }, Rule { kind: :skip, name: "Mars rover" }]
+  planned = make(files, given, unlink: each(false, true))
+  expect planned.problems == [] and planned.changes.all(change => change.path != "Mars.md")
+  expect planned.changes == make(files, frozen: Set.of([files[1].path])).changes
 }
 
 test "in any jumble of typed links, unlinking again changes nothing" (seed: u32) {

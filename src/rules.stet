@@ -1,14 +1,14 @@
-// The user's rules about which names aren't to be linked, and where.
+// The user's rules about which names aren't to be linked and where, and which notes to leave alone.
 import ./words
 
-pub type Kind = skip | exact
+pub type Kind = skip | exact | leave
 
 // `scope` is the path of a note or a folder, with no slash at its end. If there's none, the rule
-// applies everywhere.
-pub data Rule { kind: Kind, name: Text, scope: Text? = none }
+// applies everywhere. A `leave` has no name.
+pub data Rule { kind: Kind, name: Text = "", scope: Text? = none }
 
-// The rules for each name, by its key.
-pub type Rulebook { by_key: Map<Text, List<Rule>> }
+// The rules for each name, by its key, and those that leave notes alone.
+pub type Rulebook { by_key: Map<Text, List<Rule>>, leaving: List<Rule> }
 
 spec fn Rulebook.has(self, key: Str, rule: Rule) -> Bool {
   @by_key.get(key) is some(named) and named.has(rule)
@@ -21,9 +21,15 @@ pub fn Rulebook.new(given: [Rule]) -> Rulebook {
     every rule in named { given.has(rule) and words.key(rule.name) == key }
   }
 
-  var by_key = Map<Text, List<Rule>>()
-  for rule in given { by_key.get_or_insert(words.key(rule.name), []).push(rule) }
-  Rulebook { by_key }
+  var by_key = Map<Text, List<Rule>>(), leaving = List<Rule>()
+  for rule in given {
+    match rule.kind {
+      :skip | :exact => by_key.get_or_insert(words.key(rule.name), []).push(rule)
+      :leave => leaving.push(rule)
+    }
+  }
+
+  Rulebook { by_key, leaving }
 }
 
 fn Rule.covers(self, path: Str) -> Bool {
@@ -36,6 +42,9 @@ fn Rule.covers(self, path: Str) -> Bool {
   scope = @scope else return true
   path.starts_with(scope) and path.get(scope.size) is none | some('/')
 }
+
+// Says whether the note at `path` is to be left alone.
+pub fn Rulebook.leaves(self, path: Str) -> Bool { @leaving.any(rule => rule.covers(path)) }
 
 // Says whether the name with this key isn't to be linked in the note at `path`, as it's `spelled`.
 pub fn Rulebook.refuses(self, path: Str, key: Str, spelled: Str) -> Bool {

@@ -34,3 +34,14 @@ test "a scope covers its note, or its folder at any depth, and none that only be
     expect not is_refused_by(given, "Rust", path)
   }
 }
+
+test "leave covers its note or its folder, and refuses no name" {
+  given = [Rule { kind: :leave, scope: "Old" }, Rule { kind: :leave, scope: "Sketch.md" }]
+  rulebook = Rulebook(given + [skip("Rust", "Shed.md"), exact("Mark")])
+  expect rulebook.leaves(each("Old/a.md", "Old/2020/a.md", "Sketch.md"))
+  for path in ["Old.md", "Older/a.md", "a/Old/a.md", "a/Sketch.md", "Shed.md"] {
+    expect not rulebook.leaves(path)
+  }
+
+  expect not is_refused_by(given, "Sketch")
+}

@@ -22,7 +22,7 @@ pub fn parse(text: Str, places: Set<Text>) -> List<Rule> {
     if line.is_empty() or line.starts_with("#") { continue }
 
     (word, rest) = unicode.split_prefix_where(line, c => not c.is_space())
-    if Kind.from_name(word) is some(kind) {
+    if Kind.from_name(word) is some(kind) and kind != :leave {
       if rest.is_empty() { problems.push(problem(index, "{word} needs a name")) }
       found.push(Rule { kind, name: unicode.trim(rest), scope })
     } else if line.strip_prefix("[") is some(opened) and opened.strip_suffix("]") is some(path) {
