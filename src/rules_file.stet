@@ -17,16 +17,25 @@ fn problem(index: Int, message: Str) -> Problem { Problem { path: name, line: in
 // Fails with all the lines that are wrong.
 pub fn parse(text: Str, places: Set<Text>) -> List<Rule> {
   var found = List<Rule>(), problems = List<Problem>(), scope: Text? = none
+  var is_below_path = false
   for index, padded in syntax.with_line_feeds(text).lines() {
     line = unicode.trim(padded)
     if line.is_empty() or line.starts_with("#") { continue }
 
     (word, rest) = unicode.split_prefix_where(line, c => not c.is_space())
-    if Kind.from_name(word) is some(kind) and kind != :leave {
+    if word == Kind.leave.name {
+      if not rest.is_empty() {
+        problems.push(problem(index, "leave must be on a line of its own"))
+      } else if not is_below_path {
+        problems.push(problem(index, "leave needs a [PATH] above it"))
+      }
+
+      found.push(Rule { kind: :leave, scope })
+    } else if Kind.from_name(word) is some(kind) {
       if rest.is_empty() { problems.push(problem(index, "{word} needs a name")) }
       found.push(Rule { kind, name: unicode.trim(rest), scope })
     } else if line.strip_prefix("[") is some(opened) and opened.strip_suffix("]") is some(path) {
-      scope = find_scope(path, places)
+      (scope, is_below_path) = (find_scope(path, places), true)
       if scope is none {
         problems.push(problem(index, "there's no note or folder \"{path}\""))
       }

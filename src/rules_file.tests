@@ -31,3 +31,23 @@ test "so is a path that's no note or folder" {
   path = each("", ".", "./", "/", "..", "/Bike", "Bike//", "bike", "Bik", "Old", "Shed", "Shed.md/")
   expect parsed("[{path}]\nskip Rust") fails Unusable { problems: [Problem { line: some(1), .. }] }
 }
+
+test "leave takes the path above it, and doesn't end that path's rules" {
+  expect parsed("[Bike/]\n \tleave \nskip leave\n[Shed.md]\nexact Rust\nleave") == [
+    Rule { kind: :leave, scope: "Bike" },
+    Rule { kind: :skip, name: "leave", scope: "Bike" },
+    Rule { kind: :exact, name: "Rust", scope: "Shed.md" },
+    Rule { kind: :leave, scope: "Shed.md" },
+  ]
+}
+
+test "leave is refused with anything else on its line, or above the first path" {
+  line = each("leave Rust", "leave # it", "leave [Bike]", "[Bike] leave", "Leave", "leaves")
+  expect parsed(each("[Bike]\n{line}", "# [Bike]\nleave\n[Bike]")) fails Unusable {
+    problems: [Problem { line: some(2), .. }],
+  }
+}
+
+test "below a wrong path, only the path is named" {
+  expect parsed("[Gone]\nleave") fails Unusable { problems: [Problem { line: some(1), .. }] }
+}
