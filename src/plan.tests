@@ -260,6 +260,25 @@ test "any jumble that's left alone stays as it is, and its links still count" (
   expect planned.changes == make(files, frozen: Set.of([files[1].path])).changes
 }
 
+test "in any jumble that's left alone, a stale section is put right in one run" (
+  a: Jumble,
+  b: Jumble,
+) {
+  stale =
+    section.attach("", [section.Entry { title: "Gone", address: "Gone.md", sentence: "Old." }])
+  (above, below) = ("{jumbled(a)}\n", jumbled(b))
+  text = "{above}\n{stale}{below}"
+
+  // An open block may take in a marker, which stops the run, or the whole section.
+  if (section.detach(text) catch _ { return }).own == text { return }
+  diary = each("", "[[Mars]]")
+  run = Run { rules: [leaving(:mars)], unlink: true }
+  once = applied(files_of([("Diary.md", diary), ("Mars.md", text), ("Mars rover.md", "")]), run)
+  expect once[1].text.starts_with(above) and once[1].text.ends_with(below)
+  expect not once[1].text.contains("Gone") and once[1].text.contains("[Diary]") == (diary != "")
+  expect applied(once, run) == once
+}
+
 test "in any jumble of typed links, unlinking again changes nothing" (seed: u32) {
   var rng = random.new(seed)
   links: List<Text> = [

@@ -13,6 +13,17 @@ def link(*arguments):
     return done.stdout
 
 
+def check_all_left(folder):
+    """Notes that are full of refused links and have sections are left alone, each by its own rule."""
+    before = {path: path.read_bytes() for path in folder.iterdir()}
+    rules = folder / ".linknotes"
+    leaving = "".join(f"[{path.name}]\nleave\n" for path in folder.glob("*.md"))
+    rules.write_bytes(before[rules] + leaving.encode())
+    assert link(folder, "--unlink").startswith("Removed 0 links, added 0 links and changed 0 of ")
+    rules.write_bytes(before[rules])
+    assert {path: path.read_bytes() for path in folder.iterdir()} == before
+
+
 def check_many_notes(count):
     rng = random.Random(1)
     titles = [f"Topic{n // 2}" + " detail" * (n % 2) for n in range(count)]
@@ -36,6 +47,7 @@ def check_many_notes(count):
 
     (folder / ".linknotes").write_text("".join(f"exact {title.upper()}\n" for title in titles))
     removed = sum(len(sources) for sources in expected.values())
+    check_all_left(folder)
     assert f"\nRemoved {removed:,} links, added 0 links " in link("many", "--unlink")
     for title in titles:
         assert (folder / f"{title}.md").read_text() == originals[title], title
