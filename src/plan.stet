@@ -64,7 +64,8 @@ data Cleared { note: Note, removed: List<Link> = [] }
 
 fn unlink_note(all: Collection, index: Int, rulebook: Rulebook, frozen: Set<Text>) -> Cleared {
   spec own = all.notes[index]
-  claim if not frozen.has(own.path) and unlinker.unlink(all, index, rulebook) is some(done) {
+  spec is_kept = frozen.has(own.path) or rulebook.leaves(own.path)
+  claim if not is_kept and unlinker.unlink(all, index, rulebook) is some(done) {
     identical(result.note, done.note)
   } else {
     identical(result.note, own)
@@ -128,7 +129,7 @@ fn link_note(all: Collection, index: Int, rulebook: Rulebook) -> Linked {
       and identical(result.note, Note(own.path, result.note.text))
   }
 
-  claim result.note.path == own.path
+  claim result.note.path == own.path and not result.is_left
   claim if matches_its_text(own) { matches_its_text(result.note) }
 
   writer = all.notes[index]
@@ -155,7 +156,7 @@ fn link_note(all: Collection, index: Int, rulebook: Rulebook) -> Linked {
 fn link_notes(all: Collection, rulebook: Rulebook, frozen: Set<Text>) -> List<Linked> {
   claim result.size == all.notes.size
   claim every i, own in all.notes {
-    if frozen.has(own.path) {
+    if frozen.has(own.path) or rulebook.leaves(own.path) {
       identical(result[i].note, own)
     } else {
       identical(result[i], link_note(all, i, rulebook))
@@ -164,6 +165,7 @@ fn link_notes(all: Collection, rulebook: Rulebook, frozen: Set<Text>) -> List<Li
 
   claim every i, own in all.notes {
     result[i].note.path == own.path
+      and result[i].is_left == rulebook.leaves(own.path)
       and if matches_its_text(own) { matches_its_text(result[i].note) }
   }
 
@@ -263,7 +265,8 @@ fn Linked.blocked_at(self) -> Int? {
 // Returns what a note's linked-from section should list.
 fn entries(linked: [Linked], index: Int, incoming: [Backlink]) -> List<section.Entry> {
   spec here = linked[index].note
-  claim result.size == if here.document.unclosed is none { incoming.size } else { 0 }
+  claim result.size
+    == if linked[index].is_left or here.document.unclosed is none { incoming.size } else { 0 }
 
   // Each entry names its own source, and has that note's address.
   claim every i, each in result {
@@ -279,12 +282,21 @@ fn entries(linked: [Linked], index: Int, incoming: [Backlink]) -> List<section.E
 // Returns what a file should hold. A note that's left alone gains no section, but one that it
 // already has mustn't go on listing the wrong notes.
 fn finished(file: File, draft: Linked, listed: [section.Entry]) -> Text {
+  claim if draft.is_left {
+    section.refresh(file.text, listed) returns fresh and result == fresh
+  } else {
+    result == section.attach(draft.note.text, listed)
+  }
+
+  claim if draft.is_left and section.has_none(file.text) { result == file.text }
+
   if not draft.is_left { return section.attach(draft.note.text, listed) }
   section.refresh(file.text, listed) catch _ { panic("a damaged section has stopped the run") }
 }
 
 spec fn falls_short(draft: Linked, incoming: [Backlink]) -> Bool {
-  draft.is_refused or (draft.note.document.unclosed is not none and incoming.size > 0)
+  draft.is_refused
+    or (not draft.is_left and draft.note.document.unclosed is not none and incoming.size > 0)
 }
 
 fn problems_in(linked: [Linked], incoming: [List<Backlink>]) -> List<Problem> {
@@ -320,9 +332,9 @@ pub fn make(
   unlink: Bool = false,
 ) -> Plan {
   spec read = own_notes(files)
-  spec left = remaining(read, Rulebook(given), frozen, unlink).all
-  spec drafts = link_notes(left, Rulebook(given), frozen)
-  spec lists = sources(left, drafts)
+  spec cleared = remaining(read, Rulebook(given), frozen, unlink).all
+  spec drafts = link_notes(cleared, Rulebook(given), frozen)
+  spec lists = sources(cleared, drafts)
   claim succeeds == (own_notes(files) succeeds)
 
   // There's a plan only if no section is damaged, and it's made from the files' own text.
@@ -334,16 +346,16 @@ pub fn make(
   }
 
   // Only `unlink` takes anything out of that text.
-  claim if succeeds and not unlink { identical(left, read) }
+  claim if succeeds and not unlink { identical(cleared, read) }
 
   // A file's draft is what's left, with each proposed link and no other change.
   claim if succeeds {
-    drafts.size == files.size and every i, own in left.notes {
-      if frozen.has(own.path) or drafts[i].is_refused {
+    drafts.size == files.size and every i, own in cleared.notes {
+      if frozen.has(own.path) or drafts[i].is_left or drafts[i].is_refused {
         drafts[i].note.text == own.text
       } else {
-        proposed = linker.propose(left, i, Rulebook(given)).links
-        drafts[i].note.text.bytes == wrapping.wrapped(own.text, linker.wraps(left, i, proposed))
+        proposed = linker.propose(cleared, i, Rulebook(given)).links
+        drafts[i].note.text.bytes == wrapping.wrapped(own.text, linker.wraps(cleared, i, proposed))
       }
     }
   }
@@ -356,13 +368,31 @@ pub fn make(
     }
   }
 
+  // The notes that are left alone are just those that the rules say.
+  claim if succeeds {
+    every i, file in files { drafts[i].is_left == Rulebook(given).leaves(file.path) }
+  }
+
+  // Such a note is never changed unless it already has a section, and then only by refreshing that.
+  claim if succeeds {
+    every change in result.changes {
+      if Rulebook(given).leaves(change.path) {
+        not section.has_none(change.before) and any i in 0..files.size {
+          section.refresh(change.before, entries(drafts, i, lists[i])) returns fresh
+            and files[i].path == change.path
+            and change.after == fresh
+        }
+      }
+    }
+  }
+
   // A change replaces a file's text with that file's draft and section.
   claim if succeeds {
     every change in result.changes {
       any i, file in files {
         change.path == file.path
           and change.before == file.text
-          and change.after == section.attach(drafts[i].note.text, entries(drafts, i, lists[i]))
+          and change.after == finished(file, drafts[i], entries(drafts, i, lists[i]))
           and not frozen.has(file.path)
       }
     }
@@ -372,12 +402,12 @@ pub fn make(
   claim if succeeds {
     every i, file in files {
       frozen.has(file.path)
-        or file.text == section.attach(drafts[i].note.text, entries(drafts, i, lists[i]))
+        or file.text == finished(file, drafts[i], entries(drafts, i, lists[i]))
         or any change in result.changes { change.path == file.path }
     }
   }
 
-  // A note that goes without its links or its section is reported.
+  // A note that goes without its links or its section is reported, unless the rules ask for that.
   claim if succeeds {
     every i, draft in drafts {
       if falls_short(draft, lists[i]) {

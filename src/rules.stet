@@ -15,10 +15,20 @@ spec fn Rulebook.has(self, key: Str, rule: Rule) -> Bool {
 }
 
 pub fn Rulebook.new(given: [Rule]) -> Rulebook {
-  // It has just the given rules, each under its own name.
-  claim every rule in given { result.has(words.key(rule.name), rule) }
+  // It has just the given rules, and each that has a name is under that name.
+  claim every rule in given {
+    if rule.kind == :leave {
+      result.leaving.has(rule)
+    } else {
+      result.has(words.key(rule.name), rule)
+    }
+  }
+
+  claim every rule in result.leaving { given.has(rule) and rule.kind == :leave }
   claim every key, named in result.by_key {
-    every rule in named { given.has(rule) and words.key(rule.name) == key }
+    every rule in named {
+      given.has(rule) and rule.kind != :leave and words.key(rule.name) == key
+    }
   }
 
   var by_key = Map<Text, List<Rule>>(), leaving = List<Rule>()
@@ -44,7 +54,11 @@ fn Rule.covers(self, path: Str) -> Bool {
 }
 
 // Says whether the note at `path` is to be left alone.
-pub fn Rulebook.leaves(self, path: Str) -> Bool { @leaving.any(rule => rule.covers(path)) }
+pub fn Rulebook.leaves(self, path: Str) -> Bool {
+  claim result == any rule in @leaving { rule.covers(path) }
+
+  @leaving.any(rule => rule.covers(path))
+}
 
 // Says whether the name with this key isn't to be linked in the note at `path`, as it's `spelled`.
 pub fn Rulebook.refuses(self, path: Str, key: Str, spelled: Str) -> Bool {

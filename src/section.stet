@@ -177,6 +177,9 @@ fn needs_divider(above: Str, below: Str) -> Bool {
 }
 
 fn without_gap(before: Str, ending: Str) -> Str {
+  // All that can go is one empty line at the end.
+  claim result == before or (result.ends_with("\n") and result.bytes + ending.bytes == before.bytes)
+
   if before.ends_with("\n{ending}") { before.trim_suffix(ending) } else { before }
 }
 
@@ -216,8 +219,14 @@ pub fn detach(text: Str) -> Parts {
 
 fn leading_space(text: Str) -> Str { text[..text.size - text.trim_start().size] }
 
+spec fn keeps_sides(text: [u8], before: [u8], after: [u8]) -> Bool {
+  text.starts_with(before) and text.ends_with(after) and text.size >= before.size + after.size
+}
+
 // Joins the text on the two sides of a section, as `rejoin` does, but keeps every byte of `after`.
 fn close_up(before: Str, after: Str, ending: Str) -> Text {
+  claim keeps_sides(result, without_gap(before, ending), after)
+
   above = without_gap(before, ending)
   if after.trim().is_empty() { return above + after }
   gap = if above.is_empty() { "" } else { ending }
@@ -239,14 +248,35 @@ fn rewrite(stale: Str, entries: [Entry]) -> Text {
   lines.join(line_ending(stale)) + stale[stale.trim_end().size..]
 }
 
+// Each byte outside the span is kept, except that the gap above a section goes when that does.
+spec fn keeps_the_rest(fresh: Str, text: Str, span: Span, is_removed: Bool) -> Bool {
+  before = text.slice(0, span.start) else return false
+  stale = text.slice(span.start, span.end) else return false
+  after = text.slice(span.end, text.size) else return false
+  keeps_sides(
+    fresh,
+    if is_removed { without_gap(before, line_ending(stale)) } else { before },
+    after,
+  )
+}
+
 fn refresh_span(text: Str, span: Span, entries: [Entry]) -> Text {
+  claim keeps_the_rest(result, text, span, entries.is_empty())
+
   (before, stale, after) = (text[..span.start], text[span.start..span.end], text[span.end..])
   if entries.is_empty() { return close_up(before, after, line_ending(stale)) }
   before + rewrite(stale, entries) + after
 }
 
+pub spec fn has_none(text: Str) -> Bool { find_all(text) returns spans and spans.is_empty() }
+
 // Brings each section that the file already has up to date, where it stands. It never adds one.
 pub fn refresh(text: Str, entries: [Entry]) -> Text {
+  claim if succeeds and has_none(text) { result == text }
+  claim if succeeds and find_all(text) returns spans and spans.size == 1 {
+    keeps_the_rest(result, text, spans[0], entries.is_empty())
+  }
+
   var fresh = Text(text)
   for span in find_all(text).reversed() { fresh = refresh_span(fresh, span, entries) }
   fresh
