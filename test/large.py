@@ -14,7 +14,7 @@ def link(*arguments):
 
 
 def check_all_left(folder):
-    """Notes that are full of refused links and have sections are left alone, each by its own rule."""
+    """Notes with refused links and sections are left alone, each by its own rule."""
     before = {path: path.read_bytes() for path in folder.iterdir()}
     rules = folder / ".linknotes"
     leaving = "".join(f"[{path.name}]\nleave\n" for path in folder.glob("*.md"))
