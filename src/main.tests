@@ -245,7 +245,7 @@ test "each wrong rule is named, and nothing is changed" with scenarios {
     linknotes: .linknotes:3: there's no note or folder "Gone.md"
     linknotes: .linknotes:6: there's no note or folder "art/a.png"
     linknotes: .linknotes:7: skip needs a name
-    linknotes: .linknotes:8: expected skip NAME, exact NAME or [PATH]
+    linknotes: .linknotes:8: expected skip NAME, exact NAME, leave or [PATH]
 
     """
   with_folder(files, () => {
@@ -506,5 +506,18 @@ test "a line of mine in such a section still stops the run" with scenarios {
     message = "Sketch.md:7: this line would be lost: move it out of the linked-from section"
     expect run_command("notes") == CommandResult { exit_code: 1, stderr: "linknotes: {message}\n" }
     expect read_file("notes/Sketch.md") == damaged
+  })
+}
+
+test "the message for a wrong line names each kind of rule" with scenarios {
+  files: List<(Str, Str)> = [
+    (".linknotes", "[N1.md]\nLeave\n"),
+    ("N1.md", "We saw Mars.\n"),
+    ("Mars.md", "Red.\n"),
+  ]
+  with_folder(files, () => {
+    result = run_command("notes")
+    expect result.exit_code == 1 and result.stdout == ""
+    for kind in rules.Kind.all { expect result.stderr.contains(kind.name) }
   })
 }
