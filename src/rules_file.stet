@@ -40,7 +40,7 @@ pub fn parse(text: Str, places: Set<Text>) -> List<Rule> {
         problems.push(problem(index, "there's no note or folder \"{path}\""))
       }
     } else {
-      problems.push(problem(index, "expected skip NAME, exact NAME or [PATH]"))
+      problems.push(problem(index, "expected skip NAME, exact NAME, leave or [PATH]"))
     }
   }
 
