@@ -54,3 +54,17 @@ pub fn describe_problems(problems: [Problem]) -> Text {
     "linknotes: {place}: {problem.message}"
   }))
 }
+
+test "each count in the summary has its commas" {
+  change = plan.Change {
+    path: "a.md",
+    before: "",
+    after: "",
+    removed: [],
+    links: [],
+    source_count: 1,
+  }
+
+  done = Plan { note_count: 4901, changes: List.filled(3920, change) }
+  expect summary(done, each(false, true), each(false, true)).ends_with(" 3,920 of 4,901 notes.")
+}
