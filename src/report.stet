@@ -4,7 +4,7 @@ import ./plan { Plan, Problem }
 
 fn summary(done: Plan, is_dry_run: Bool, unlink: Bool) -> Text {
   links = done.changes.sum(change => change.links.size).with_noun("link", "links")
-  notes = "{done.changes.size} of {done.note_count.with_noun("note", "notes")}"
+  notes = "{done.changes.size.with_commas()} of {done.note_count.with_noun("note", "notes")}"
   removed = done.changes.sum(change => change.removed.size).with_noun("link", "links")
   match (is_dry_run, unlink) {
     (true, true) => "Would remove {removed}, add {links} and change {notes}."
