@@ -521,3 +521,26 @@ test "the message for a wrong line names each kind of rule" with scenarios {
     for kind in rules.Kind.all { expect result.stderr.contains(kind.name) }
   })
 }
+
+test "tags that share only a word don't settle a tie" with scenarios {
+  files: List<(Str, Str)> = [
+    ("Mercury (planet).md", "---\ntags: [solar system, C]\n---\nSmall.\n"),
+    ("Mercury (element).md", "---\ntags: [chemistry]\n---\nLiquid.\n"),
+    ("N1.md", "---\ntags: [immune system]\n---\nMercury is here.\n"),
+    ("N2.md", "---\ntags:\n  - \"C#\"\n---\nMercury is here.\n"),
+    ("N3.md", "---\ntags:\n  - \"#Solar  System\"\n---\nMercury is here.\n"),
+    ("N4.md", "---\ntags: school chemistry, lab\n---\nMercury is here.\n"),
+  ]
+  choices = "Mercury (element).md or Mercury (planet).md"
+  with_folder(files, () => {
+    expect run_command("notes") == printed("""
+      Mercury (element).md: linked from 1 note
+      Mercury (planet).md: linked from 1 note
+      N3.md: "Mercury" -> Mercury (planet).md
+      N4.md: "Mercury" -> Mercury (element).md
+      N1.md:4: "Mercury" stays unlinked: it could be {choices}
+      N2.md:5: "Mercury" stays unlinked: it could be {choices}
+      Added 2 links and changed 4 of 6 notes.
+      """)
+  })
+}
