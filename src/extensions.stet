@@ -4,15 +4,25 @@ import unicode
 import ./inline { Inline, Role }
 import ./syntax { space }
 
+const tag_signs = ascii_set("#+")
+const after_tag_signs = ascii_set(" \t\r\n.,;:!?)|")
+
 fn is_tag_part(c: Char) -> Bool {
-  c is '_' | '-' | '/' or unicode.category(c).label[0] is 'L' | 'M' | 'N'
+  category = unicode.category(c).label
+  is_emoji = category == "So" or c is '\u{200d}' | '\u{1f3fb}'..='\u{1f3ff}'
+  c is '_' | '-' | '/' or category[0] is 'L' | 'M' | 'N' or is_emoji
 }
 
 // Returns the name in `#name`. A number, as in `#1`, isn't a tag.
 fn tag_at(text: Str, at: Int) -> Str? {
   if text.bytes.get(at - 1) is some(before) and not space.has(before) { return none }
-  (name, _) = unicode.split_prefix_where(text[at + 1..], is_tag_part)
-  if name.bytes.all(byte => byte.is_digit()) { none } else { name }
+  (name, rest) = unicode.split_prefix_where(text[at + 1..], is_tag_part)
+  if name.bytes.all(byte => byte.is_digit()) { return none }
+
+  // `#C#` and `#C++` aren't `#C`.
+  signs = rest.bytes.span(tag_signs).size
+  if rest.get(signs) is some(next) and not after_tag_signs.has(next) { return name }
+  text[at + 1..at + 1 + name.size + signs]
 }
 
 // Says whether a sign of an address starts at `at`, outside code and links. Its first or last byte

@@ -2,12 +2,14 @@
 // knows as much of them as a title, aliases and tags need, which is strings and lists of strings.
 import ./syntax
 
+// A lone string is one item.
+pub data Field { items: List<Text>, is_list: Bool }
+
 pub data FrontMatter {
   // Where the rest of the note starts.
   end: Int,
   // Each key is in lower case, and one in a TOML table is "table.key".
-  // A lone string counts as a list of one.
-  fields: Map<Text, List<Text>> = Map(),
+  fields: Map<Text, Field> = Map(),
 }
 
 const byte_order_mark = "\u{feff}"
@@ -107,17 +109,20 @@ fn dashed_items(lines: [Str]) -> List<Text> {
 }
 
 // `lines` are what follows a key, up to the next one.
-fn values(lines: [Str]) -> List<Text> {
+fn read_field(lines: [Str]) -> Field {
   filled = lines.filter(line => not line.is_empty())
-  first = filled.first() else return []
-  if lines[0].is_empty() and first.cut(' ').0 == "-" { return dashed_items(filled) }
+  first = filled.first() else return Field { items: [], is_list: false }
+  if lines[0].is_empty() and first.cut(' ').0 == "-" {
+    return Field { items: dashed_items(filled), is_list: true }
+  }
 
   is_folded = first is ">" | ">-" | "|" | "|-"
   joined = filled[if is_folded { 1 } else { 0 }..].join("\n")
-  if joined.strip_prefix("[") is some(items) { bracketed_items(items) } else { [string(joined)] }
+  inside = joined.strip_prefix("[") else return Field { items: [string(joined)], is_list: false }
+  Field { items: bracketed_items(inside), is_list: true }
 }
 
-fn fields(text: Str, is_toml: Bool) -> Map<Text, List<Text>> {
+fn fields(text: Str, is_toml: Bool) -> Map<Text, Field> {
   var entries = List<(Text, List<Str>)>(), prefix = ""
   for line in text.lines() {
     if line.trim().starts_with("#") { continue }
@@ -132,10 +137,7 @@ fn fields(text: Str, is_toml: Bool) -> Map<Text, List<Text>> {
     }
   }
 
-  Map.of(
-    entries,
-    ((key, lines)) => (key.lower_ascii(), values(lines).filter(value => not value.is_blank())),
-  )
+  Map.of(entries, ((key, lines)) => (key.lower_ascii(), read_field(lines)))
 }
 
 pub fn parse(source: Str) -> FrontMatter {
@@ -161,14 +163,21 @@ pub fn parse(source: Str) -> FrontMatter {
   FrontMatter { end: start }
 }
 
-// Returns the values of all these keys.
-pub fn FrontMatter.values(self, keys: [Str]) -> List<Text> {
+// Returns the values of all these keys. One that's no list is split at each of `gaps`.
+pub fn FrontMatter.values(self, keys: [Str], gaps: AsciiSet = ascii_set("")) -> List<Text> {
   var found = List<Text>()
   for key in keys {
-    if @fields.get(key) is some(items) { found.extend(items) }
+    field = @fields.get(key) else continue
+    for item in field.items {
+      if field.is_list {
+        found.push(item)
+      } else {
+        for part in item.split_in(gaps) { found.push(part) }
+      }
+    }
   }
 
-  found
+  found.filter(value => not value.is_blank())
 }
 
 test "the ways to write a list" {

@@ -11,11 +11,11 @@ pub data Note {
   title: Text,
   // The title, the file's name and the aliases.
   names: List<Text>,
-  // In lower case, without the #.
+  // In lower case, with single spaces and without the leading #.
   tags: Set<Text>,
 }
 
-const tag_gaps = ascii_set(", #\n")
+const tag_gaps = ascii_set(", \n")
 
 // Returns a note's path without its extension, or none if the file isn't a note.
 pub fn without_extension(path: Str) -> Str? {
@@ -40,6 +40,10 @@ fn without_qualifier(name: Str) -> Str? {
   if name.ends_with(")") { bare } else { none }
 }
 
+fn tag_key(tag: Str) -> Text {
+  unicode.name_key(unicode.words(unicode.trim(tag).trim_prefix("#")).join(" "))
+}
+
 pub fn Note.new(path: Str, text: Str) -> Note {
   claim result.path == path and result.text == text
 
@@ -58,10 +62,9 @@ pub fn Note.new(path: Str, text: Str) -> Note {
   names.append(header.values(["aliases", "alias"]))
 
   var tags = Set<Text>()
-  for listed in header.values(["tags", "tag", "taxonomies.tags"]) + parsed.tags {
-    for tag in listed.split_in(tag_gaps) {
-      if not tag.is_empty() { tags.add(unicode.name_key(tag)) }
-    }
+  for tag in header.values(["tags", "tag", "taxonomies.tags"], tag_gaps) + parsed.tags {
+    key = tag_key(tag)
+    if not key.is_empty() { tags.add(key) }
   }
 
   Note { path, text, document: parsed, title, names, tags }
