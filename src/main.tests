@@ -544,3 +544,22 @@ test "tags that share only a word don't settle a tie" with scenarios {
       """)
   })
 }
+
+test "a link's parenthesis doesn't hide a bare address from the next run" with scenarios {
+  mended = "Rust,[a](www.x and [Mars](Mars.md)\n"
+  files: List<(Str, Str)> = [
+    ("N1.md", "Rust,[a](www.x and Mars\n"),
+    ("N2.md", mended),
+    ("Rust.md", "The language.\n"),
+    ("Mars.md", "Red.\n"),
+  ]
+  with_folder(files, () => {
+    expect run_command("notes") == printed("""
+      Mars.md: linked from 2 notes
+      N1.md: "Mars" -> Mars.md
+      Added 1 link and changed 2 of 4 notes.
+      """)
+    expect run_command("notes") == printed("Added 0 links and changed 0 of 4 notes.")
+    expect read_file("notes/N1.md") == mended
+  })
+}
