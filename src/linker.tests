@@ -1,3 +1,6 @@
+import random
+import ./inline
+
 fn library(text: Str) -> Collection {
   Collection([
     Note("Diary.md", text),
@@ -105,4 +108,31 @@ test "a word that most notes use isn't linked" {
 test "the check refuses a link that would come out as a picture" {
   expect with_links(library("!Mars"), 0, [Candidate { section: 0, target: 1, start: 1, end: 5 }])
     is none
+}
+
+// Whatever decides where links may go: addresses, tags, math, and the brackets around them.
+const scraps: List<Text> = [" ", " ", "\n", " Mars ", " 北京 ", " #space ", "`"]
+  + `[a]( [a]( [ ] ( ) www.x x://y Mars, 北京 #C+ $ $$ $5 \( \) <b > * "`.words()
+    .map(word => Text(word))
+
+// Returns the role of each byte that's shown.
+fn shown_roles(roles: [inline.Role]) -> List<inline.Role> { roles.filter(role => role != :hidden) }
+
+test "a new link changes no tag, and nothing but its own words stops or starts being prose" (
+  seed: u32,
+) {
+  var rng = random.new(seed)
+  for _ in 0..10 {
+    all = library(List.filled_by(rng.below(12), _ => scraps[rng.below(scraps.size)]).join(""))
+    links = propose(all, 0, Rulebook([])).links
+    before = all.notes[0].document
+    after = (with_links(all, 0, links) else panic("the check failed")).document
+
+    var expected = copy before.roles
+    for link in links {
+      for at in link.start..link.end { expected[at] = :fixed }
+    }
+
+    expect after.tags == before.tags and shown_roles(after.roles) == shown_roles(expected)
+  }
 }
