@@ -35,6 +35,8 @@ type Scanner {
   runs: List<Run> = [],
   // Ranges whose words can't be linked, such as those in brackets. They may overlap.
   guarded: List<(Int, Int)> = [],
+  // Where a `(` follows brackets that aren't a link.
+  loose_addresses: List<Int> = [],
   // Links don't nest, so a bracket before this position can't open one.
   last_link_start: Int = 0,
   // Where each closer was last found, so that many openers don't each search for it.
@@ -158,9 +160,25 @@ fn Scanner.read_closer(edit self, closer: Int, definitions: Map<Text, Text>) -> 
 
   // Brackets that aren't a link here may be one to another viewer, so they're left alone too. That
   // includes an address with spaces in it.
-  has_address = end == closer + 1 and @text.get(end) == '('
-  @guarded.push((opener.start, if has_address { @find(end, ")") else end } else { end }))
+  if end == closer + 1 and @text.get(end) == '(' { @loose_addresses.push(end) }
+  @guarded.push((opener.start, end))
   end
+}
+
+// Such an address runs to the next `)`. A link's own doesn't count, or adding a link would change
+// how the text before it is read.
+fn Scanner.guard_loose_addresses(edit self) {
+  if @loose_addresses.is_empty() { return }
+  link_ends = Set.of(@links.map(link => link.end))
+  var closer = 0
+  for start in @loose_addresses {
+    while closer < start or @text[closer] != ')' or link_ends.has(closer + 1) {
+      closer += 1
+      if closer == @text.size { return }
+    }
+
+    @guarded.push((start, closer))
+  }
 }
 
 fn Scanner.read_run(edit self, start: Int) -> Int {
@@ -218,6 +236,7 @@ fn scan(text: [u8], definitions: Map<Text, Text>) -> Inline {
   pairing = emphasis.pair(text, scanner.runs)
   for run in pairing.paired { _ = scanner.mark(run.start, run.end, :hidden) }
 
+  scanner.guard_loose_addresses()
   guarded = scanner.guarded.sorted()
   var found = scanner.finish(), done = 0
   for position in pairing.bound { found.fix(position, position + 1) }
