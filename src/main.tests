@@ -563,3 +563,42 @@ test "a link's parenthesis doesn't hide a bare address from the next run" with s
     expect read_file("notes/N1.md") == mended
   })
 }
+
+test "a dollar sign in code, an address or a price is no end of a formula" with scenarios {
+  files: List<(Str, Str)> = [
+    ("N1.md", "Use `$$` for display and $x + MARS + y$ inline, on Mars.\n"),
+    ("N2.md", "Use `$$` for display math, as in $$x + MARS + y$$, on Mars.\n"),
+    ("N3.md", "Set `$HOME` for Mars, then `$PATH`.\n"),
+    ("N4.md", "Tea ($5), Mars ($6).\n"),
+    ("N5.md", "See [this](https://x.org/?$top=1) on Mars and [that](https://x.org/?$top=2).\n"),
+    ("Mars.md", "Red.\n"),
+  ]
+  with_folder(files, () => {
+    expect run_command("notes") == printed("""
+      Mars.md: linked from 5 notes
+      N1.md: "Mars" -> Mars.md
+      N2.md: "Mars" -> Mars.md
+      N3.md: "Mars" -> Mars.md
+      N4.md: "Mars" -> Mars.md
+      N5.md: "Mars" -> Mars.md
+      Added 5 links and changed 6 of 6 notes.
+      """)
+  })
+}
+
+test "between dollar signs in code, tags count and refused links go" with scenarios {
+  files: List<(Str, Str)> = [
+    ("N1.md", "Set `$HOME` for [Mars](Mars.md), then `$PATH`.\n"),
+    ("N2.md", "Mercury. #chemistry\n\nSet `$x` for #space, then `$y`.\n"),
+    ("Mercury (planet).md", "Small. #space\n"),
+    ("Mercury (element).md", "Liquid. #chemistry\n"),
+    ("Mars.md", "Red.\n"),
+  ]
+  with_folder(files, () => {
+    expect run_command("--unlink --skip Mars notes") == printed("""
+      N1.md: "Mars" unlinked from Mars.md
+      N2.md:1: "Mercury" stays unlinked: it could be Mercury (element).md or Mercury (planet).md
+      Removed 1 link, added 0 links and changed 1 of 5 notes.
+      """)
+  })
+}
