@@ -139,6 +139,33 @@ test "dollar signs in code, addresses or prices don't make math of what's hidden
   }
 }
 
+// In these, @ stands for dollar signs.
+const dollar_shelters: List<Text> = [
+  "`@`", "``a`\nb @``", "<code>@</code>", "<!-- @ -->", "[a](b?@)", "![a](b '@')",
+  "<a href='@'>a</a>", "<https://a.example/?@>", "[[a@]]", "[[a@|b]]",
+]
+
+const dollar_signs: List<Text> = ["$", "$$", "$a", "a$", "$$a"]
+
+test "formulas are kept and all else is prose, among signs that are no math" (seed: u32) {
+  var rng = random.new(seed)
+  formulas: List<Str> = ["$x + MARS + y$", "$2 MARS$", "$$ MARS $$", "$$MARS$$5", "$MARS `$` y$"]
+  var text = "So"
+  for _ in 0..rng.below(8) {
+    shelter = dollar_shelters[rng.below(dollar_shelters.size)]
+    text += match rng.below(5) {
+      0 => " {formulas[rng.below(formulas.size)]}"
+      1 => if rng.below(2) == 0 { " ($5)" } else { " US$6" }
+      else => " " + shelter.replace("@", dollar_signs[rng.below(dollar_signs.size)])
+    }
+  }
+
+  // The words between the two halves show whether a sign in one was paired with a sign in the
+  // other.
+  expect outcome("{text} Mars Mercury #space {text}").text
+    == "{text} [Mars](Mars.md) [Mercury](Mercury%20%28planet%29.md) #space {text}"
+}
+
 test "a closer in a link or an address doesn't make prose of the rest of it" {
   kept = each(
     "[a @ MARS](b)",
