@@ -1,5 +1,6 @@
 // A Markdown text as a reader sees it: passages of visible words, with their links.
 import ./blocks { Block, Kind }
+import ./dollars
 import ./elements
 import ./extensions
 import ./inline { Inline, Link, Role }
@@ -76,10 +77,10 @@ spec fn obeys(roles: [Role], mask: Mask?) -> Bool {
   }
 }
 
-fn Document.add(edit self, block: Block, text: Str, take found: Inline, mask: Mask?) {
+fn Document.add(edit self, block: Block, text: Str, live: [u8], take found: Inline, mask: Mask?) {
   claim if obeys(old @roles, mask) { obeys(@roles, mask) }
 
-  @tags.append(extensions.protect(text, edit found))
+  @tags.append(extensions.protect(text, live, edit found))
   if not allows_new_links(block.kind, text) { found.fix(0, text.size) }
   if mask is some(Mask { limits, .. }) {
     own = limits[block.start..block.end]
@@ -115,6 +116,7 @@ pub fn parse(text: Str, start: Int) -> Document {
   mask = pairs.mask(text, start)
   var layout = blocks.layout(mask?.text else text, start)
   var scans = inline.scan_blocks(edit layout)
+  live = dollars.live_text(layout, scans)
   protect_elements(layout, edit scans)
 
   unclosed = if mask is some(masked) { masked.unclosed } else { layout.unclosed }
@@ -124,7 +126,7 @@ pub fn parse(text: Str, start: Int) -> Document {
     if block.kind == :html and found.links.is_empty() { continue }
     source =
       layout.unquoted[block.start..block.end].utf8() else panic("a block is whole characters")
-    document.add(block, source, found, mask)
+    document.add(block, source, live[block.start..block.end], found, mask)
   }
 
   document

@@ -1,6 +1,7 @@
 // Finds what plain Markdown calls prose but a link would break: tags, bare addresses, math and
 // character references.
 import unicode
+import ./dollars
 import ./inline { Inline, Role }
 import ./syntax { space }
 
@@ -54,27 +55,6 @@ pub fn protect_addresses(text: [u8], edit found: Inline) {
   }
 }
 
-// Math is `$$x$$`, or `$x$` with no space just inside, so that "$5 or $6" is still prose.
-pub fn math_ranges(text: [u8]) -> List<(Int, Int)> {
-  var ranges = List<(Int, Int)>(), opener: Int? = none, is_display = false, at = 0
-  while text[at..].find('$') is some(offset) {
-    start = at + offset
-    is_double = text.get(start + 1) == '$'
-    at = start + (if is_double { 2 } else { 1 })
-    if text.get(start - 1) == '\\' { continue }
-    if opener is some(from)
-        and (if is_display { is_double } else { not space.has(text[start - 1]) }) {
-      ranges.push((from, at))
-      (opener, is_display) = (none, false)
-    } else if not is_display
-        and (is_double or (text.get(at) is some(next) and not space.has(next))) {
-      (opener, is_display) = (start, is_double)
-    }
-  }
-
-  ranges
-}
-
 // A task's box, a callout's kind or a footnote's label isn't part of the sentence after it.
 fn hide_leading_marker(text: [u8], edit found: Inline) {
   end = syntax.after_label(text, 0) else return
@@ -85,10 +65,10 @@ fn hide_leading_marker(text: [u8], edit found: Inline) {
   }
 }
 
-// Protects them all, and returns the tags.
-pub fn protect(text: Str, edit found: Inline) -> List<Text> {
+// Protects them all, and returns the tags. `live` is the same block of `dollars.live_text`.
+pub fn protect(text: Str, live: [u8], edit found: Inline) -> List<Text> {
   protect_addresses(text, edit found)
-  for (start, end) in math_ranges(text) { found.fix(start, end) }
+  for (start, end) in dollars.math_ranges(live) { found.fix(start, end) }
   hide_leading_marker(text, edit found)
 
   var tags = List<Text>()

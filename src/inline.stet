@@ -18,6 +18,8 @@ pub data Inline {
   links: List<Link>,
   html_tags: List<Tag>,
   literals: List<(Int, Int)>,
+  // The addresses of autolinks and wiki links, which are their words too.
+  shown_addresses: List<(Int, Int)>,
 }
 
 // A `[` or a `![` that's waiting to be closed.
@@ -29,6 +31,7 @@ type Scanner {
   links: List<Link> = [],
   html_tags: List<Tag> = [],
   literals: List<(Int, Int)> = [],
+  shown_addresses: List<(Int, Int)> = [],
   // In a script or the like, an `<a>` is only text.
   is_in_raw_text: Bool = false,
   brackets: List<Opener> = [],
@@ -87,6 +90,7 @@ fn Scanner.read_angle(edit self, start: Int) -> Int {
   if syntax.after_autolink(@text, start) is some(end) {
     _ = @mark(start, end, :hidden)
     _ = @mark(start + 1, end - 1, :fixed)
+    @shown_addresses.push((start, end))
     return end
   }
 
@@ -114,6 +118,7 @@ fn Scanner.read_wiki_link(edit self, opener: Opener) -> Int? {
   if syntax.inline_address(@text, closer + 2) is not none { return none }
 
   @links.push(Link { start: opener.start, end: closer + 2, destination: :wiki(name) })
+  @shown_addresses.push((start, name_end))
   _ = @mark(opener.start, closer + 2, :hidden)
   _ = @mark(if name_end < closer { name_end + 1 } else { start }, closer, :fixed)
   closer + 2
@@ -225,7 +230,13 @@ pub fn Inline.limit(edit self, limits: [Role]) {
 }
 
 fn Scanner.finish(take self) -> Inline {
-  Inline { roles: @roles, links: @links, html_tags: @html_tags, literals: @literals }
+  Inline {
+    roles: @roles,
+    links: @links,
+    html_tags: @html_tags,
+    literals: @literals,
+    shown_addresses: @shown_addresses,
+  }
 }
 
 // `definitions` has the address for each label's key.

@@ -1,5 +1,6 @@
 // A first reading of a note, as plain Markdown, which says where another dialect's marks can count.
 import ./blocks { Block }
+import ./dollars
 import ./elements
 import ./extensions
 import ./inline
@@ -23,18 +24,6 @@ fn cover(edit ground: [Ground], ranges: [(Int, Int)], kind: Ground) {
   }
 }
 
-// Math cancels the marks in it, so a wrong guess could show a hidden comment. A `$` in code or in a
-// link's address doesn't count here, and one before a digit, as in a price, closes nothing.
-fn cover_math(edit ground: [Ground], text: [u8], roles: [inline.Role]) {
-  shown = List.filled_by(text.size, at => {
-    is_aside = text[at] == '$' and (ground[at] == :literal or roles[at] == :hidden)
-    if is_aside { u8('x') } else { text[at] }
-  })
-
-  math = extensions.math_ranges(shown).filter(((_, end)) => text.get(end) is not some('0'..='9'))
-  cover(edit ground, math, :literal)
-}
-
 // Reads the text from `start`, which is just after any front matter.
 pub fn Survey.new(text: Str, start: Int) -> Survey {
   var layout = blocks.layout(text, start), ground = List.filled(text.size, Ground.literal)
@@ -52,10 +41,11 @@ pub fn Survey.new(text: Str, start: Int) -> Survey {
   tags = inline.html_tags(layout.blocks, scans)
   cover(edit ground, elements.link_ranges(tags), :kept)
   cover(edit ground, elements.code_ranges(tags), :literal)
+  live = dollars.live_text(layout, scans)
   for index, block in layout.blocks {
     edit own = ground[block.start..block.end]
     cover(edit own, scans[index].literals, :literal)
-    cover_math(edit own, layout.unquoted[block.start..block.end], scans[index].roles)
+    cover(edit own, dollars.math_ranges(live[block.start..block.end]), :literal)
   }
 
   // The marks in a section were only quoted from other notes.

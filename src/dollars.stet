@@ -1,0 +1,57 @@
+// Finds `$` and `$$` math.
+import ./blocks { Layout }
+import ./elements
+import ./inline { Inline }
+import ./syntax { space }
+
+// Returns the layout's text with an `x` for each byte of code or an HTML comment, and for each `$`
+// in a link's address or other markup. `scans` has what was found in each block.
+pub fn live_text(layout: Layout, scans: [Inline]) -> List<u8> {
+  var live = copy layout.unquoted, done = 0
+  for (start, end) in elements.code_ranges(inline.html_tags(layout.blocks, scans)).sorted() {
+    for at in max(start, done)..end { live[at] = 'x' }
+    done = max(done, end)
+  }
+
+  for index, block in layout.blocks {
+    edit own = live[block.start..block.end]
+    for (start, end) in scans[index].literals {
+      for at in start..end { own[at] = 'x' }
+    }
+
+    for (start, end) in scans[index].shown_addresses {
+      for at in start..end {
+        if own[at] == '$' { own[at] = 'x' }
+      }
+    }
+
+    for at, role in scans[index].roles {
+      if role == :hidden and own[at] == '$' { own[at] = 'x' }
+    }
+  }
+
+  live
+}
+
+// Math is `$$x$$`, or `$x$` with no space just inside and no digit just after, so that "$5 or US$6"
+// is still prose. `live` is one block of `live_text`.
+pub fn math_ranges(live: [u8]) -> List<(Int, Int)> {
+  var ranges = List<(Int, Int)>(), opener: Int? = none, is_display = false, at = 0
+  while live[at..].find('$') is some(offset) {
+    start = at + offset
+    is_double = live.get(start + 1) == '$'
+    at = start + (if is_double { 2 } else { 1 })
+    if live.get(start - 1) == '\\' { continue }
+    is_price = not is_double and live.get(at) is some('0'..='9')
+    if opener is some(from)
+        and (if is_display { is_double } else { not space.has(live[start - 1]) and not is_price }) {
+      ranges.push((from, at))
+      (opener, is_display) = (none, false)
+    } else if not is_display
+        and (is_double or (live.get(at) is some(next) and not space.has(next))) {
+      (opener, is_display) = (start, is_double)
+    }
+  }
+
+  ranges
+}
