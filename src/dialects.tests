@@ -166,6 +166,16 @@ test "formulas are kept and all else is prose, among signs that are no math" (se
     == "{text} [Mars](Mars.md) [Mercury](Mercury%20%28planet%29.md) #space {text}"
 }
 
+test "a price doesn't pair with the start of a formula in brackets, quotes or emphasis" {
+  prices = each("Pay $5", "Tea ($5), cake ($6)")
+  setting = each("(@)", "\"@\"", "“@”", "*@*", "_@_", "a/@", "non-@")
+  for formula in ["$x + MARS + y$", `$\alpha + MARS + y$`] {
+    expect_one_link("{prices} for {setting.replace("@", formula)}. We saw Mars rise.")
+  }
+
+  expect_one_link("The $2(a + MARS + b)$th. We saw Mars rise. Then $2 MARS^*$.")
+}
+
 test "a closer in a link or an address doesn't make prose of the rest of it" {
   kept = each(
     "[a @ MARS](b)",
