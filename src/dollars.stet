@@ -33,6 +33,20 @@ pub fn live_text(layout: Layout, scans: [Inline]) -> List<u8> {
   live
 }
 
+const before_formula: List<Text> = ["(", "\"", "“", "*", "_", "/", "-"]
+
+// Guesses whether the `$` at `at` closes the single one at `opener`.
+fn closes_single(live: [u8], opener: Int, at: Int) -> Bool {
+  if space.has(live[at - 1]) { return false }
+  next = live.get(at + 1) else return true
+
+  // As in "$5 for ($x$)".
+  opens_after_price = live[opener + 1].is_digit()
+    and (next.is_letter() or next == '\\')
+    and before_formula.any(mark => live[..at].ends_with(mark))
+  not next.is_digit() and not opens_after_price
+}
+
 // Math is `$$x$$`, or `$x$` with no space just inside and no digit just after, so that "$5 or US$6"
 // is still prose. `live` is one block of `live_text`.
 pub fn math_ranges(live: [u8]) -> List<(Int, Int)> {
@@ -42,9 +56,8 @@ pub fn math_ranges(live: [u8]) -> List<(Int, Int)> {
     is_double = live.get(start + 1) == '$'
     at = start + (if is_double { 2 } else { 1 })
     if live.get(start - 1) == '\\' { continue }
-    is_price = not is_double and live.get(at) is some('0'..='9')
     if opener is some(from)
-        and (if is_display { is_double } else { not space.has(live[start - 1]) and not is_price }) {
+        and (if is_display { is_double } else { closes_single(live, from, start) }) {
       ranges.push((from, at))
       (opener, is_display) = (none, false)
     } else if not is_display
