@@ -602,3 +602,55 @@ test "between dollar signs in code, tags count and refused links go" with scenar
       """)
   })
 }
+
+test "after a formula of several lines, links count and the next formula stays" with scenarios {
+  firsts: List<Str> = [
+    "The sum is $$\nx\n+ MARS\n$$",
+    "The sum is $$\nx\n=\nMARS\n$$",
+    "$$\nx + MARS$$ (1)",
+    "$$\\begin\{aligned\}\nx\n\nMARS\n\\end\{aligned\}\n$$",
+  ]
+  texts =
+    firsts.map(first => "{first}\n\nSee [it](Venus.md).\n\n$$\nx + MARS\n$$\n\nWe saw Mars rise.\n")
+  files: List<(Str, Str)> = [
+    ("N1.md", texts[0]),
+    ("N2.md", texts[1]),
+    ("N3.md", texts[2]),
+    ("N4.md", texts[3]),
+    ("Mars.md", "Red.\n"),
+    ("Venus.md", "Hot.\n"),
+  ]
+  with_folder(files, () => {
+    expect run_command("notes") == printed("""
+      Mars.md: linked from 4 notes
+      N1.md: "Mars" -> Mars.md
+      N2.md: "Mars" -> Mars.md
+      N3.md: "Mars" -> Mars.md
+      N4.md: "Mars" -> Mars.md
+      Venus.md: linked from 4 notes
+      Added 4 links and changed 6 of 6 notes.
+      """)
+  })
+}
+
+test "a formula ends at its next closer, but not in another item or row" with scenarios {
+  files: List<(Str, Str)> = [
+    ("N1.md", "\\[\nx\n+ MARS\n\\]\n\nWe saw Mars rise.\n"),
+    ("N2.md", "- Tea $$\n- Mars $$\n"),
+    ("N3.md", "| Place | Price |\n|-|-|\n| Tea | $$ |\n| Mars | $$ |\n"),
+    ("N4.md", "$$\nx + y$$ holds on Mars. See [this](Sum.md).\n"),
+    ("Sum.md", "It is $$\nx\n+ y\n$$\n"),
+    ("Mars.md", "Red.\n"),
+  ]
+  with_folder(files, () => {
+    expect run_command("notes") == printed("""
+      Mars.md: linked from 4 notes
+      N1.md: "Mars" -> Mars.md
+      N2.md: "Mars" -> Mars.md
+      N3.md: "Mars" -> Mars.md
+      N4.md: "Mars" -> Mars.md
+      Sum.md: linked from 1 note
+      Added 4 links and changed 6 of 6 notes.
+      """)
+  })
+}
