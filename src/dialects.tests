@@ -278,13 +278,94 @@ test "a backslash before a mark doesn't cancel it" {
   expect_one_link("{pair}. We saw Mars rise. Then \\) %%")
 }
 
-test "a formula has to close in its own paragraph" {
-  gap = each("\n\n", "\n- ", "\n# ", "\n> ")
-  for (opener, closer) in formula_marks {
-    expect_one_link(
-      "One {opener} here. We saw Mars rise.{gap}One {closer} and {opener} MARS {closer}"
-    )
+const all_formula_marks: List<(Text, Text)> = formula_marks + [("$$", "$$")]
+
+// Outside a formula, most of these would start a block or make one of the line above.
+const formula_lines: List<Text> = [
+  "MARS",
+  "+ MARS",
+  "- MARS",
+  "1. MARS",
+  "> MARS",
+  "# MARS",
+  "=",
+  "---",
+  "* * *",
+  "    MARS",
+  "~~~ MARS",
+  "<div>",
+  "[m]: MARS",
+  "[^1]: MARS",
+  "a|MARS\n-|-",
+  "`$$ \\) \\]` MARS",
+  `\$ MARS \\`,
+]
+
+// What starts a container's first line, and what starts the others.
+const containers: List<(Text, Text)> = [("", ""), ("> ", "> "), ("- ", "  "), ("> 1. ", ">    ")]
+
+fn pick<T: Copy>(edit rng: random.Rng, choices: [T]) -> T { choices[rng.below(choices.size)] }
+
+// Returns a formula of several lines, with whatever comes before it on its first.
+fn tall_formula(edit rng: random.Rng) -> Text {
+  (opener, closer) = pick(edit rng, all_formula_marks)
+  first = pick(edit rng, ["@", "@", "@ a", `@\begin{a}`, "So @", "So\n@", "So `$$` @a"])
+    .replace("@", opener)
+  var lines = List.filled_by(rng.below(4), _ => pick(edit rng, formula_lines))
+  if first is "$$" | "So\n$$" | `$$\begin{a}` and rng.below(2) == 0 { lines.push("") }
+  last = pick(edit rng, ["@", "b@", "+ b @", `b\\@`, `b\$@`]).replace("@", closer)
+  ([first] + lines + ["x", last]).join("\n")
+}
+
+test "a formula ends at its closer, whatever its lines start with" (seed: u32) {
+  var rng = random.new(seed)
+  for (first, rest) in containers {
+    after = pick(edit rng, ["\n\n", "\n", " (1). ", ". "])
+    own =
+      "{tall_formula(edit rng)}{after}See [it](Venus.md).\n\n{tall_formula(edit rng)}\n\nOn Mars."
+    text = (first + own.replace("\n", "\n{rest}")).replace("\n", pick(edit rng, ["\n", "\r\n"]))
+    done = outcome(text)
+    expect done.text == text.replace("Mars", "[Mars](Mars.md)")
+    expect done.entries.size == 2 and done.entries.all(entry => entry.starts_with("- [A]("))
   }
+}
+
+test "a formula can't leave its item, quote, heading or row, or pass a blank line or a fence" {
+  layout = each(
+    "So @ on Mars\n\nSo #",
+    "@ on Mars\n\nSo #",
+    "- So @ on Mars\n- So #",
+    "- a\n  - So @\n- On Mars #",
+    "> So @ on Mars\n>\n> So #",
+    "> So @\n+ On Mars #",
+    "> @\n\nOn Mars #",
+    "- @\n\nOn Mars #",
+    "= So @\nOn Mars #",
+    "a|b\n-|-\n@|c\nMars|#",
+    "a|@\n-|-\nMars|#",
+    "@|a\n-|-\nMars|#",
+    "So @ on Mars\n```\n# MARS\n```\nSo #",
+    "So @ on Mars\n- ```\n  #\n  MARS\n  ```",
+    "So @ on Mars\n~~~\necho #\nMARS\n~~~",
+  )
+  for (opener, closer) in all_formula_marks {
+    text = layout.replace("@", opener).replace("#", closer).replace("=", "#")
+    expect outcome(text).text == text.replace("Mars", "[Mars](Mars.md)")
+  }
+}
+
+test "a mark in code, a definition or a hidden comment doesn't reach into other blocks" {
+  for (opener, closer) in all_formula_marks {
+    first = each("So `a\nb` and `@`", "So `a @\nb`", "[m]: x@", "So %% secret @ %%")
+    expect_one_link("{first.replace("@", opener)}\n- We saw Mars rise. So {closer}")
+  }
+
+  expect_one_link("Tea $$\n- We saw Mars %% secret $$ %% rise.")
+}
+
+test "a formula doesn't take in a section's marker" {
+  compact = section_with("a]").replace("\n\n", "\n")
+  expect section.detach("So \\[\n{compact}").own == "So \\[\n"
 }
 
 test "a formula may be only escaped brackets, so its links, tags and words count" {

@@ -150,9 +150,7 @@ test "a formula's last line doesn't turn the rest of the note inside out" {
 test "display math ends where it's closed, however it's laid out" {
   opener = each("$$\n", "$$ a\n", "So:\n$$\n", "Run `echo $$`:\n$$\n", "So $$a\n", "So $$\n")
   closer = each("\n$$", " b$$", "\n$$.", " b$$,", "\n$$ (1)")
-
-  // Math that starts inside a line is part of a paragraph, which a list would end.
-  body = if opener.starts_with("So $$") { "Mars" } else { each("Mars", "+ Mars\n=\n> Mars") }
+  body = each("Mars", "+ Mars\n=\n> Mars")
   for container in Container.all {
     math = indented("{opener}{body}{closer}", container.first, container.rest)
     kept = "{math}\n\n~~~\necho $$\nMars\n~~~\n\n{math}\n\n$$\nMars\n$$"
