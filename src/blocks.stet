@@ -1,5 +1,8 @@
 // Finds the blocks of a Markdown text, by CommonMark's rules for quotes, lists, code and HTML, and
 // GitHub's for tables. Code blocks aren't listed, so nothing that works on blocks can touch them.
+// A formula's lines are kept together, whatever they start with.
+import ./formulas
+import ./markers
 import ./syntax
 
 pub type Kind = paragraph | heading(level: Int) | table_row | html
@@ -30,8 +33,6 @@ type Open =
 const blank = ascii_set(" \t")
 const digits = ascii_set("0123456789")
 const tag_name = ascii_set_where(c => c is 'a'..='z' | '0'..='9' | '-')
-const math_or_code = ascii_set("$`")
-const before_math = ascii_set(" \t\r>")
 const after_math = ascii_set(" \t\r.,;")
 const code_indent = 4
 
@@ -65,6 +66,12 @@ fn Line.advance(edit self, size: Int) {
   }
 }
 
+// Returns the line that starts at `at`, and where the next one starts.
+fn line_at(text: [u8], at: Int) -> (Line, Int) {
+  end = at + text[at..].find_or_end('\n')
+  (Line { text: text[..at + text[at..end].trim_end_chars("\r").size], at }, end + 1)
+}
+
 fn Line.enter_quote(edit self) -> Bool {
   if @indent >= code_indent or not @rest().starts_with(">") { return false }
   @advance(1)
@@ -78,6 +85,14 @@ fn Line.continues(edit self, container: Container) -> Bool {
   if @indent < indent { return false }
   @indent -= indent
   true
+}
+
+// Moves past the indent and the markers of the containers that the line is in, and counts those.
+fn Line.enter(edit self, containers: [Container]) -> Int {
+  @advance(0)
+  var depth = 0
+  while depth < containers.size and @continues(containers[depth]) { depth += 1 }
+  depth
 }
 
 fn Line.open_container(edit self, is_in_paragraph: Bool) -> Container? {
@@ -94,6 +109,12 @@ fn Line.open_container(edit self, is_in_paragraph: Bool) -> Container? {
   gap = if @indent > code_indent { 1 } else { @indent }
   @indent -= gap
   :item(marker_end + gap)
+}
+
+// Returns what's left after the markers of any containers that the line opens.
+fn Line.innermost(take self) -> Line {
+  while @open_container(is_in_paragraph: false) is not none {}
+  self
 }
 
 fn list_marker_size(rest: [u8], is_in_paragraph: Bool) -> Int? {
@@ -134,6 +155,14 @@ fn cell_count(row: [u8]) -> Int {
   cells.trim_prefix("|").trim_suffix("|").count("|") + 1
 }
 
+// Says whether the line would make `header` a table's first row.
+fn Line.divides(self, header: [u8]) -> Bool {
+  @indent < code_indent
+    and is_table_divider(@rest())
+    and not @rest().starts_with("- ")
+    and cell_count(header) == cell_count(@rest())
+}
+
 fn heading(line: Line) -> Block? {
   rest = line.rest().trim_end()
   level = run_size(rest)
@@ -154,37 +183,13 @@ fn opening_fence(line: Line) -> Open? {
   :fence(line.at, rest[0], size)
 }
 
-// Counts each `$$` in a line that isn't between backticks.
-fn math_marks(rest: [u8]) -> Int {
-  var count = 0, is_code = false, at = 0
-  while rest[at..].find_in(math_or_code) is some(offset) {
-    at += offset
-    size = run_size(rest[at..])
-    if rest[at] == '`' { is_code = not is_code } else if size == 2 and not is_code { count += 1 }
-    at += size
-  }
-
-  count
+fn Line.closes_fence(self, mark: u8, size: Int) -> Bool {
+  rest = @rest().trim_end()
+  @indent < code_indent and rest.size >= size and rest.all(byte => byte == mark)
 }
 
 fn starts_with_dollars(rest: [u8]) -> Bool { rest.starts_with("$$") and run_size(rest) == 2 }
 fn ends_with_dollars(rest: [u8]) -> Bool { rest.trim_end_chars(after_math).ends_with("$$") }
-
-// A `$$` with words after it may be a price, so it has to be closed before any blank line. `below`
-// is the text after the line.
-fn opens_math(rest: [u8], below: [u8]) -> Bool {
-  if rest.trim_end() == "$$".bytes { return true }
-  if not starts_with_dollars(rest) or math_marks(rest) != 1 { return false }
-  (_, some(lines)) = below.cut('\n') else return false
-  for line in lines.split('\n') {
-    words = line.trim_start_chars(before_math)
-    if words.is_empty() or words.contains("$$") {
-      return starts_with_dollars(words) or ends_with_dollars(words)
-    }
-  }
-
-  false
-}
 
 fn opening_html(rest: [u8], is_in_paragraph: Bool) -> Open? {
   tag = (try rest.strip_prefix("<")).trim_end().lower_ascii()
@@ -205,6 +210,76 @@ pub fn ends_at_blank_line(html: [u8]) -> Bool {
   opening_html(html.cut('\n').0, is_in_paragraph: false) is some(:html(none))
 }
 
+// Says whether the line ends a paragraph whose containers' markers it leaves out.
+fn Line.interrupts(self) -> Bool {
+  if @rest().is_empty() or syntax.starts_footnote(@rest()) { return true }
+  @indent < code_indent
+    and (@innermost().at > @at
+      or is_rule(@rest())
+      or heading(self) is not none
+      or opening_fence(self) is not none
+      or opening_html(@rest(), is_in_paragraph: true) is not none)
+}
+
+fn Line.may_end_paragraph(self) -> Bool {
+  @interrupts()
+    or underline_level(@rest()) is not none
+    or is_table_divider(@rest())
+    or starts_with_dollars(@rest())
+}
+
+// A closer that ends at `end`. It `is_displayed` if it's at an edge of its line, or past a blank
+// one.
+data Closer { end: Int, is_displayed: Bool }
+
+// `stop` is the start of the line where the search ended.
+data Search { closer: Closer?, stop: Int }
+
+// Looks for the closer of a formula that's open in `containers`, in the lines from `start`.
+fn find_closer(
+  text: [u8],
+  start: Int,
+  containers: [Container],
+  mark: Str,
+  may_pass_blank: Bool,
+) -> Search {
+  var at = start, closer: Closer? = none, tildes: Int? = none
+  var is_below_blank = false, has_blank = false
+  while at < text.size {
+    (whole, next) = line_at(text, at)
+    var line = whole
+    is_outside = line.enter(containers) < containers.size and (is_below_blank or line.interrupts())
+    is_below_blank = line.rest().is_empty()
+    has_blank = has_blank or is_below_blank
+    fence = opening_fence(line.innermost())
+    if is_outside
+        or (is_below_blank and (not may_pass_blank or closer is not none))
+        or fence is some(:fence(_, '`', _))
+        or line.rest().starts_with(markers.start_marker) {
+      break
+    }
+
+    // Tildes are spaces in a formula, so they only make code of a closer if their fence ends.
+    if tildes is some(size) and line.innermost().closes_fence('~', size) {
+      (closer, tildes) = (none, none)
+    } else if fence is some(:fence(_, _, size)) {
+      if closer is not none { break }
+      tildes = size
+    }
+
+    if closer is none and formulas.after_closer(line.rest(), mark) is some(size) {
+      is_last = line.rest()[size..].trim_end_chars(after_math).is_empty()
+      is_displayed = has_blank or is_last or starts_with_dollars(line.rest())
+      closer = Closer { end: line.at + size, is_displayed }
+      if tildes is none { break }
+    }
+
+    at = next
+  }
+
+  Search { closer, stop: at }
+}
+
 type Reader {
   blocks: List<Block> = [],
   unquoted: List<u8>,
@@ -212,13 +287,17 @@ type Reader {
   open: Open = :nothing,
   // The last line was a list marker and nothing else, so a blank line will end that item.
   is_item_empty: Bool = false,
-  // The last block has a `$$` with no partner yet, so the next one would close math, not open it.
-  has_open_math: Bool = false,
+  // No formula that opens before here is still to be followed.
+  followed: Int = 0,
+  // The end of the last formula that was followed to a later line.
+  formula_end: Int = 0,
+  // Where the last vain search for each closer ended, so that many openers don't each repeat it.
+  searched: Map<Text, Int> = Map(),
 }
 
 fn Reader.begin(edit self, kind: Kind, line: Line) {
   @blocks.push(Block { kind, start: line.at, end: line.text.size })
-  @has_open_math = math_marks(line.rest()) % 2 == 1
+  @followed = line.at
 }
 
 fn Reader.extend(edit self, line: Line) {
@@ -228,10 +307,70 @@ fn Reader.extend(edit self, line: Line) {
   }
 
   block.end = line.text.size
-  if math_marks(line.rest()) % 2 == 1 { @has_open_math = not @has_open_math }
 }
 
-// Returns false if the line opens code, which shows that the `$$` above it wasn't math after all.
+// Returns where the last paragraph's last line starts, if `line` makes that a table's first row.
+fn Reader.header_start(self, line: Line) -> Int? {
+  if not is_table_divider(line.rest()) { return none }
+  above = @blocks[@blocks.size - 1]
+  start = above.end
+    - (line.text[above.start..above.end].cut_last('\n').1?.size else above.end - above.start)
+  if start >= @formula_end and line.divides(line.text[start..above.end]) { start } else { none }
+}
+
+// Finds the end of any formula that's open above `line`, which starts at `start`.
+fn Reader.follow_formula(edit self, line: Line, start: Int) {
+  (from, row) = (replace(edit @followed, start), @header_start(line) else start)
+  for opener in formulas.unclosed(@unquoted[from..start]) {
+    if from + opener.start >= row { return }
+    resumed = max(start, @searched.get(opener.closer) else 0)
+    search = find_closer(@unquoted, resumed, @containers, opener.closer, may_pass_blank: false)
+    if search.closer is some(closer) {
+      (@followed, @formula_end) = (closer.end, closer.end)
+      return
+    }
+
+    @searched[opener.closer] = search.stop
+  }
+}
+
+// Returns true if the line opens a formula that's a block of its own. It's in `depth` containers.
+fn Reader.open_math(edit self, line: Line, depth: Int) -> Bool {
+  rest = line.rest().trim_end()
+  if not starts_with_dollars(rest) or formulas.after_closer(rest[2..], "$$") is not none {
+    return false
+  }
+
+  is_alone = rest.size == 2
+  below = min(line_at(@unquoted, line.at).1, @unquoted.size)
+  var next = line_at(@unquoted, below).0
+  is_header = next.enter(@containers[..depth]) == depth and next.divides(rest)
+  if not is_alone and (is_header or (@open is :rows and rest.has('|'))) { return false }
+
+  // With words after it, a `$$` may be a price.
+  may_pass_blank = is_alone or rest.starts_with(`$$\begin`)
+  closer = find_closer(@unquoted, below, @containers[..depth], "$$", may_pass_blank).closer
+  if not is_alone and closer?.is_displayed != true { return false }
+  if closer is some(found) { @formula_end = found.end }
+  @open = :math(line.at)
+  true
+}
+
+// Reads a line that starts before a formula's closer.
+fn Reader.read_formula(edit self, line: Line) {
+  if @open is :paragraph { return @extend(line) }
+  if @formula_end > line.text.size { return }
+  after = Line { ..line, at: @formula_end }
+  if after.rest().trim_end_chars(after_math).is_empty() {
+    @open = :nothing
+  } else {
+    @open = :paragraph
+    @begin(:paragraph, after)
+  }
+}
+
+// Reads a line below a lone `$$` with no closer in reach. Returns false if the line opens code,
+// which shows that it wasn't math after all.
 fn Reader.read_math(edit self, line: Line) -> Bool {
   if opening_fence(line) is some(:fence(_, '`', _)) {
     @open = :nothing
@@ -253,8 +392,7 @@ fn Reader.read_verbatim(edit self, line: Line) -> Bool {
   rest = line.rest().trim_end()
   is_last = match @open {
     :nothing | :paragraph | :rows => return false
-    :fence(_, mark, size) =>
-      line.indent < code_indent and rest.size >= size and rest.all(byte => byte == mark)
+    :fence(_, mark, size) => line.closes_fence(mark, size)
     :math(_) => return @read_math(line)
     :html(some(closer)) => rest.lower_ascii().contains(closer)
     :html(none) => rest.is_empty()
@@ -269,12 +407,7 @@ fn Reader.read_verbatim(edit self, line: Line) -> Bool {
 // it has nothing else.
 fn Reader.make_heading(edit self, level: Int) -> Bool {
   above = @blocks[@blocks.size - 1]
-  text = @unquoted[..above.end]
-  var start = above.start
-  while syntax.definition(text, start) is some(definition) {
-    start = text.skip(definition.end, syntax.space)
-  }
-
+  start = syntax.after_definitions(@unquoted[..above.end], above.start)
   if start == above.end { return false }
   @split_last(start, :heading(level))
   @open = :nothing
@@ -293,18 +426,14 @@ fn Reader.read_underline(edit self, line: Line) -> Bool {
   if line.indent >= code_indent { return false }
   if underline_level(line.rest()) is some(level) { return @make_heading(level) }
 
-  above = @blocks[@blocks.size - 1]
-  if not is_table_divider(line.rest()) or line.rest().starts_with("- ") { return false }
-  start = above.end
-    - (line.text[above.start..above.end].cut_last('\n').1?.size else above.end - above.start)
-  if cell_count(line.text[start..above.end]) != cell_count(line.rest()) { return false }
+  start = @header_start(line) else return false
   @split_last(start, :table_row)
   @open = :rows
   true
 }
 
 // Returns true if the line starts a block that's neither a paragraph nor a table's row.
-fn Reader.read_opener(edit self, line: Line) -> Bool {
+fn Reader.read_opener(edit self, line: Line, depth: Int) -> Bool {
   if line.rest().is_empty() {
     @open = :nothing
   } else if line.indent >= code_indent {
@@ -317,27 +446,28 @@ fn Reader.read_opener(edit self, line: Line) -> Bool {
     @open = :nothing
   } else if opening_fence(line) is some(fence) {
     @open = fence
-  } else if not (@open is :paragraph and @has_open_math)
-      and opens_math(line.rest(), @unquoted[line.text.size..]) {
-    @open = :math(line.at)
   } else if opening_html(line.rest(), @open is :paragraph) is some(html) {
     @begin(:html, line)
     @open = html
     _ = @read_verbatim(line)
   } else {
-    return false
+    return @open_math(line, depth)
   }
 
   true
 }
 
 fn Reader.read_line(edit self, take line: Line) {
-  line.advance(0)
-  if @is_item_empty and line.rest().is_empty() { _ = @containers.pop() }
+  start = line.at
+  if @is_item_empty and line.rest().trim_start_chars(blank).is_empty() { _ = @containers.pop() }
   @is_item_empty = false
 
-  var depth = 0
-  while depth < @containers.size and line.continues(@containers[depth]) { depth += 1 }
+  var depth = line.enter(@containers)
+  if @open is :paragraph and start >= @formula_end and line.may_end_paragraph() {
+    @follow_formula(line, start)
+  }
+
+  if start < @formula_end { return @read_formula(line) }
   if depth == @containers.size {
     if @read_verbatim(line) { return }
     if @open is :paragraph and @read_underline(line) { return }
@@ -353,7 +483,7 @@ fn Reader.read_line(edit self, take line: Line) {
     @is_item_empty = container is :item(_) and line.rest().is_empty()
   }
 
-  if not @read_opener(line) {
+  if not @read_opener(line, depth) {
     // A paragraph's later lines may leave out their containers' markers.
     if @open is :paragraph and not syntax.starts_footnote(line.rest()) { return @extend(line) }
     if @open is not :rows { @open = :paragraph }
@@ -377,10 +507,9 @@ pub fn layout(source: Str, start: Int) -> Layout {
   text = syntax.with_line_feeds(source).into_bytes()
   var reader = Reader { unquoted: copy text }, at = start
   while at < text.size {
-    end = at + text[at..].find_or_end('\n')
-    size = text[at..end].trim_end_chars("\r").size
-    reader.read_line(Line { text: text[..at + size], at })
-    at = end + 1
+    (line, next) = line_at(text, at)
+    reader.read_line(line)
+    at = next
   }
 
   unclosed = reader.unclosed()

@@ -33,6 +33,16 @@ pub fn live_text(layout: Layout, scans: [Inline]) -> List<u8> {
   live
 }
 
+pub data Math {
+  ranges: List<(Int, Int)>,
+  // Where a `$$` is still waiting for its closer at the end.
+  open_display: Int?,
+}
+
+pub fn is_escaped(live: [u8], at: Int) -> Bool {
+  (at - live[..at].trim_end_chars("\\").size) % 2 == 1
+}
+
 const before_formula: List<Text> = ["(", "\"", "“", "*", "_", "/", "-"]
 
 // Guesses whether the `$` at `at` closes the single one at `opener`.
@@ -42,20 +52,21 @@ fn closes_single(live: [u8], opener: Int, at: Int) -> Bool {
 
   // As in "$5 for ($x$)".
   opens_after_price = live[opener + 1].is_digit()
-    and (next.is_letter() or next == '\\')
+    and (next.is_letter() or next is '\\' | '$')
     and before_formula.any(mark => live[..at].ends_with(mark))
   not next.is_digit() and not opens_after_price
 }
 
 // Math is `$$x$$`, or `$x$` with no space just inside and no digit just after, so that "$5 or US$6"
 // is still prose. `live` is one block of `live_text`.
-pub fn math_ranges(live: [u8]) -> List<(Int, Int)> {
+pub fn find(live: [u8]) -> Math {
   var ranges = List<(Int, Int)>(), opener: Int? = none, is_display = false, at = 0
   while live[at..].find('$') is some(offset) {
     start = at + offset
-    is_double = live.get(start + 1) == '$'
-    at = start + (if is_double { 2 } else { 1 })
-    if live.get(start - 1) == '\\' { continue }
+    at = start + 1
+    if is_escaped(live, start) { continue }
+    is_double = live.get(at) == '$'
+    if is_double { at += 1 }
     if opener is some(from)
         and (if is_display { is_double } else { closes_single(live, from, start) }) {
       ranges.push((from, at))
@@ -66,5 +77,5 @@ pub fn math_ranges(live: [u8]) -> List<(Int, Int)> {
     }
   }
 
-  ranges
+  Math { ranges, open_display: if is_display { opener } else { none } }
 }

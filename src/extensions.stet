@@ -68,7 +68,7 @@ fn hide_leading_marker(text: [u8], edit found: Inline) {
 // Protects them all, and returns the tags. `live` is the same block of `dollars.live_text`.
 pub fn protect(text: Str, live: [u8], edit found: Inline) -> List<Text> {
   protect_addresses(text, edit found)
-  for (start, end) in dollars.math_ranges(live) { found.fix(start, end) }
+  for (start, end) in dollars.find(live).ranges { found.fix(start, end) }
   hide_leading_marker(text, edit found)
 
   var tags = List<Text>()

@@ -240,7 +240,7 @@ fn Scanner.finish(take self) -> Inline {
 }
 
 // `definitions` has the address for each label's key.
-fn scan(text: [u8], definitions: Map<Text, Text>) -> Inline {
+pub fn scan(text: [u8], definitions: Map<Text, Text>) -> Inline {
   var scanner = Scanner { text, roles: List.filled(text.size, Role.prose) }, at = 0
   while at < text.size { at = scanner.read_next(at, definitions) }
 

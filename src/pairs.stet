@@ -1,11 +1,12 @@
 // Finds the pairs of marks that other dialects add to Markdown, and masks what's between them.
+import ./blocks { Block }
 import ./inline { Role }
 import ./survey { Ground, Survey }
 import ./syntax
 
-// A formula closes in its own block, and is shown, since its marks may be only escaped brackets.
-// The other kinds are hidden, as HTML comments are.
-table Kind     | opener: Str | closer: Str | is_formula: Bool {
+// A formula closes in its own block, which goes on as far as the closer. It's shown, since its
+// marks may be only escaped brackets. The other kinds are hidden, as HTML comments are.
+pub table Kind | opener: Str | closer: Str | is_formula: Bool {
   expression   | `{{`        | `}}`        | false
   statement    | `{%`        | `%}`        | false
   script       | "<%"        | "%>"        | false
@@ -65,6 +66,13 @@ fn find(text: [u8], plain: Survey) -> List<Pair> {
   }
 
   found
+}
+
+// Returns the range of each pair in one block, where every mark counts.
+pub fn ranges(text: [u8]) -> List<(Int, Int)> {
+  whole = Block { kind: :paragraph, start: 0, end: text.size }
+  plain = Survey { ground: List.filled(text.size, Ground.open), blocks: [whole], unclosed: none }
+  find(text, plain).map(pair => (pair.start, pair.end))
 }
 
 // One line ending is left, so that a heading or a table's row that opens the pair still ends.

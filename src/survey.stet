@@ -45,7 +45,7 @@ pub fn Survey.new(text: Str, start: Int) -> Survey {
   for index, block in layout.blocks {
     edit own = ground[block.start..block.end]
     cover(edit own, scans[index].literals, :literal)
-    cover(edit own, dollars.math_ranges(live[block.start..block.end]), :literal)
+    cover(edit own, dollars.find(live[block.start..block.end]).ranges, :literal)
   }
 
   // The marks in a section were only quoted from other notes.

@@ -153,6 +153,13 @@ pub fn definition(text: [u8], start: Int) -> Definition? {
   Definition { label, url: found.url, end: try (titled_end else line_end(text, found.end)) }
 }
 
+// Returns the position after any definitions that start here.
+pub fn after_definitions(text: [u8], start: Int) -> Int {
+  var at = start
+  while definition(text, at) is some(found) { at = text.skip(found.end, space) }
+  at
+}
+
 // Returns the position after `<scheme:address>` or `<name@host>`.
 pub fn after_autolink(text: [u8], start: Int) -> Int? {
   rest = text[start + 1..]

@@ -1,0 +1,62 @@
+// Finds the marks of `$$`, `\(` and `\[` formulas in some lines of a paragraph, so that the lines
+// between an opener and its closer can be kept together.
+import ./blocks { Block, Layout }
+import ./dollars
+import ./inline
+import ./pairs { Kind }
+import ./syntax
+
+pub data Opener { start: Int, closer: Text }
+
+fn live_text(text: [u8]) -> List<u8> {
+  whole = Block { kind: :paragraph, start: 0, end: text.size }
+  layout = Layout { blocks: [whole], unquoted: copy text, unclosed: none }
+  dollars.live_text(layout, [inline.scan(text, Map())])
+}
+
+fn blank_out(edit live: [u8], ranges: [(Int, Int)]) {
+  for (start, end) in ranges {
+    for at in start..end { live[at] = 'x' }
+  }
+}
+
+// Returns the first opener of each kind that isn't closed in the text, in order.
+pub fn unclosed(text: [u8]) -> List<Opener> {
+  kinds = Kind.all.filter(kind => kind.is_formula)
+  if not text.contains("$$") and not kinds.any(kind => text.contains(kind.opener)) { return [] }
+
+  start = syntax.after_definitions(text, 0)
+  var live = live_text(text[start..]), found = List<Opener>()
+  math = dollars.find(live)
+  blank_out(edit live, math.ranges)
+  closed = pairs.ranges(live)
+  blank_out(edit live, closed)
+
+  // A longer run, as in a restaurant's `$$$`, isn't followed.
+  if math.open_display is some(at) and live[at..].span("$").size == 2 {
+    found.push(Opener { start: start + at, closer: "$$" })
+  }
+
+  for kind in kinds {
+    at = live.find_bytes(kind.opener) else continue
+    found.push(Opener { start: start + at, closer: kind.closer })
+  }
+
+  found.sorted_by(opener => opener.start)
+}
+
+// Returns the position after the first such closer in a line.
+pub fn after_closer(line: [u8], closer: Str) -> Int? {
+  if not line.contains(closer) { return none }
+  var live = live_text(line)
+  is_dollars = closer == "$$"
+  ignored = if is_dollars { pairs.ranges(live) } else { dollars.find(live).ranges }
+  blank_out(edit live, ignored)
+  for at in 0..live.size {
+    if live[at..].starts_with(closer) and not (is_dollars and dollars.is_escaped(live, at)) {
+      return at + closer.size
+    }
+  }
+
+  none
+}
