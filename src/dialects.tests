@@ -206,6 +206,10 @@ test "a hidden comment isn't linked or quoted, and its links and tags don't coun
   expect_one_link("%%\nsecret\n\nMARS plan\n%%\n\nWe saw Mars %% ask about [[Venus]] %% rise.\n")
 }
 
+test "a hidden comment may close on an indented line" {
+  expect_one_link("%%\nsecret MARS\n\n    more %%\n\nWe saw Mars rise.\n")
+}
+
 test "an opener with no closer is plain text, and a pair after it is still one" {
   expect_one_link("I am 100%% sure of Mars.\n", `I am 100%\% sure of Mars.`)
   expect_one_link(
