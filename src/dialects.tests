@@ -50,7 +50,7 @@ test "template code is left alone, and the text between two tags is prose" {
 
 const hiding_marks: List<(Text, Text)> = [(`{{`, `}}`), (`{%`, `%}`), ("<%", "%>"), ("%%", "%%")]
 
-// None of these makes code, where a closer wouldn't count.
+// None of these makes code, where a closer wouldn't count or the words after it get no link.
 const scraps: List<Text> = [
   " Mars ",
   " Venus ",
@@ -96,6 +96,34 @@ test "whatever is hidden, a run goes as it does with an empty HTML comment" (see
   }
 }
 
+test "so it does if any of the hidden lines are indented, as far as the closer's" (seed: u32) {
+  var rng = random.new(seed)
+  places: List<Str> = [
+    "@\n\nWe saw Mars rise.",
+    "We saw Mars @\nrise. Then Venus.",
+    "- a\n  - Mars @\n\nVenus",
+    "See [[Mars]] @ and %% secret %% [it](Venus.md) rise.",
+  ]
+  for (opener, closer) in hiding_marks {
+    lines = List.filled_by(rng.below(3) + 1, _ => {
+      words = jumble(edit rng).replace(closer, "x").words().list().join(" ")
+      "\n\n{pick(edit rng, ["    ", "\t", "          "])}{words}"
+    })
+
+    (hidden, place) = ("{opener}{lines.join("")} {closer}", pick(edit rng, places))
+    plain = outcome(place.replace("@", "<!-- -->"))
+    expect outcome(place.replace("@", hidden))
+      == Outcome { ..plain, text: plain.text.replace("<!-- -->", hidden) }
+  }
+}
+
+test "indented code opens nothing, and gets no link if it closes something" {
+  for (opener, closer) in hiding_marks {
+    expect_one_link("    {opener}\n\nWe saw Mars rise.\n\n{each("", "    ")}{closer}")
+    expect_one_link("So {opener}\n\n    a {closer} MARS\n    MARS\n\nWe saw Mars rise.")
+  }
+}
+
 test "what's hidden isn't copied from a title, a link's words, a table or HTML" {
   setting = each(
     "# Diary @\nMars",
@@ -110,11 +138,12 @@ test "what's hidden isn't copied from a title, a link's words, a table or HTML" 
   }
 }
 
-test "a mark in code, math, an HTML comment or front matter opens and closes nothing" {
+test "a mark in a fence, a code span, math, an HTML comment or front matter opens and closes nothing" {
   shelter = each(
     "`@`",
     "```\n@\n```",
-    "    @",
+    "```\n\n    @\n```",
+    "- ~~~\n      @\n  ~~~",
     "So <code>@</code>",
     "<pre>\n\n@\n</pre>",
     "$a @ b$",
