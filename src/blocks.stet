@@ -12,6 +12,8 @@ pub data Block { kind: Kind, start: Int, end: Int }
 
 pub data Layout {
   blocks: List<Block>,
+  // The range of each line of indented code.
+  indented: List<(Int, Int)> = [],
   // The text, with spaces in place of the quote markers that interrupt a paragraph, and with no
   // lone CR.
   unquoted: List<u8>,
@@ -282,6 +284,7 @@ fn find_closer(
 
 type Reader {
   blocks: List<Block> = [],
+  indented: List<(Int, Int)> = [],
   unquoted: List<u8>,
   containers: List<Container> = [],
   open: Open = :nothing,
@@ -438,6 +441,7 @@ fn Reader.read_opener(edit self, line: Line, depth: Int) -> Bool {
     @open = :nothing
   } else if line.indent >= code_indent {
     if @open is :paragraph { return false }
+    @indented.push((line.at, line.text.size))
     @open = :nothing
   } else if is_rule(line.rest()) {
     @open = :nothing
@@ -513,5 +517,5 @@ pub fn layout(source: Str, start: Int) -> Layout {
   }
 
   unclosed = reader.unclosed()
-  Layout { blocks: reader.blocks, unquoted: reader.unquoted, unclosed }
+  Layout { blocks: reader.blocks, indented: reader.indented, unquoted: reader.unquoted, unclosed }
 }

@@ -1,5 +1,4 @@
 // Finds the pairs of marks that other dialects add to Markdown, and masks what's between them.
-import ./blocks { Block }
 import ./inline { Role }
 import ./survey { Ground, Survey }
 import ./syntax
@@ -58,7 +57,8 @@ fn find(text: [u8], plain: Survey) -> List<Pair> {
     inside = start + kind.opener.size
     edit closer = closers[Int(kind)]
     if closer < inside { closer = next_mark(text, plain.ground, inside, kind.closer) }
-    reach = if kind.is_formula { plain.block_end(start) } else { text.size }
+    stays_in_block = kind.is_formula or plain.ground[start] == :indented
+    reach = if stays_in_block { plain.block_end(start) } else { text.size }
     if closer < reach {
       at = closer + kind.closer.size
       found.push(Pair { kind, start, end: at })
@@ -70,8 +70,7 @@ fn find(text: [u8], plain: Survey) -> List<Pair> {
 
 // Returns the range of each pair in one block, where every mark counts.
 pub fn ranges(text: [u8]) -> List<(Int, Int)> {
-  whole = Block { kind: :paragraph, start: 0, end: text.size }
-  plain = Survey { ground: List.filled(text.size, Ground.open), blocks: [whole], unclosed: none }
+  plain = Survey { ground: List.filled(text.size, Ground.open), ends: [text.size], unclosed: none }
   find(text, plain).map(pair => (pair.start, pair.end))
 }
 

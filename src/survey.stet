@@ -1,5 +1,5 @@
 // A first reading of a note, as plain Markdown, which says where another dialect's marks can count.
-import ./blocks { Block }
+import ./blocks
 import ./dollars
 import ./elements
 import ./extensions
@@ -9,11 +9,14 @@ import ./syntax
 
 pub type Ground =
   | open
-  | kept     // A link, an address or markup. A mark in it counts, but doesn't make the rest prose.
-  | literal  // Code, `$` math, an HTML comment or front matter. A mark in it means nothing.
+  | kept  // A link, an address or markup. A mark in it counts, but doesn't make the rest prose.
+  // Indented code. A closer in it counts in that way, but an opener can't leave its line.
+  | indented
+  | literal  // Other code, `$` math, an HTML comment or front matter. A mark in it means nothing.
 
-// `ground` has an item for each byte of the text.
-pub data Survey { ground: List<Ground>, blocks: List<Block>, unclosed: Int? }
+// `ground` has an item for each byte of the text. `ends` has the end of each block, and of each
+// line of indented code, in order.
+pub data Survey { ground: List<Ground>, ends: List<Int>, unclosed: Int? }
 
 // The ranges may overlap.
 fn cover(edit ground: [Ground], ranges: [(Int, Int)], kind: Ground) {
@@ -28,6 +31,7 @@ fn cover(edit ground: [Ground], ranges: [(Int, Int)], kind: Ground) {
 pub fn Survey.new(text: Str, start: Int) -> Survey {
   var layout = blocks.layout(text, start), ground = List.filled(text.size, Ground.literal)
   cover(edit ground, layout.blocks.map(block => (block.start, block.end)), :kept)
+  cover(edit ground, layout.indented, :indented)
 
   var scans = inline.scan_blocks(edit layout)
   for index, block in layout.blocks {
@@ -52,10 +56,9 @@ pub fn Survey.new(text: Str, start: Int) -> Survey {
   found = markers.find(syntax.with_line_feeds(text), layout.blocks)
   cover(edit ground, markers.sections(found), :literal)
   if layout.unclosed is some(at) { cover(edit ground, [(at, text.size)], :literal) }
-  Survey { ground, blocks: layout.blocks, unclosed: layout.unclosed }
+  ends = layout.blocks.map(block => block.end) + layout.indented.map(((_, end)) => end)
+  Survey { ground, ends: ends.sorted(), unclosed: layout.unclosed }
 }
 
-// Returns the end of the block that has the byte at `at`.
-pub fn Survey.block_end(self, at: Int) -> Int {
-  @blocks[@blocks.partition_point(block => block.end <= at)].end
-}
+// Returns the end of the block, or the line of indented code, that has the byte at `at`.
+pub fn Survey.block_end(self, at: Int) -> Int { @ends[@ends.partition_point(end => end <= at)] }
