@@ -654,3 +654,26 @@ test "a formula ends at its next closer, but not in another item or row" with sc
       """)
   })
 }
+
+test "code and definitions below a template tag or a hidden comment stay" with scenarios {
+  files: List<(Str, Str)> = [
+    ("N1.md", "\{% raw %\}\n    x = MARS\n\{% endraw %\}\n\nWe saw Mars rise.\n"),
+    ("N2.md", "See [it][m].\n\n%% refs %%\n[m]: https://x.org \"About MARS\"\n"),
+    ("N3.md", "See [it][v].\n\n%% refs %%\n[v]: Venus.md\n"),
+    ("N4.md", "\{\{ name \}\} saw Mars.\n"),
+    ("N5.md", "%%\nsecret MARS\n\n    more %%\n\nWe saw Mars rise.\n"),
+    ("Mars.md", "Red.\n"),
+    ("Venus.md", "Hot.\n"),
+  ]
+  with_folder(files, () => {
+    expect run_command("notes") == printed("""
+      Mars.md: linked from 3 notes
+      N1.md: "Mars" -> Mars.md
+      N4.md: "Mars" -> Mars.md
+      N5.md: "Mars" -> Mars.md
+      Venus.md: linked from 1 note
+      Added 3 links and changed 5 of 7 notes.
+      """)
+    expect read_file("notes/Mars.md") is some(text) and not text.contains("secret")
+  })
+}
