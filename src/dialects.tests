@@ -124,6 +124,60 @@ test "indented code opens nothing, and gets no link if it closes something" {
   }
 }
 
+// In these, @ stands for a line of what's hidden, and # for a mark that means nothing in code.
+const hidden_lines: List<Text> = [
+  "@\n    MARS #",
+  "@\n\tMARS #\n@\n    MARS #\n@",
+  "So\n@\n    MARS #",
+  "So\n@\n@\n    MARS #",
+  "Bob`s\n@\n    MARS #",
+  "> @\n>     MARS #",
+  "- @\n      MARS #",
+  "- So\n  @\n      MARS #",
+  "- So\n@\n    MARS",
+  "- So\n@\n\n    MARS",
+  "> So\n@\n>     MARS",
+  "@\n[v]: Venus.md 'On MARS'",
+  "So\n@\n[v]:\n  Venus.md\n@\n[m]: x 'MARS'",
+  "> - @\n>   [v]: Venus.md",
+  "a|b\n-|-\n@\n[v]: Venus.md 'On MARS'",
+  // These are prose.
+  "So @\n    Venus",
+  "So\n    @\n    Venus",
+  "- @\n    Venus",
+]
+
+test "below a line of what's hidden, code and definitions are read as below an HTML comment" (
+  seed: u32,
+) {
+  var rng = random.new(seed)
+  for (opener, closer) in hiding_marks {
+    pair = "{opener}{pick(edit rng, ["", " a ", "\na\n", " a\n\nb "])}{closer}"
+    hidden = pick(edit rng, ["@", "@ ", `@ {{ b }}`]).replace("@", pair)
+    mark = pick(edit rng, ["", opener, "$$", "\"$a\"", `\[`])
+    place = pick(edit rng, hidden_lines).replace("#", mark)
+    text = "{place}\n\nWe saw Mars {opener} secret {closer} rise. See [it][v]."
+
+    plain = outcome(text.replace("@", "<!-- -->"))
+    expect outcome(text.replace("@", hidden))
+      == Outcome { ..plain, text: plain.text.replace("<!-- -->", hidden) }
+  }
+}
+
+test "such a line ends no sentence, formula, code span or HTML comment" {
+  for (opener, closer) in hiding_marks {
+    hidden = "{opener} a {closer}"
+    expect_one_link("We saw\n{hidden}\nMars rise.")
+    (first, last) = each(("$$", "$$"), (`\[`, `\]`), ("`", "`"), ("<!--", "-->"))
+    expect_one_link(
+      "So {first} MARS\n{hidden}\n    MARS\n{hidden}\n    MARS {last}\n\nWe saw Mars rise."
+    )
+    expect_one_link(
+      "So {hidden} {first} {hidden}\nMARS\n{hidden}\n    MARS {last}\n\nWe saw Mars rise."
+    )
+  }
+}
+
 test "what's hidden isn't copied from a title, a link's words, a table or HTML" {
   setting = each(
     "# Diary @\nMars",
