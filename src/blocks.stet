@@ -3,6 +3,7 @@
 // A formula's lines are kept together, whatever they start with.
 import ./formulas
 import ./markers
+import ./pairs
 import ./syntax
 
 pub type Kind = paragraph | heading(level: Int) | table_row | html
@@ -35,6 +36,7 @@ type Open =
 const blank = ascii_set(" \t")
 const digits = ascii_set("0123456789")
 const tag_name = ascii_set_where(c => c is 'a'..='z' | '0'..='9' | '-')
+const before_text = ascii_set(" \t>")
 const after_math = ascii_set(" \t\r.,;")
 const code_indent = 4
 
@@ -230,6 +232,12 @@ fn Line.may_end_paragraph(self) -> Bool {
     or starts_with_dollars(@rest())
 }
 
+fn Line.starts_code_or_definition(self) -> Bool {
+  inner = @innermost()
+  if inner.indent >= code_indent { return not inner.rest().is_empty() }
+  syntax.after_label(inner.rest(), 0) is some(end) and inner.rest().get(end) == ':'
+}
+
 // A closer that ends at `end`. It `is_displayed` if it's at an edge of its line, or past a blank
 // one.
 data Closer { end: Int, is_displayed: Bool }
@@ -296,6 +304,12 @@ type Reader {
   formula_end: Int = 0,
   // Where the last vain search for each closer ended, so that many openers don't each repeat it.
   searched: Map<Text, Int> = Map(),
+  // The end of the last code span or HTML comment that was followed to a later line.
+  span_end: Int = 0,
+  // If the last line with any text had only hidden pairs, the containers that they began in.
+  hidden_in: List<Container>? = none,
+  // The closer of a hidden pair that's still open on such a line, and those containers.
+  open_hidden: (Text, List<Container>)? = none,
 }
 
 fn Reader.begin(edit self, kind: Kind, line: Line) {
@@ -321,20 +335,69 @@ fn Reader.header_start(self, line: Line) -> Int? {
   if start >= @formula_end and line.divides(line.text[start..above.end]) { start } else { none }
 }
 
+// Returns the end of the last paragraph's next such closer, in the lines from `start`.
+fn Reader.closer_below(edit self, start: Int, mark: Str) -> Int? {
+  resumed = max(start, @searched.get(mark) else 0)
+  search = find_closer(@unquoted, resumed, @containers, mark, may_pass_blank: false)
+  if search.closer is none { @searched[mark] = search.stop }
+  search.closer?.end
+}
+
 // Finds the end of any formula that's open above `line`, which starts at `start`.
 fn Reader.follow_formula(edit self, line: Line, start: Int) {
   (from, row) = (replace(edit @followed, start), @header_start(line) else start)
   for opener in formulas.unclosed(@unquoted[from..start]) {
     if from + opener.start >= row { return }
-    resumed = max(start, @searched.get(opener.closer) else 0)
-    search = find_closer(@unquoted, resumed, @containers, opener.closer, may_pass_blank: false)
-    if search.closer is some(closer) {
-      (@followed, @formula_end) = (closer.end, closer.end)
-      return
-    }
-
-    @searched[opener.closer] = search.stop
+    end = @closer_below(start, opener.closer) else continue
+    (@followed, @formula_end) = (end, end)
+    return
   }
+}
+
+// Says whether the line at `start` is in one of the last paragraph's code spans or HTML comments.
+fn Reader.is_in_span(edit self, start: Int) -> Bool {
+  if start < @span_end { return true }
+  closer = formulas.open_span(@unquoted[max(@followed, @span_end)..start]) else return false
+  @span_end = @closer_below(start, closer) else return false
+  true
+}
+
+// Notices a line that has only hidden pairs. It's in `depth` containers.
+fn Reader.track_hidden(edit self, line: Line, depth: Int) {
+  var rest = line.rest(), began_in: List<Container>? = none
+  if @open_hidden is some((closer, _)) and rest.cut_bytes(closer).1 is some(after) {
+    rest = after
+    began_in = @open_hidden.take()?.1
+  } else if rest.is_empty() or line.indent >= code_indent {
+    return
+  }
+
+  contents = pairs.contents(rest)
+  if contents is :other { return }
+  containers = began_in else copy @containers[..depth]
+  if contents is :hidden_until(closer) {
+    @open_hidden = (closer, containers)
+  } else {
+    @hidden_in = containers
+  }
+}
+
+// Like an HTML comment, a line of hidden pairs ends its paragraph and the containers that it isn't
+// in. But it only does so above code or a definition, since a sentence goes on after it.
+fn Reader.end_at_hidden(edit self, line: Line) {
+  if @hidden_in is none or line.rest().trim_start_chars(before_text).is_empty() { return }
+  containers = @hidden_in.take() else return
+  var inside = line
+  _ = inside.enter(containers)
+  if not inside.starts_code_or_definition() or @open is not :nothing | :paragraph | :rows { return }
+  if @open is :paragraph {
+    if @is_in_span(line.at) { return }
+    @follow_formula(inside, line.at)
+    if line.at < @formula_end { return }
+  }
+
+  @containers = containers
+  @open = :nothing
 }
 
 // Returns true if the line opens a formula that's a block of its own. It's in `depth` containers.
@@ -466,6 +529,7 @@ fn Reader.read_line(edit self, take line: Line) {
   if @is_item_empty and line.rest().trim_start_chars(blank).is_empty() { _ = @containers.pop() }
   @is_item_empty = false
 
+  @end_at_hidden(line)
   var depth = line.enter(@containers)
   if @open is :paragraph and start >= @formula_end and line.may_end_paragraph() {
     @follow_formula(line, start)
@@ -487,6 +551,7 @@ fn Reader.read_line(edit self, take line: Line) {
     @is_item_empty = container is :item(_) and line.rest().is_empty()
   }
 
+  @track_hidden(line, depth)
   if not @read_opener(line, depth) {
     // A paragraph's later lines may leave out their containers' markers.
     if @open is :paragraph and not syntax.starts_footnote(line.rest()) { return @extend(line) }

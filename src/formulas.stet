@@ -45,6 +45,12 @@ pub fn unclosed(text: [u8]) -> List<Opener> {
   found.sorted_by(opener => opener.start)
 }
 
+// Returns the closer of a code span or an HTML comment that may go on after the text.
+pub fn open_span(text: [u8]) -> Text? {
+  live = live_text(text)
+  if live.contains("<!--") { "-->" } else if live.has('`') { "`" } else { none }
+}
+
 // Returns the position after the first such closer in a line.
 pub fn after_closer(line: [u8], closer: Str) -> Int? {
   if not line.contains(closer) { return none }

@@ -27,7 +27,7 @@ pub data Mask {
 }
 
 // Like the marks, it's punctuation that means nothing to Markdown.
-const filler = '%'
+const filler = ','
 
 fn is_mark(text: [u8], ground: [Ground], at: Int, mark: Str) -> Bool {
   text[at..].starts_with(mark) and not ground[at..at + mark.size].has(:literal)
@@ -74,11 +74,30 @@ pub fn ranges(text: [u8]) -> List<(Int, Int)> {
   find(text, plain).map(pair => (pair.start, pair.end))
 }
 
-// One line ending is left, so that a heading or a table's row that opens the pair still ends.
+pub type Contents = only_hidden | hidden_until(closer: Text) | other
+
+// Says whether a line has only hidden pairs, of which the last may close further down.
+pub fn contents(line: [u8]) -> Contents {
+  var rest = line.trim()
+  while not rest.is_empty() {
+    kind = Kind.all.first_where(each => not each.is_formula and rest.starts_with(each.opener))
+      else return :other
+    after = rest[kind.opener.size..].cut_bytes(kind.closer).1 else return :hidden_until(kind.closer)
+    rest = after.trim_start()
+  }
+
+  :only_hidden
+}
+
+// One line ending is left, so that a heading or a table's row that opens the pair still ends. It's
+// still a pair, for `contents` to see, and of a kind whose closer can't be taken for an opener.
 fn blot(edit hidden: [u8]) {
   first_ending = hidden.find('\n')
   for edit byte in hidden { byte = filler }
   if first_ending is some(at) { hidden[at] = '\n' }
+  (opener, closer) = (Kind.statement.opener, Kind.statement.closer)
+  for at, byte in opener.bytes { hidden[at] = byte }
+  for at, byte in closer.bytes { hidden[hidden.size - closer.size + at] = byte }
 }
 
 // Returns none if there are no pairs after `start`, which is just after any front matter.

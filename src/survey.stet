@@ -31,7 +31,6 @@ fn cover(edit ground: [Ground], ranges: [(Int, Int)], kind: Ground) {
 pub fn Survey.new(text: Str, start: Int) -> Survey {
   var layout = blocks.layout(text, start), ground = List.filled(text.size, Ground.literal)
   cover(edit ground, layout.blocks.map(block => (block.start, block.end)), :kept)
-  cover(edit ground, layout.indented, :indented)
 
   var scans = inline.scan_blocks(edit layout)
   for index, block in layout.blocks {
@@ -44,6 +43,7 @@ pub fn Survey.new(text: Str, start: Int) -> Survey {
 
   tags = inline.html_tags(layout.blocks, scans)
   cover(edit ground, elements.link_ranges(tags), :kept)
+  cover(edit ground, layout.indented, :indented)
   cover(edit ground, elements.code_ranges(tags), :literal)
   live = dollars.live_text(layout, scans)
   for index, block in layout.blocks {

@@ -74,6 +74,7 @@ def check_awkward_notes(repeats):
     pieces += ["{{ ", "{{ `}}` ", "%% a\n\n", "<% a %> ", "\\( \n\n", "\\[ a \\] ", "<a>%%"]
     pieces += ["\\[\n# a\n", "\\(\n- `\\)`\n", "a $$\n+ b\n", "$$ a\n", "$$a$$\n", "- $$\n"]
     pieces += ["a $$\n~~~ b\n$$\n", "$$\\begin\n\n", "\\\\$"]
+    pieces += ["{{ a }}\n    b\n", "%% a %%\n    %%\n", "{{ }} {{\n", "a <!--\n{{ a }}\n    b\n"]
     closers = "]" * repeats + "-->\n"
     for piece in pieces:
         (folder / "Large.md").write_text(f"Mars\n# More\n{piece * repeats}{closers}")
