@@ -424,6 +424,7 @@ fn Reader.open_math(edit self, line: Line, depth: Int) -> Bool {
 
 // Reads a line that starts before a formula's closer.
 fn Reader.read_formula(edit self, line: Line) {
+  @hidden_in = none
   if @open is :paragraph { return @extend(line) }
   if @formula_end > line.text.size { return }
   after = Line { ..line, at: @formula_end }

@@ -52,6 +52,18 @@ const fragments: List<Text> = [
   "^", "&", "\"",
 ] + `%% {{ }} \( \)`.words().map(word => Text(word))
 
+test "any five lines of formulas, tags and code can be read" {
+  lines: List<Str> = ["a $$", "$$", `{{ a }}`, "%%", ">", "", "    $$ `"]
+  (first, second) = (each(lines), each(lines))
+  for third in lines {
+    for fourth in lines {
+      for fifth in lines {
+        _ = parse([first, second, third, fourth, fifth].join("\n"), 0)
+      }
+    }
+  }
+}
+
 test "any text can be read" (picks: List<u8>) {
   parts = picks.map(pick => fragments[Int(pick) % fragments.size])
   text = parts.join("") + " [é](a.md) " + parts.reversed().join("")
