@@ -245,13 +245,15 @@ data Closer { end: Int, is_displayed: Bool }
 // `stop` is the start of the line where the search ended.
 data Search { closer: Closer?, stop: Int }
 
-// Looks for the closer of a formula that's open in `containers`, in the lines from `start`.
+// Looks for the closer of a formula that's open in `containers`, in the lines from `start`. If it
+// opened in a hidden pair, it can't pass `hidden_closer`, or a stray mark would expose that pair.
 fn find_closer(
   text: [u8],
   start: Int,
   containers: [Container],
   mark: Str,
-  may_pass_blank: Bool,
+  may_pass_blank: Bool = false,
+  hidden_closer: Text? = none,
 ) -> Search {
   var at = start, closer: Closer? = none, tildes: Int? = none
   var is_below_blank = false, has_blank = false
@@ -265,7 +267,8 @@ fn find_closer(
     if is_outside
         or (is_below_blank and (not may_pass_blank or closer is not none))
         or fence is some(:fence(_, '`', _))
-        or line.rest().starts_with(markers.start_marker) {
+        or line.rest().starts_with(markers.start_marker)
+        or (hidden_closer is some(limit) and line.rest().contains(limit)) {
       break
     }
 
@@ -338,7 +341,7 @@ fn Reader.header_start(self, line: Line) -> Int? {
 // Returns the end of the last paragraph's next such closer, in the lines from `start`.
 fn Reader.closer_below(edit self, start: Int, mark: Str) -> Int? {
   resumed = max(start, @searched.get(mark) else 0)
-  search = find_closer(@unquoted, resumed, @containers, mark, may_pass_blank: false)
+  search = find_closer(@unquoted, resumed, @containers, mark, hidden_closer: @open_hidden?.0)
   if search.closer is none { @searched[mark] = search.stop }
   search.closer?.end
 }

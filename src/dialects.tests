@@ -448,6 +448,10 @@ test "a mark in code, a definition or a hidden comment doesn't reach into other 
   }
 
   expect_one_link("Tea $$\n- We saw Mars %% secret $$ %% rise.")
+  for (opener, closer) in hiding_marks {
+    gap = each(" ", "\n", "\n\n")
+    expect_one_link("{opener}{gap}MARS $$\n- secret {closer}\n- We saw Mars rise. So $$")
+  }
 }
 
 test "a formula doesn't take in a section's marker" {
