@@ -96,7 +96,7 @@ test "whatever is hidden, a run goes as it does with an empty HTML comment" (see
   }
 }
 
-test "so it does if any of the hidden lines are indented, as far as the closer's" (seed: u32) {
+test "a pair whose later lines are indented still acts as an empty HTML comment" (seed: u32) {
   var rng = random.new(seed)
   places: List<Str> = [
     "@\n\nWe saw Mars rise.",
@@ -165,10 +165,10 @@ test "below a line of what's hidden, code and definitions are read as below an H
 }
 
 test "such a line ends no sentence, formula, code span or HTML comment" {
+  (first, last) = each(("$$", "$$"), (`\[`, `\]`), ("`", "`"), ("<!--", "-->"))
   for (opener, closer) in hiding_marks {
     hidden = "{opener} a {closer}"
     expect_one_link("We saw\n{hidden}\nMars rise.")
-    (first, last) = each(("$$", "$$"), (`\[`, `\]`), ("`", "`"), ("<!--", "-->"))
     expect_one_link(
       "So {first} MARS\n{hidden}\n    MARS\n{hidden}\n    MARS {last}\n\nWe saw Mars rise."
     )
@@ -442,14 +442,14 @@ test "a formula can't leave its item, quote, heading or row, or pass a blank lin
 }
 
 test "a mark in code, a definition or a hidden comment doesn't reach into other blocks" {
+  first = each("So `a\nb` and `@`", "So `a @\nb`", "[m]: x@", "So %% secret @ %%")
   for (opener, closer) in all_formula_marks {
-    first = each("So `a\nb` and `@`", "So `a @\nb`", "[m]: x@", "So %% secret @ %%")
     expect_one_link("{first.replace("@", opener)}\n- We saw Mars rise. So {closer}")
   }
 
   expect_one_link("Tea $$\n- We saw Mars %% secret $$ %% rise.")
+  gap = each(" ", "\n", "\n\n")
   for (opener, closer) in hiding_marks {
-    gap = each(" ", "\n", "\n\n")
     expect_one_link("{opener}{gap}MARS $$\n- secret {closer}\n- We saw Mars rise. So $$")
   }
 }

@@ -52,13 +52,14 @@ const fragments: List<Text> = [
   "^", "&", "\"",
 ] + `%% {{ }} \( \)`.words().map(word => Text(word))
 
-test "any five lines of formulas, tags and code can be read" {
+test "any five lines of formulas, tags and code are read as blocks in order" {
   lines: List<Str> = ["a $$", "$$", `{{ a }}`, "%%", ">", "", "    $$ `"]
   (first, second) = (each(lines), each(lines))
   for third in lines {
     for fourth in lines {
       for fifth in lines {
-        _ = parse([first, second, third, fourth, fifth].join("\n"), 0)
+        passages = parse([first, second, third, fourth, fifth].join("\n"), 0).passages
+        expect passages.flat_map(passage => [passage.block.start, passage.block.end]).is_sorted()
       }
     }
   }
