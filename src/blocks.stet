@@ -36,6 +36,7 @@ type Open =
 
 const blank = ascii_set(" \t")
 const digits = ascii_set("0123456789")
+const list_starts = ascii_set("-+*0123456789")
 const tag_name = ascii_set_where(c => c is 'a'..='z' | '0'..='9' | '-')
 const code_indent = 4
 
@@ -100,7 +101,7 @@ fn Line.enter(edit self, containers: [Container]) -> Int {
 
 fn Line.open_container(edit self, is_in_paragraph: Bool) -> Container? {
   if @enter_quote() { return :quote }
-  if @indent >= code_indent { return none }
+  if @indent >= code_indent or not list_starts.has(try @rest().first()) { return none }
 
   // After the same marker, the line is known not to be a rule, and asking again would be quadratic.
   if @text[..@at].trim_end().last() != @rest().first() and is_rule(@rest()) { return none }

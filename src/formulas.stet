@@ -54,8 +54,9 @@ pub fn open_span(text: [u8]) -> Text? {
 // Returns the position after the first such closer in a line.
 pub fn after_closer(line: [u8], closer: Str) -> Int? {
   if not line.contains(closer) { return none }
-  var live = live_text(line)
   is_dollars = closer == "$$"
+  if is_dollars and line.starts_with(closer) { return closer.size }  // The usual case is quick.
+  var live = live_text(line)
   ignored = if is_dollars { pairs.ranges(live) } else { dollars.find(live).ranges }
   blank_out(edit live, ignored)
   for at in 0..live.size {

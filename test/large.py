@@ -69,7 +69,7 @@ def check_awkward_notes(repeats):
     folder = Path("awkward")
     folder.mkdir()
     (folder / "Mars.md").write_text("")
-    pieces = ["Mars ", "[", "[^", "[a](", "[a] ", "*a ", "<a>", "<!-- ", "> ", "- ", "$a "]
+    pieces = ["Mars ", "[", "[^", "[a](", "[a] ", "*a ", "<a>", "<!-- ", "> ", "- ", "$a ", "\n"]
     pieces += ["[[Mars]] ", "# Mars\nMars\n"]
     pieces += ["{{ ", "{{ `}}` ", "%% a\n\n", "<% a %> ", "\\( \n\n", "\\[ a \\] ", "<a>%%"]
     pieces += ["\\[\n# a\n", "\\(\n- `\\)`\n", "a $$\n+ b\n", "$$ a\n", "$$a$$\n", "- $$\n"]
