@@ -259,6 +259,11 @@ test "a price doesn't pair with the start of a formula in brackets, quotes or em
   expect_one_link("The $2(a + MARS + b)$th. We saw Mars rise. Then $2 MARS^*$.")
 }
 
+test "formulas that touch are each left alone" {
+  formulas: List<Str> = ["$a + MARS + b$", "$$a + MARS + b$$", `\(a + MARS + b\)`]
+  expect_one_link("So {each(formulas)}{each(formulas)}{each(formulas)}. We saw Mars rise.")
+}
+
 test "a closer in a link or an address doesn't make prose of the rest of it" {
   kept = each(
     "[a @ MARS](b)",
