@@ -69,6 +69,7 @@ pub fn find(live: [u8]) -> Math {
     if is_double { at += 1 }
     if opener is some(from)
         and (if is_display { is_double } else { closes_single(live, from, start) }) {
+      if not is_display { at = start + 1 }  // A second `$` may open the next formula.
       ranges.push((from, at))
       (opener, is_display) = (none, false)
     } else if not is_display
