@@ -1,16 +1,17 @@
 # Notes
 
 ## Open questions
-- Should `leave` take out a linked-from section that a note already has? Left as it is, the section
-  would go out of date and break rule 4. So for now it's kept up to date where it stands. If you
-  delete it, it doesn't come back.
+- Should the words after a closer on an indented line get links, as Mars would in
+  `%% a⏎⏎    b %% Mars`? If the opener was a stray one, they're code (rule 2). So for now they get
+  none, though their own links count.
 
 ## Rules that must always hold
 1. My notes read the same after linking or unlinking: no word is added, lost or changed.
 2. My code and the links that I already have are never touched. The one exception is `--unlink`,
    which removes only refused links. Removing one that the command added gives back the very bytes
    that it replaced.
-3. When my tags don't settle which of two namesakes I mean, the mention stays unlinked.
+3. When my tags don't settle which of two namesakes I mean, the mention stays unlinked. Tags that
+   share only a word never settle it.
 4. A linked-from section lists exactly the notes whose own text links there. What the command
    wrote in such a section never counts as a link, a mention or a tag.
 5. A section gains at most one link to a note, on its first allowed mention, and the longer title
@@ -20,14 +21,12 @@
    Two exceptions: between the markers, a line in exactly an entry's form belongs to the command,
    with any words added to it, and an edit saved in the instant between the last comparison and the
    rename can't be seen.
-8. My template tags, hidden comments, formulas and addresses stay byte for byte as I wrote them.
+8. My template tags, hidden comments, formulas, addresses and link definitions stay byte for byte as
+   I wrote them, and links after them still count.
 9. Nothing in a hidden comment or a template tag is ever copied into another note.
 10. A mention that my rules refuse never gets a link.
 11. What I wrote in a note that `leave` covers stays byte for byte, with or without `--unlink`.
     Rule 7's two exceptions apply here too.
-
-A known fault breaks rules 6 and 8. In `Rust,[a](www.x and Mars`, the `)` of the first run's link to
-Mars hides the address, so a second run links Rust. Ordinary runs may change to mend it.
 
 ## Other rules
 - Notes are `.md` and `.markdown` files at any depth. Hidden files, hidden folders and symbolic
@@ -37,16 +36,31 @@ Mars hides the address, so a second run links Rust. Ordinary runs may change to 
 - Nothing is linked in front matter, headings, HTML blocks, math, tags, bare addresses or any
   square brackets. Nor is a mention that markup runs through, or one that a bracket would disturb,
   as after `!`. The section's next mention is linked instead.
+- After brackets that aren't a link, nothing is linked from a `(` to the next `)`, unless there's
+  none. A link's own `)` doesn't count.
 - A bare address is a word with `://`, `www.` or `mailto:` in it, in any case.
 - A backslash doesn't cancel a mark of README.md's six pairs, and marks count in links and in HTML.
-  They don't in indented code, in `<code>`, `<pre>` and the like if it's closed, or between a
-  section's markers. Two prices, as in `$5 … US$6`, aren't math that would cancel a mark.
-- A formula's paragraph is Markdown's, so a line that starts a list or a quote ends it.
+  They don't in `<code>`, `<pre>` and the like if it's closed, or between a section's markers.
+- A pair that's wholly on one indented line is left out of a quoted sentence.
+- A line of only template tags or hidden comments doesn't end a sentence. It ends its paragraph just
+  above indented code or a link definition, and not inside a formula, a code span or an HTML
+  comment.
+- `$x$` is math if there's no space just inside either sign. After a price, as in `$5 for ($x$)`, a
+  `$` between a bracket, quote, `*`, `_`, `/` or `-` and a letter starts a formula. A `$` in an HTML
+  tag or comment, or after an odd number of backslashes, opens and closes nothing.
+- A line that leaves out its quote's or item's marker, as a paragraph's may, is still in it, so a
+  formula can go on there. An underline, as in `So $$⏎=⏎b$$`, is part of the formula.
+- A formula doesn't pass a section's marker. Nor does it end in a `~~~` fence that closes before the
+  next blank line, since that's code. `$$$` opens none that would pass the end of its paragraph.
+- To keep rule 9, a `$$` in a template tag or a hidden comment that's on one line, or starts a line,
+  opens no formula that runs out of it into another block. A lone `$$` still opens display math.
 - A heading in a template tag or a hidden comment is no title, and starts no section. A sentence
   goes on after one, even if it has blank lines in it.
 - Nothing is linked in `<a>`, `<code>`, `<pre>` and the like, even across blank lines. If such a tag
   is never closed, that holds to the end of its paragraph, or for `<pre>` to the end of the note.
-- Display math ends at a line that starts or ends with `$$`, or at a backtick fence.
+- A lone `$$` with no closer in reach is math up to a backtick fence, or to the end of its item,
+  quote or note.
+- A `#tag` in the text takes in emoji, and any `#` or `+` that ends its word, as in `#C++`.
 - In front matter, a `#` after a key starts a comment only if a space follows it. Keys in TOML
   tables don't count, except for `tags` under `[taxonomies]`.
 - A link never cuts an emoji or parts a letter from its accent. Soft hyphens are ignored, and a
@@ -58,8 +72,8 @@ Mars hides the address, so a second run links Rust. Ordinary runs may change to 
 - In `.linknotes`, `skip`, `exact` and `leave` are in lower case, and NAME is the rest of the line,
   with any `#` in it. `exact` compares only capitals, so spacing and how an accent was typed don't
   matter.
-- A PATH is spelled as the report spells it, in the same case, perhaps after `./`. Its folder needn't
-  have notes. It can't be FOLDER itself, a symbolic link or anything inside a hidden folder.
+- A PATH is spelled as the report spells it, in the same case, perhaps after `./`. Its folder
+  needn't have notes. It can't be FOLDER itself, a symbolic link or anything inside a hidden folder.
 - A `.linknotes` that isn't UTF-8, or is a symbolic link that leads nowhere or out of FOLDER, is
   unreadable.
 - `--unlink` removes a refused link even if it leads to its own note, or its name is common, tied or

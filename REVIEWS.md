@@ -1,5 +1,9 @@
 # Reviews
 
+Of the bugs below, these are still open: 4, 5 and 6 of the first review, and 3, 4, 6, 8, 9 and 10 of
+the second. The others and the known fault are mended. The owner has settled all the questions, and
+README.md has the rules and limits.
+
 ## 2027-01-08, of 225e52e
 Tried with the built program: about 150 hand-written notes and folders, and 60,000 jumbled folders
 with `leave` and `--unlink` (no panic, no change on a second run, and no change to a left note
