@@ -52,8 +52,9 @@
   formula can go on there. An underline, as in `So $$⏎=⏎b$$`, is part of the formula.
 - A formula doesn't pass a section's marker. Nor does it end in a `~~~` fence that closes before the
   next blank line, since that's code. `$$$` opens none that would pass the end of its paragraph.
-- To keep rule 9, a `$$` in a template tag or a hidden comment that's on one line, or starts a line,
-  opens no formula that runs out of it into another block. A lone `$$` still opens display math.
+- To keep rule 9, a `$$` in a template tag or a hidden comment opens no formula that runs out of
+  it into another block, if that tag or comment starts a line, or starts in the same paragraph. A
+  lone `$$` still opens display math.
 - A heading in a template tag or a hidden comment is no title, and starts no section. A sentence
   goes on after one, even if it has blank lines in it.
 - Nothing is linked in `<a>`, `<code>`, `<pre>` and the like, even across blank lines. If such a tag

@@ -453,9 +453,9 @@ test "a mark in code, a definition or a hidden comment doesn't reach into other 
   }
 
   expect_one_link("Tea $$\n- We saw Mars %% secret $$ %% rise.")
-  gap = each(" ", "\n", "\n\n")
+  (lead, gap) = each(("", " "), ("", "\n"), ("", "\n\n"), ("So. ", " "), ("So. ", "\n"))
   for (opener, closer) in hiding_marks {
-    expect_one_link("{opener}{gap}MARS $$\n- secret {closer}\n- We saw Mars rise. So $$")
+    expect_one_link("{lead}{opener}{gap}MARS $$\n- secret {closer}\n- We saw Mars rise. So $$")
   }
 }
 

@@ -80,9 +80,10 @@ fn find_closer(
 }
 
 // Returns the end of the last paragraph's next such closer, in the lines from `start`.
-fn Reader.closer_below(edit self, start: Int, mark: Str) -> Int? {
+fn Reader.closer_below(edit self, start: Int, mark: Str, hidden_closer: Text? = none) -> Int? {
   resumed = max(start, @searched.get(mark) else 0)
-  search = find_closer(@unquoted, resumed, @containers, mark, hidden_closer: @open_hidden?.0)
+  limit = hidden_closer else @open_hidden?.0
+  search = find_closer(@unquoted, resumed, @containers, mark, hidden_closer: limit)
   if search.closer is none { @searched[mark] = search.stop }
   search.closer?.end
 }
@@ -92,7 +93,7 @@ fn Reader.follow_formula(edit self, line: Line, start: Int) {
   (from, row) = (replace(edit @followed, start), @header_start(line) else start)
   for opener in formulas.unclosed(@unquoted[from..start]) {
     if from + opener.start >= row { return }
-    end = @closer_below(start, opener.closer) else continue
+    end = @closer_below(start, opener.closer, opener.hidden_closer) else continue
     (@followed, @formula_end) = (end, end)
     return
   }

@@ -6,7 +6,8 @@ import ./inline
 import ./pairs { Kind }
 import ./syntax
 
-pub data Opener { start: Int, closer: Text }
+// `hidden_closer` is that of a hidden pair that's open at `start`.
+pub data Opener { start: Int, closer: Text, hidden_closer: Text? = none }
 
 fn live_text(text: [u8]) -> List<u8> {
   whole = Block { kind: :paragraph, start: 0, end: text.size }
@@ -34,7 +35,8 @@ pub fn unclosed(text: [u8]) -> List<Opener> {
 
   // A longer run, as in a restaurant's `$$$`, isn't followed.
   if math.open_display is some(at) and live[at..].span("$").size == 2 {
-    found.push(Opener { start: start + at, closer: "$$" })
+    around = Kind.all.first_where(kind => not kind.is_formula and live[..at].contains(kind.opener))
+    found.push(Opener { start: start + at, closer: "$$", hidden_closer: around?.closer })
   }
 
   for kind in kinds {
