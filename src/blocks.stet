@@ -5,6 +5,7 @@ part formula_lines, hidden_lines
 import ./formulas
 import ./markers
 import ./pairs
+import ./ranges { NoteRange }
 import ./syntax
 
 pub type Kind = paragraph | heading(level: Int) | table_row | html
@@ -12,10 +13,12 @@ pub type Kind = paragraph | heading(level: Int) | table_row | html
 // `start..end` is the block's text, without the markers before it or the line ending after it.
 pub data Block { kind: Kind, start: Int, end: Int }
 
+pub fn Block.range(self) -> NoteRange { NoteRange { start: @start, end: @end } }
+
 pub data Layout {
   blocks: List<Block>,
-  // The range of each line of indented code.
-  indented: List<(Int, Int)> = [],
+  // Each line of indented code.
+  indented: List<NoteRange> = [],
   // The text, with spaces in place of the quote markers that interrupt a paragraph, and with no
   // lone CR.
   unquoted: List<u8>,
@@ -34,7 +37,7 @@ type Open =
   | math(start: Int)
   | html(closer: Text?)  // With no closer, it ends at a blank line.
 
-const blank = ascii_set(" \t")
+const space_or_tab = ascii_set(" \t")
 const digits = ascii_set("0123456789")
 const list_starts = ascii_set("-+*0123456789")
 const tag_name = ascii_set_where(c => c is 'a'..='z' | '0'..='9' | '-')
@@ -62,7 +65,7 @@ fn Line.advance(edit self, size: Int) {
   @at += size
   @column += size
   @indent = 0
-  while @text.get(@at) is some(byte) and blank.has(byte) {
+  while @text.get(@at) is some(byte) and space_or_tab.has(byte) {
     width = if byte == '\t' { 4 - @column % 4 } else { 1 }
     @at += 1
     @column += width
@@ -127,7 +130,7 @@ fn list_marker_size(rest: [u8], is_in_paragraph: Bool) -> Int? {
   is_marker = if number.is_empty() { mark is '-' | '+' | '*' } else { mark is '.' | ')' }
   after = rest[number.size + 1..]
   if not is_marker or number.size > 9 { return none }
-  if after.first() is some(next) and not blank.has(next) { return none }
+  if after.first() is some(next) and not space_or_tab.has(next) { return none }
 
   // A wrapped line that happens to begin with "1984." doesn't start a list.
   can_interrupt = not after.trim().is_empty() and (number.is_empty() or number == "1".bytes)
@@ -141,7 +144,7 @@ pub fn run_size(text: [u8]) -> Int { text.find_where(byte => byte != text[0]) el
 fn is_rule(rest: [u8]) -> Bool {
   mark = rest.first() else return false
   mark is '-' | '*' | '_'
-    and rest.all(byte => byte == mark or blank.has(byte))
+    and rest.all(byte => byte == mark or space_or_tab.has(byte))
     and rest.count(byte => byte == mark) >= 3
 }
 
@@ -171,9 +174,9 @@ fn heading(line: Line) -> Block? {
   rest = line.rest().trim_end()
   level = run_size(rest)
   if not rest.starts_with("#") or level > 6 { return none }
-  if rest.get(level) is some(next) and not blank.has(next) { return none }
+  if rest.get(level) is some(next) and not space_or_tab.has(next) { return none }
 
-  start = rest.skip(level, blank)
+  start = rest.skip(level, space_or_tab)
   bare = rest[start..].trim_end_chars("#")
   title = if bare.ends_with(" ") { bare.trim_end() } else { rest[start..] }
   Block { kind: :heading(level), start: line.at + start, end: line.at + start + title.size }
@@ -213,7 +216,7 @@ pub fn ends_at_blank_line(html: [u8]) -> Bool {
 
 type Reader {
   blocks: List<Block> = [],
-  indented: List<(Int, Int)> = [],
+  indented: List<NoteRange> = [],
   unquoted: List<u8>,
   containers: List<Container> = [],
   open: Open = :nothing,
@@ -307,7 +310,7 @@ fn Reader.read_opener(edit self, line: Line, depth: Int) -> Bool {
     @open = :nothing
   } else if line.indent >= code_indent {
     if @open is :paragraph { return false }
-    @indented.push((line.at, line.text.size))
+    @indented.push(NoteRange { start: line.at, end: line.text.size })
     @open = :nothing
   } else if is_rule(line.rest()) {
     @open = :nothing
@@ -329,7 +332,10 @@ fn Reader.read_opener(edit self, line: Line, depth: Int) -> Bool {
 
 fn Reader.read_line(edit self, take line: Line) {
   start = line.at
-  if @is_item_empty and line.rest().trim_start_chars(blank).is_empty() { _ = @containers.pop() }
+  if @is_item_empty and line.rest().trim_start_chars(space_or_tab).is_empty() {
+    _ = @containers.pop()
+  }
+
   @is_item_empty = false
 
   @end_at_hidden(line)

@@ -1,10 +1,11 @@
 // A Markdown text as a reader sees it: passages of visible words, with their links.
 import ./blocks { Block, Kind }
 import ./dollars
-import ./elements
+import ./elements { NoteTags }
 import ./extensions
 import ./inline { Inline, Link, Role }
 import ./pairs { Mask }
+import ./ranges
 
 // A paragraph, a heading, a table's row, or HTML that has links.
 pub data Passage {
@@ -46,18 +47,14 @@ fn allows_new_links(kind: Kind, text: Str) -> Bool {
 
 // `scans` has what was found in each block of the layout.
 fn protect_elements(layout: blocks.Layout, edit scans: List<Inline>) {
-  tags = inline.html_tags(layout.blocks, scans)
-  var done = 0
-  for (opened, end) in elements.verbatim_ranges(tags, layout.blocks) {
-    if end <= done { continue }
-    start = max(opened, done)
-    done = end
+  verbatim = NoteTags(layout.blocks, scans).verbatim(layout.blocks)
+  ranges.for_each_part(verbatim, (start, end) => {
     for index in layout.blocks.partition_point(block => block.end <= start)..layout.blocks.size {
       block = layout.blocks[index]
       if block.start >= end { break }
       scans[index].fix(max(start, block.start) - block.start, min(end, block.end) - block.start)
     }
-  }
+  })
 }
 
 // Such a paragraph is no passage, as an HTML comment isn't, so a heading below can open the note.

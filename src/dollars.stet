@@ -1,25 +1,19 @@
 // Finds `$` and `$$` math.
 import ./blocks { Layout }
-import ./elements
+import ./elements { NoteTags }
 import ./inline { Inline }
+import ./ranges { BlockRange }
 import ./syntax { space }
 
 // Returns the layout's text with an `x` for each byte of code or an HTML comment, and for each `$`
 // in a link's address or other markup. `scans` has what was found in each block.
 pub fn live_text(layout: Layout, scans: [Inline]) -> List<u8> {
-  var live = copy layout.unquoted, done = 0
-  for (start, end) in elements.code_ranges(inline.html_tags(layout.blocks, scans)).sorted() {
-    for at in max(start, done)..end { live[at] = 'x' }
-    done = max(done, end)
-  }
-
+  var live = copy layout.unquoted
+  ranges.fill(edit live, NoteTags(layout.blocks, scans).code(), 'x')
   for index, block in layout.blocks {
     edit own = live[block.start..block.end]
-    for (start, end) in scans[index].literals {
-      for at in start..end { own[at] = 'x' }
-    }
-
-    for (start, end) in scans[index].shown_addresses {
+    ranges.fill(edit own, scans[index].literals, 'x')
+    for BlockRange { start, end } in scans[index].shown_addresses {
       for at in start..end {
         if own[at] == '$' { own[at] = 'x' }
       }
@@ -34,7 +28,7 @@ pub fn live_text(layout: Layout, scans: [Inline]) -> List<u8> {
 }
 
 pub data Math {
-  ranges: List<(Int, Int)>,
+  closed: List<BlockRange>,
   // Where a `$$` is still waiting for its closer at the end.
   open_display: Int?,
 }
@@ -60,7 +54,7 @@ fn closes_single(live: [u8], opener: Int, at: Int) -> Bool {
 // Math is `$$x$$`, or `$x$` with no space just inside and no digit just after, so that "$5 or US$6"
 // is still prose. `live` is one block of `live_text`.
 pub fn find(live: [u8]) -> Math {
-  var ranges = List<(Int, Int)>(), opener: Int? = none, is_display = false, at = 0
+  var closed = List<BlockRange>(), opener: Int? = none, is_display = false, at = 0
   while live[at..].find('$') is some(offset) {
     start = at + offset
     at = start + 1
@@ -70,7 +64,7 @@ pub fn find(live: [u8]) -> Math {
     if opener is some(from)
         and (if is_display { is_double } else { closes_single(live, from, start) }) {
       if not is_display { at = start + 1 }  // A second `$` may open the next formula.
-      ranges.push((from, at))
+      closed.push(BlockRange { start: from, end: at })
       (opener, is_display) = (none, false)
     } else if not is_display
         and (is_double or (live.get(at) is some(next) and not space.has(next))) {
@@ -78,5 +72,5 @@ pub fn find(live: [u8]) -> Math {
     }
   }
 
-  Math { ranges, open_display: if is_display { opener } else { none } }
+  Math { closed, open_display: if is_display { opener } else { none } }
 }

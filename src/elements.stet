@@ -1,5 +1,7 @@
 // Pairs up the HTML tags that enclose code or a link. Such an element may span several blocks.
 import ./blocks { Block }
+import ./inline { Inline }
+import ./ranges { BlockRange, InBlock, InNote, NoteRange, Range }
 import ./syntax { Tag }
 
 const verbatim_names: List<Text> = [
@@ -7,44 +9,62 @@ const verbatim_names: List<Text> = [
 ]
 
 // Returns the ranges of the elements that are closed, and where the others start, by name.
-fn pair_up(tags: [Tag]) -> (List<(Int, Int)>, Map<Text, List<Int>>) {
-  var open = Map<Text, List<Int>>(), ranges = List<(Int, Int)>()
+fn pair_up<Origin>(tags: [Tag]) -> (List<Range<Origin>>, Map<Text, List<Int>>) {
+  var open = Map<Text, List<Int>>(), closed = List<Range<Origin>>()
   for tag in tags {
     if not verbatim_names.has(tag.name) { continue }
     edit starts = open.get_or_insert(tag.name, [])
     if not tag.is_closer {
       starts.push(tag.end)
     } else if starts.pop() is some(start) {
-      ranges.push((start, tag.end))
+      closed.push(Range<Origin> { start, end: tag.end })
     }
   }
 
-  (ranges, open)
+  (closed, open)
+}
+
+fn closed_code<Origin>(tags: [Tag]) -> List<Range<Origin>> {
+  pair_up<Origin>(tags.filter(tag => tag.name != "a")).0
+}
+
+// Returns the ranges of code that has both its tags in one block. They may overlap.
+pub fn code_in_block(found: Inline) -> List<BlockRange> { closed_code<InBlock>(found.html_tags) }
+
+// The tags in all of a note's blocks, with their positions in the note.
+pub type NoteTags { tags: List<Tag> }
+
+// `scans` has what was found in each block.
+pub fn NoteTags.new(blocks: [Block], scans: [Inline]) -> NoteTags {
+  var tags = List<Tag>()
+  for index, block in blocks {
+    for tag in scans[index].html_tags { tags.push(Tag { ..tag, end: block.start + tag.end }) }
+  }
+
+  NoteTags { tags }
 }
 
 // Returns the ranges of code that has both its tags. They may overlap.
-pub fn code_ranges(tags: [Tag]) -> List<(Int, Int)> {
-  pair_up(tags.filter(tag => tag.name != "a")).0
+pub fn NoteTags.code(self) -> List<NoteRange> { closed_code<InNote>(@tags) }
+
+// Returns the ranges of links that have both their tags. They may overlap.
+pub fn NoteTags.links(self) -> List<NoteRange> {
+  pair_up<InNote>(@tags.filter(tag => tag.name == "a")).0
 }
 
-// The same, for links.
-pub fn link_ranges(tags: [Tag]) -> List<(Int, Int)> {
-  pair_up(tags.filter(tag => tag.name == "a")).0
-}
-
-// Returns the ranges that all those elements cover, in order of their starts. They may overlap.
-// `tags` are all those in `blocks`.
-pub fn verbatim_ranges(tags: [Tag], blocks: [Block]) -> List<(Int, Int)> {
-  (closed, open) = pair_up(tags)
-  var ranges = closed
+// Returns the ranges of all code and links, closed or not. They may overlap.
+pub fn NoteTags.verbatim(self, blocks: [Block]) -> List<NoteRange> {
+  (closed, open) = pair_up<InNote>(@tags)
+  var found = closed
 
   // A tag that's never closed covers the rest of its block, and a `<pre>` the rest of the text.
   for name, starts in open {
     for start in starts {
       own = blocks.partition_point(block => block.end < start)
-      ranges.push((start, blocks[if name == "pre" { blocks.size - 1 } else { own }].end))
+      last = if name == "pre" { blocks.size - 1 } else { own }
+      found.push(NoteRange { start, end: blocks[last].end })
     }
   }
 
-  ranges.sorted()
+  found
 }

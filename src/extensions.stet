@@ -68,7 +68,7 @@ fn hide_leading_marker(text: [u8], edit found: Inline) {
 // Protects them all, and returns the tags. `live` is the same block of `dollars.live_text`.
 pub fn protect(text: Str, live: [u8], edit found: Inline) -> List<Text> {
   protect_addresses(text, edit found)
-  for (start, end) in dollars.find(live).ranges { found.fix(start, end) }
+  for formula in dollars.find(live).closed { found.fix(formula.start, formula.end) }
   hide_leading_marker(text, edit found)
 
   var tags = List<Text>()

@@ -4,6 +4,7 @@ import ./blocks { Block, Layout }
 import ./dollars
 import ./inline
 import ./pairs { Kind }
+import ./ranges
 import ./syntax
 
 // `hidden_closer` is that of a hidden pair that's open at `start`.
@@ -15,12 +16,6 @@ fn live_text(text: [u8]) -> List<u8> {
   dollars.live_text(layout, [inline.scan(text, Map())])
 }
 
-fn blank_out(edit live: [u8], ranges: [(Int, Int)]) {
-  for (start, end) in ranges {
-    for at in start..end { live[at] = 'x' }
-  }
-}
-
 // Returns the first opener of each kind that isn't closed in the text, in order.
 pub fn unclosed(text: [u8]) -> List<Opener> {
   kinds = Kind.all.filter(kind => kind.is_formula)
@@ -29,9 +24,9 @@ pub fn unclosed(text: [u8]) -> List<Opener> {
   start = syntax.after_definitions(text, 0)
   var live = live_text(text[start..]), found = List<Opener>()
   math = dollars.find(live)
-  blank_out(edit live, math.ranges)
-  closed = pairs.ranges(live)
-  blank_out(edit live, closed)
+  ranges.fill(edit live, math.closed, 'x')
+  closed = pairs.in_block(live)
+  ranges.fill(edit live, closed, 'x')
 
   // A longer run, as in a restaurant's `$$$`, isn't followed.
   if math.open_display is some(at) and live[at..].span("$").size == 2 {
@@ -59,8 +54,8 @@ pub fn after_closer(line: [u8], closer: Str) -> Int? {
   is_dollars = closer == "$$"
   if is_dollars and line.starts_with(closer) { return closer.size }  // The usual case is quick.
   var live = live_text(line)
-  ignored = if is_dollars { pairs.ranges(live) } else { dollars.find(live).ranges }
-  blank_out(edit live, ignored)
+  ignored = if is_dollars { pairs.in_block(live) } else { dollars.find(live).closed }
+  ranges.fill(edit live, ignored, 'x')
   for at in 0..live.size {
     if live[at..].starts_with(closer) and not (is_dollars and dollars.is_escaped(live, at)) {
       return at + closer.size

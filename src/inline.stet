@@ -1,6 +1,7 @@
 // Reads the inside of one block: finds its links, and says what each byte is to a reader.
 import ./blocks { Block, Layout, run_size }
 import ./emphasis { Run }
+import ./ranges { BlockRange }
 import ./syntax { Tag }
 
 pub type Role =
@@ -12,14 +13,15 @@ pub type Role =
 pub type Destination = url(Text) | wiki(Text)
 pub data Link { start: Int, end: Int, destination: Destination }
 
-// `roles` has an item for each byte of the block. `literals` are its code spans and HTML comments.
+// Every position here counts from the start of the block, and `roles` has an item for each of its
+// bytes. `literals` are its code spans and HTML comments.
 pub data Inline {
   roles: List<Role>,
   links: List<Link>,
   html_tags: List<Tag>,
-  literals: List<(Int, Int)>,
+  literals: List<BlockRange>,
   // The addresses of autolinks and wiki links, which are their words too.
-  shown_addresses: List<(Int, Int)>,
+  shown_addresses: List<BlockRange>,
 }
 
 // A `[` or a `![` that's waiting to be closed.
@@ -30,14 +32,14 @@ type Scanner {
   roles: List<Role>,
   links: List<Link> = [],
   html_tags: List<Tag> = [],
-  literals: List<(Int, Int)> = [],
-  shown_addresses: List<(Int, Int)> = [],
+  literals: List<BlockRange> = [],
+  shown_addresses: List<BlockRange> = [],
   // In a script or the like, an `<a>` is only text.
   is_in_raw_text: Bool = false,
   brackets: List<Opener> = [],
   runs: List<Run> = [],
   // Ranges whose words can't be linked, such as those in brackets. They may overlap.
-  guarded: List<(Int, Int)> = [],
+  guarded: List<BlockRange> = [],
   // Where a `(` follows brackets that aren't a link.
   loose_addresses: List<Int> = [],
   // Links don't nest, so a bracket before this position can't open one.
@@ -72,7 +74,7 @@ fn Scanner.read_code(edit self, start: Int) -> Int {
     if at - closer == size {
       _ = @mark(start, at, :hidden)
       _ = @mark(start + size, closer, :fixed)
-      @literals.push((start, at))
+      @literals.push(BlockRange { start, end: at })
       return at
     }
   }
@@ -83,14 +85,14 @@ fn Scanner.read_code(edit self, start: Int) -> Int {
 fn Scanner.read_angle(edit self, start: Int) -> Int {
   if syntax.comment_closer(@text[start..]) is some(closer)
       and @find(start + 2, closer) is some(at) {
-    @literals.push((start, at + closer.size))
+    @literals.push(BlockRange { start, end: at + closer.size })
     return @mark(start, at + closer.size, :hidden)
   }
 
   if syntax.after_autolink(@text, start) is some(end) {
     _ = @mark(start, end, :hidden)
     _ = @mark(start + 1, end - 1, :fixed)
-    @shown_addresses.push((start, end))
+    @shown_addresses.push(BlockRange { start, end })
     return end
   }
 
@@ -118,7 +120,7 @@ fn Scanner.read_wiki_link(edit self, opener: Opener) -> Int? {
   if syntax.inline_address(@text, closer + 2) is not none { return none }
 
   @links.push(Link { start: opener.start, end: closer + 2, destination: :wiki(name) })
-  @shown_addresses.push((start, name_end))
+  @shown_addresses.push(BlockRange { start, end: name_end })
   _ = @mark(opener.start, closer + 2, :hidden)
   _ = @mark(if name_end < closer { name_end + 1 } else { start }, closer, :fixed)
   closer + 2
@@ -166,7 +168,7 @@ fn Scanner.read_closer(edit self, closer: Int, definitions: Map<Text, Text>) -> 
   // Brackets that aren't a link here may be one to another viewer, so they're left alone too. That
   // includes an address with spaces in it.
   if end == closer + 1 and @text.get(end) == '(' { @loose_addresses.push(end) }
-  @guarded.push((opener.start, end))
+  @guarded.push(BlockRange { start: opener.start, end })
   end
 }
 
@@ -182,7 +184,7 @@ fn Scanner.guard_loose_addresses(edit self) {
       if closer == @text.size { return }
     }
 
-    @guarded.push((start, closer))
+    @guarded.push(BlockRange { start, end: closer })
   }
 }
 
@@ -248,14 +250,10 @@ pub fn scan(text: [u8], definitions: Map<Text, Text>) -> Inline {
   for run in pairing.paired { _ = scanner.mark(run.start, run.end, :hidden) }
 
   scanner.guard_loose_addresses()
-  guarded = scanner.guarded.sorted()
-  var found = scanner.finish(), done = 0
+  guarded = replace(edit scanner.guarded, [])
+  var found = scanner.finish()
   for position in pairing.bound { found.fix(position, position + 1) }
-  for (start, end) in guarded {
-    if end > done { found.fix(max(start, done), end) }
-    done = max(done, end)
-  }
-
+  ranges.for_each_part(guarded, (start, end) => found.fix(start, end))
   found
 }
 
@@ -287,14 +285,4 @@ pub fn scan_blocks(edit layout: Layout) -> List<Inline> {
     source = layout.unquoted[block.start..block.end]
     if block.kind == :html { scan_html(source) } else { scan(source, definitions) }
   })
-}
-
-// Returns the tags in all the blocks, with their positions in the whole text.
-pub fn html_tags(found: [Block], scans: [Inline]) -> List<Tag> {
-  var tags = List<Tag>()
-  for index, block in found {
-    for tag in scans[index].html_tags { tags.push(Tag { ..tag, end: block.start + tag.end }) }
-  }
-
-  tags
 }

@@ -2,6 +2,7 @@
 import ./blocks { Block }
 import ./elements
 import ./inline
+import ./ranges { NoteRange }
 
 pub const start_marker = "<!-- linked-from:start -->"
 pub const end_marker = "<!-- linked-from:end -->"
@@ -33,8 +34,8 @@ fn in_html(text: Str, block: Block) -> List<Marker> {
   }
 
   if found.is_empty() { return [] }
-  code = elements.code_ranges(inline.scan_html(html).html_tags)
-  found.filter(marker => not code.any(((start, end)) => start <= marker.start - block.start < end))
+  code = elements.code_in_block(inline.scan_html(html))
+  found.filter(marker => not code.any(range => range.has(marker.start - block.start)))
 }
 
 // A marker in code, a comment or a quote, or after a bullet, is just the user's text. `text` has no
@@ -44,13 +45,13 @@ pub fn find(text: Str, found: [Block]) -> List<Marker> {
 }
 
 // Returns the range of each section that has both its markers.
-pub fn sections(found: [Marker]) -> List<(Int, Int)> {
-  var ranges = List<(Int, Int)>()
+pub fn sections(found: [Marker]) -> List<NoteRange> {
+  var whole = List<NoteRange>()
   for index, marker in found {
     if marker.is_start and found.get(index + 1) is some(next) and not next.is_start {
-      ranges.push((marker.start, next.end))
+      whole.push(NoteRange { start: marker.start, end: next.end })
     }
   }
 
-  ranges
+  whole
 }

@@ -1,5 +1,6 @@
 // Finds the pairs of marks that other dialects add to Markdown, and masks what's between them.
 import ./inline { Role }
+import ./ranges { BlockRange }
 import ./survey { Ground, Survey }
 import ./syntax
 
@@ -69,9 +70,9 @@ fn find(text: [u8], plain: Survey) -> List<Pair> {
 }
 
 // Returns the range of each pair in one block, where every mark counts.
-pub fn ranges(text: [u8]) -> List<(Int, Int)> {
+pub fn in_block(text: [u8]) -> List<BlockRange> {
   plain = Survey { ground: List.filled(text.size, Ground.open), ends: [text.size], unclosed: none }
-  find(text, plain).map(pair => (pair.start, pair.end))
+  find(text, plain).map(pair => BlockRange { start: pair.start, end: pair.end })
 }
 
 pub type Contents = only_hidden | hidden_until(closer: Text) | other

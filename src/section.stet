@@ -135,8 +135,8 @@ fn markers_in_use(text: Str) -> List<Marker> {
   found = markers.find(text, blocks.layout(text, start).blocks)
   if found.is_empty() { return [] }
   mask = pairs.mask(text, start) else return found
-  hidden = markers.sections(found).filter(((from, _)) => mask.limits[from] == :hidden)
-  found.filter(marker => not hidden.any(((from, to)) => from <= marker.start < to))
+  hidden = markers.sections(found).filter(range => mask.limits[range.start] == :hidden)
+  found.filter(marker => not hidden.any(range => range.has(marker.start)))
 }
 
 fn find_all(source: Str) -> List<Span> {

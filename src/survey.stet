@@ -1,10 +1,11 @@
 // A first reading of a note, as plain Markdown, which says where another dialect's marks can count.
 import ./blocks
 import ./dollars
-import ./elements
+import ./elements { NoteTags }
 import ./extensions
 import ./inline
 import ./markers
+import ./ranges { NoteRange }
 import ./syntax
 
 pub type Ground =
@@ -18,19 +19,10 @@ pub type Ground =
 // line of indented code, in order.
 pub data Survey { ground: List<Ground>, ends: List<Int>, unclosed: Int? }
 
-// The ranges may overlap.
-fn cover(edit ground: [Ground], ranges: [(Int, Int)], kind: Ground) {
-  var done = 0
-  for (start, end) in ranges.sorted() {
-    for at in max(start, done)..end { ground[at] = kind }
-    done = max(done, end)
-  }
-}
-
 // Reads the text from `start`, which is just after any front matter.
 pub fn Survey.new(text: Str, start: Int) -> Survey {
   var layout = blocks.layout(text, start), ground = List.filled(text.size, Ground.literal)
-  cover(edit ground, layout.blocks.map(block => (block.start, block.end)), :kept)
+  ranges.fill(edit ground, layout.blocks.map(block => block.range()), :kept)
 
   var scans = inline.scan_blocks(edit layout)
   for index, block in layout.blocks {
@@ -41,22 +33,25 @@ pub fn Survey.new(text: Str, start: Int) -> Survey {
     }
   }
 
-  tags = inline.html_tags(layout.blocks, scans)
-  cover(edit ground, elements.link_ranges(tags), :kept)
-  cover(edit ground, layout.indented, :indented)
-  cover(edit ground, elements.code_ranges(tags), :literal)
+  tags = NoteTags(layout.blocks, scans)
+  ranges.fill(edit ground, tags.links(), :kept)
+  ranges.fill(edit ground, layout.indented, :indented)
+  ranges.fill(edit ground, tags.code(), :literal)
   live = dollars.live_text(layout, scans)
   for index, block in layout.blocks {
     edit own = ground[block.start..block.end]
-    cover(edit own, scans[index].literals, :literal)
-    cover(edit own, dollars.find(live[block.start..block.end]).ranges, :literal)
+    ranges.fill(edit own, scans[index].literals, :literal)
+    ranges.fill(edit own, dollars.find(live[block.start..block.end]).closed, :literal)
   }
 
   // The marks in a section were only quoted from other notes.
   found = markers.find(syntax.with_line_feeds(text), layout.blocks)
-  cover(edit ground, markers.sections(found), :literal)
-  if layout.unclosed is some(at) { cover(edit ground, [(at, text.size)], :literal) }
-  ends = layout.blocks.map(block => block.end) + layout.indented.map(((_, end)) => end)
+  ranges.fill(edit ground, markers.sections(found), :literal)
+  if layout.unclosed is some(at) {
+    ranges.fill(edit ground, [NoteRange { start: at, end: text.size }], :literal)
+  }
+
+  ends = layout.blocks.map(block => block.end) + layout.indented.map(line => line.end)
   Survey { ground, ends: ends.sorted(), unclosed: layout.unclosed }
 }
 

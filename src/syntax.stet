@@ -15,7 +15,7 @@ pub data Reference { text: Text, end: Int }
 pub const space = ascii_set(" \t\r\n")
 pub const punctuation = ascii_set_where(c => c is '!'..='/' | ':'..='@' | '['..='`' | '{'..='~')
 
-const blank = ascii_set(" \t\r")
+const space_before_line_feed = ascii_set(" \t\r")
 const name_part = ascii_set_where(c => c.is_letter() or c.is_digit() or c is '-' | '_' | ':' | '.')
 const reference_part = ascii_set_where(c => c.is_letter() or c.is_digit() or c == '#')
 const value_part = ascii_set_where(c => c > ' ' and c is not '"' | '\'' | '=' | '<' | '>' | '`')
@@ -130,7 +130,7 @@ pub fn label_key(label: [u8]) -> Text {
 }
 
 fn line_end(text: [u8], start: Int) -> Int? {
-  end = text.skip(start, blank)
+  end = text.skip(start, space_before_line_feed)
   if text.get(end) is none | some('\n') { end } else { none }
 }
 
