@@ -26,7 +26,7 @@ test "lists and quotes" {
   expect outline("in\n1984. Then\n- a\n---") == "p(in\n1984. Then) p(a)"
 }
 
-test "code blocks aren't listed" {
+test "code is never a block" {
   expect outline("a\n```\n# b\n\nc\n```\nd") == "p(a) p(d)"
   expect outline("````\n```\na\n~~~~\n    ````\nb\n`````\nc") == "p(c)"
   expect outline("    a\n\n\tb\nc\n    d") == "p(c\n    d)"

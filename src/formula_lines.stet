@@ -6,22 +6,11 @@ const after_math = ascii_set(" \t\r.,;")
 fn starts_with_dollars(rest: [u8]) -> Bool { rest.starts_with("$$") and run_size(rest) == 2 }
 fn ends_with_dollars(rest: [u8]) -> Bool { rest.trim_end_chars(after_math).ends_with("$$") }
 
-// Says whether the line ends a paragraph whose containers' markers it leaves out.
-fn Line.interrupts(self) -> Bool {
-  if @rest().is_empty() or syntax.starts_footnote(@rest()) { return true }
-  @indent < code_indent
-    and (@innermost().at > @at
-      or is_rule(@rest())
-      or heading(self) is not none
-      or opening_fence(self) is not none
-      or opening_html(@rest(), is_in_paragraph: true) is not none)
-}
-
-fn Line.may_end_paragraph(self) -> Bool {
-  @interrupts()
-    or underline_level(@rest()) is not none
-    or is_table_divider(@rest())
-    or starts_with_dollars(@rest())
+fn may_end_paragraph(line: Line) -> Bool {
+  line.interrupts()
+    or lines.underline_level(line.rest()) is not none
+    or lines.is_table_divider(line.rest())
+    or starts_with_dollars(line.rest())
 }
 
 // A closer that ends at `end`. It `is_displayed` if it's at an edge of its line, or past a blank
@@ -41,7 +30,7 @@ fn find_closer(
   may_pass_blank: Bool = false,
   hidden_closer: Text? = none,
 ) -> Search {
-  var at = start, closer: Closer? = none, tildes: Int? = none
+  var at = start, closer: Closer? = none, tildes: Fence? = none
   var is_below_blank = false, has_blank = false
   while at < text.size {
     (whole, next) = line_at(text, at)
@@ -49,21 +38,21 @@ fn find_closer(
     is_outside = line.enter(containers) < containers.size and (is_below_blank or line.interrupts())
     is_below_blank = line.rest().is_empty()
     has_blank = has_blank or is_below_blank
-    fence = opening_fence(line.innermost())
+    fence = line.innermost().fence()
     if is_outside
         or (is_below_blank and (not may_pass_blank or closer is not none))
-        or fence is some(:fence(_, '`', _))
+        or fence?.mark == '`'
         or line.rest().starts_with(markers.start_marker)
         or (hidden_closer is some(limit) and line.rest().contains(limit)) {
       break
     }
 
     // Tildes are spaces in a formula, so they only make code of a closer if their fence ends.
-    if tildes is some(size) and line.innermost().closes_fence('~', size) {
+    if tildes is some(open) and line.innermost().closes(open) {
       (closer, tildes) = (none, none)
-    } else if fence is some(:fence(_, _, size)) {
+    } else if fence is not none {
       if closer is not none { break }
-      tildes = size
+      tildes = fence
     }
 
     if closer is none and formulas.after_closer(line.rest(), mark) is some(size) {
@@ -88,8 +77,9 @@ fn Reader.closer_below(edit self, start: Int, mark: Str, hidden_closer: Text? = 
   search.closer?.end
 }
 
-// Finds the end of any formula that's open above `line`, which starts at `start`.
-fn Reader.follow_formula(edit self, line: Line, start: Int) {
+// Finds the end of any formula that's open above `line`.
+fn Reader.follow_formula(edit self, line: Line) {
+  start = line.start
   (from, row) = (replace(edit @followed, start), @header_start(line) else start)
   for opener in formulas.unclosed(@unquoted[from..start]) {
     if from + opener.start >= row { return }
@@ -102,6 +92,7 @@ fn Reader.follow_formula(edit self, line: Line, start: Int) {
 // Returns true if the line opens a formula that's a block of its own. It's in `depth` containers.
 fn Reader.open_math(edit self, line: Line, depth: Int) -> Bool {
   rest = line.rest().trim_end()
+  if line.is_indented_as_code() { return false }
   if not starts_with_dollars(rest) or formulas.after_closer(rest[2..], "$$") is not none {
     return false
   }
@@ -125,7 +116,7 @@ fn Reader.open_math(edit self, line: Line, depth: Int) -> Bool {
 fn Reader.read_formula(edit self, line: Line) {
   @hidden_in = none
   if @open is :paragraph { return @extend(line) }
-  if @formula_end > line.text.size { return }
+  if @formula_end > line.end() { return }
   after = Line { ..line, at: @formula_end }
   if after.rest().trim_end_chars(after_math).is_empty() {
     @open = :nothing
@@ -138,7 +129,7 @@ fn Reader.read_formula(edit self, line: Line) {
 // Reads a line below a lone `$$` with no closer in reach. Returns false if the line opens code,
 // which shows that it wasn't math after all.
 fn Reader.read_math(edit self, line: Line) -> Bool {
-  if opening_fence(line) is some(:fence(_, '`', _)) {
+  if line.fence()?.mark == '`' {
     @open = :nothing
     return false
   }

@@ -3,9 +3,9 @@ part of blocks
 
 const before_text = ascii_set(" \t>")
 
-fn Line.starts_code_or_definition(self) -> Bool {
-  inner = @innermost()
-  if inner.indent >= code_indent { return not inner.rest().is_empty() }
+fn starts_code_or_definition(line: Line) -> Bool {
+  inner = line.innermost()
+  if inner.is_indented_as_code() { return not inner.rest().is_empty() }
   syntax.after_label(inner.rest(), 0) is some(end) and inner.rest().get(end) == ':'
 }
 
@@ -23,7 +23,7 @@ fn Reader.track_hidden(edit self, line: Line, depth: Int) {
   if @open_hidden is some((closer, _)) and rest.cut_bytes(closer).1 is some(after) {
     rest = after
     began_in = @open_hidden.take()?.1
-  } else if rest.is_empty() or line.indent >= code_indent {
+  } else if rest.is_empty() or line.is_indented_as_code() {
     return
   }
 
@@ -44,10 +44,10 @@ fn Reader.end_at_hidden(edit self, line: Line) {
   containers = @hidden_in.take() else return
   var inside = line
   _ = inside.enter(containers)
-  if not inside.starts_code_or_definition() or @open is not :nothing | :paragraph | :rows { return }
+  if not starts_code_or_definition(inside) or @open is not :nothing | :paragraph | :rows { return }
   if @open is :paragraph {
     if @is_in_span(line.at) { return }
-    @follow_formula(inside, line.at)
+    @follow_formula(inside)
     if line.at < @formula_end { return }
   }
 

@@ -1,8 +1,8 @@
 // Reads the inside of one block: finds its links, and says what each byte is to a reader.
-import ./blocks { Block, Layout, run_size }
+import ./blocks { Block, Layout }
 import ./emphasis { Run }
 import ./ranges { BlockRange }
-import ./syntax { Tag }
+import ./syntax { Tag, run_size }
 
 pub type Role =
   | prose   // Shown, and free to become a link.

@@ -2,6 +2,7 @@
 import ./blocks { Block }
 import ./elements
 import ./inline
+import ./lines
 import ./ranges { NoteRange }
 
 pub const start_marker = "<!-- linked-from:start -->"
@@ -20,7 +21,7 @@ fn is_marker(line: Str) -> Bool { line == start_marker or line == end_marker }
 
 fn in_html(text: Str, block: Block) -> List<Marker> {
   html = text[block.start..block.end]
-  if not is_marker(html.trim_end()) and not blocks.ends_at_blank_line(html) { return [] }
+  if not is_marker(html.trim_end()) and not lines.ends_at_blank_line(html) { return [] }
 
   var found = List<Marker>(), at = block.start
   for line in html.split_inclusive('\n') {

@@ -26,6 +26,9 @@ pub fn with_line_feeds(text: Str) -> Text {
   text.split_text("\r\n").map(part => part.replace("\r", "\n")).join("\r\n")
 }
 
+// Returns how many times the first byte is repeated at the start.
+pub fn run_size(text: [u8]) -> Int { text.find_where(byte => byte != text[0]) else text.size }
+
 pub fn is_escape(text: [u8], at: Int) -> Bool {
   text[at] == '\\' and text.get(at + 1) is some(next) and punctuation.has(next)
 }
