@@ -5,7 +5,7 @@ part formula_lines, hidden_lines
 
 import ./formulas
 import ./lines { Container, Fence, Line, line_at }
-import ./markers
+import ./lookahead { Closer, Scope, Searcher }
 import ./pairs
 import ./ranges { NoteRange }
 import ./syntax { run_size }
@@ -49,8 +49,7 @@ type Reader {
   followed: Int = 0,
   // The end of the last formula that was followed to a later line.
   formula_end: Int = 0,
-  // Where the last vain search for each closer ended, so that many openers don't each repeat it.
-  searched: Map<Text, Int> = Map(),
+  searcher: Searcher = Searcher(),
   // The end of the last code span or HTML comment that was followed to a later line.
   span_end: Int = 0,
   // If the last line with any text had only hidden pairs, the containers that they began in.

@@ -13,68 +13,18 @@ fn may_end_paragraph(line: Line) -> Bool {
     or starts_with_dollars(line.rest())
 }
 
-// A closer that ends at `end`. It `is_displayed` if it's at an edge of its line, or past a blank
-// one.
-data Closer { end: Int, is_displayed: Bool }
-
-// `stop` is the start of the line where the search ended.
-data Search { closer: Closer?, stop: Int }
-
-// Looks for the closer of a formula that's open in `containers`, in the lines from `start`. If it
-// opened in a hidden pair, it can't pass `hidden_closer`, or a stray mark would expose that pair.
-fn find_closer(
-  text: [u8],
-  start: Int,
-  containers: [Container],
-  mark: Str,
-  may_pass_blank: Bool = false,
-  hidden_closer: Text? = none,
-) -> Search {
-  var at = start, closer: Closer? = none, tildes: Fence? = none
-  var is_below_blank = false, has_blank = false
-  while at < text.size {
-    (whole, next) = line_at(text, at)
-    var line = whole
-    is_outside = line.enter(containers) < containers.size and (is_below_blank or line.interrupts())
-    is_below_blank = line.rest().is_empty()
-    has_blank = has_blank or is_below_blank
-    fence = line.innermost().fence()
-    if is_outside
-        or (is_below_blank and (not may_pass_blank or closer is not none))
-        or fence?.mark == '`'
-        or line.rest().starts_with(markers.start_marker)
-        or (hidden_closer is some(limit) and line.rest().contains(limit)) {
-      break
-    }
-
-    // Tildes are spaces in a formula, so they only make code of a closer if their fence ends.
-    if tildes is some(open) and line.innermost().closes(open) {
-      (closer, tildes) = (none, none)
-    } else if fence is not none {
-      if closer is not none { break }
-      tildes = fence
-    }
-
-    if closer is none and formulas.after_closer(line.rest(), mark) is some(size) {
-      is_last = line.rest()[size..].trim_end_chars(after_math).is_empty()
-      is_displayed = has_blank or is_last or starts_with_dollars(line.rest())
-      closer = Closer { end: line.at + size, is_displayed }
-      if tildes is none { break }
-    }
-
-    at = next
-  }
-
-  Search { closer, stop: at }
+// Says whether a `$$` is at an edge of its line, or past a blank one, as a price wouldn't be.
+fn is_displayed(closer: Closer) -> Bool {
+  closer.is_past_blank
+    or starts_with_dollars(closer.line.rest())
+    or closer.line.text[closer.end..].trim_end_chars(after_math).is_empty()
 }
 
 // Returns the end of the last paragraph's next such closer, in the lines from `start`.
 fn Reader.closer_below(edit self, start: Int, mark: Str, hidden_closer: Text? = none) -> Int? {
-  resumed = max(start, @searched.get(mark) else 0)
   limit = hidden_closer else @open_hidden?.0
-  search = find_closer(@unquoted, resumed, @containers, mark, hidden_closer: limit)
-  if search.closer is none { @searched[mark] = search.stop }
-  search.closer?.end
+  scope = Scope { text: @unquoted, containers: @containers, hidden_closer: limit }
+  @searcher.after_closer(scope, start, mark)
 }
 
 // Finds the end of any formula that's open above `line`.
@@ -105,8 +55,9 @@ fn Reader.open_math(edit self, line: Line, depth: Int) -> Bool {
 
   // With words after it, a `$$` may be a price.
   may_pass_blank = is_alone or rest.starts_with(`$$\begin`)
-  closer = find_closer(@unquoted, below, @containers[..depth], "$$", may_pass_blank).closer
-  if not is_alone and closer?.is_displayed != true { return false }
+  scope = Scope { text: @unquoted, containers: @containers[..depth] }
+  closer = lookahead.find_closer(scope, below, "$$", may_pass_blank)
+  if not is_alone and not (closer is some(far) and is_displayed(far)) { return false }
   if closer is some(found) { @formula_end = found.end }
   @open = :math(line.at)
   true
