@@ -1,14 +1,12 @@
 // Finds the blocks of a Markdown text, by CommonMark's rules for quotes, lists, code and HTML, and
 // GitHub's for tables. Code is never a `Block`, so nothing that works on blocks can touch it. Lines
 // of indented code are listed apart, since a hidden comment or a template tag may close on one.
-part formula_lines, hidden_lines
-
-import ./formulas
+import ./formula_lines { FormulaLines }
+import ./hidden_lines { HiddenLines }
 import ./lines { Container, Fence, Line, line_at }
-import ./lookahead { Closer, Scope, Searcher }
-import ./pairs
+import ./lookahead { Scope }
 import ./ranges { NoteRange }
-import ./syntax { run_size }
+import ./syntax
 
 pub type Kind = paragraph | heading(level: Int) | table_row | html
 
@@ -34,7 +32,7 @@ type Open =
   | paragraph
   | rows
   | fence(start: Int, Fence)
-  | math(start: Int)
+  | display(start: Int)
   | html(closer: Text?)  // With no closer, it ends at a blank line.
 
 type Reader {
@@ -45,22 +43,13 @@ type Reader {
   open: Open = :nothing,
   // The last line was a list marker and nothing else, so a blank line will end that item.
   is_item_empty: Bool = false,
-  // No formula that opens before here is still to be followed.
-  followed: Int = 0,
-  // The end of the last formula that was followed to a later line.
-  formula_end: Int = 0,
-  searcher: Searcher = Searcher(),
-  // The end of the last code span or HTML comment that was followed to a later line.
-  span_end: Int = 0,
-  // If the last line with any text had only hidden pairs, the containers that they began in.
-  hidden_in: List<Container>? = none,
-  // The closer of a hidden pair that's still open on such a line, and those containers.
-  open_hidden: (Text, List<Container>)? = none,
+  formulas: FormulaLines = FormulaLines(),
+  hidden: HiddenLines = HiddenLines(),
 }
 
 fn Reader.begin(edit self, kind: Kind, line: Line) {
   @blocks.push(Block { kind, start: line.at, end: line.end() })
-  @followed = line.at
+  @formulas.begin_block(line.at)
 }
 
 fn Reader.extend(edit self, line: Line) {
@@ -78,7 +67,66 @@ fn Reader.header_start(self, line: Line) -> Int? {
   above = @blocks[@blocks.size - 1]
   start = above.end
     - (line.text[above.start..above.end].cut_last('\n').1?.size else above.end - above.start)
-  if start >= @formula_end and line.divides(line.text[start..above.end]) { start } else { none }
+  if @formulas.covers(start) { return none }
+  if line.divides(line.text[start..above.end]) { start } else { none }
+}
+
+// Finds the end of any formula that's open in the paragraph above the line. One that opens in what
+// the line makes a table's first row can't leave that row.
+fn Reader.follow_formula(edit self, line: Line) {
+  limit = @header_start(line) else line.start
+  scope = Scope {
+    text: @unquoted,
+    containers: @containers,
+    hidden_closer: @hidden.awaited_closer(),
+  }
+
+  @formulas.follow(scope, line.start, limit)
+}
+
+// Returns false if the line isn't the open display's after all.
+fn Reader.read_display(edit self, line: Line) -> Bool {
+  effect = @formulas.in_display(line)
+  match effect {
+    :continues => {}
+    :closes | :opens_code => @open = :nothing
+    :closes_before(words) => {
+      @open = :paragraph
+      @begin(:paragraph, Line { ..line, at: words })
+    }
+  }
+
+  effect is not :opens_code
+}
+
+// Returns true if the line starts before a formula's closer, and so belongs to that formula.
+fn Reader.read_in_formula(edit self, line: Line) -> Bool {
+  if @open is :paragraph
+      and not @formulas.covers(line.start)
+      and formula_lines.may_end_paragraph(line) {
+    @follow_formula(line)
+  }
+
+  if not @formulas.covers(line.start) { return false }
+  @hidden.forget_last()
+  if @open is :display(_) { return @read_display(line) }
+  @extend(line)
+  true
+}
+
+// Ends the open block if the line starts code or a definition below a line of hidden pairs, unless
+// they're both inside a code span, an HTML comment or a formula.
+fn Reader.break_below_hidden(edit self, line: Line) {
+  containers = @hidden.take_break(line) else return
+  if @open is not :nothing | :paragraph | :rows { return }
+  if @open is :paragraph {
+    if @hidden.is_in_span(@unquoted, @containers, @formulas.unsearched, line.start) { return }
+    @follow_formula(line.inside(containers))
+    if @formulas.covers(line.start) { return }
+  }
+
+  @containers = containers
+  @open = :nothing
 }
 
 // Returns true if the line belongs to an open block whose contents aren't Markdown.
@@ -87,7 +135,7 @@ fn Reader.read_verbatim(edit self, line: Line) -> Bool {
   is_last = match @open {
     :nothing | :paragraph | :rows => return false
     :fence(_, fence) => line.closes(fence)
-    :math(_) => return @read_math(line)
+    :display(_) => return @read_display(line)
     :html(some(closer)) => rest.lower_ascii().contains(closer)
     :html(none) => rest.is_empty()
   }
@@ -126,9 +174,17 @@ fn Reader.read_underline(edit self, line: Line) -> Bool {
   true
 }
 
+// Returns true if the line, which is in `depth` containers, opens a display formula.
+fn Reader.open_display(edit self, line: Line, depth: Int) -> Bool {
+  scope = Scope { text: @unquoted, containers: @containers[..depth] }
+  if not @formulas.open_display(scope, line, is_in_table: @open is :rows) { return false }
+  @open = :display(line.at)
+  true
+}
+
 // Returns true if the line starts a block that's neither a paragraph nor a table's row.
 fn Reader.read_opener(edit self, line: Line, depth: Int) -> Bool {
-  opening = line.opening(@open is :paragraph) else return @open_math(line, depth)
+  opening = line.opening(@open is :paragraph) else return @open_display(line, depth)
   @open = :nothing
   match opening {
     :blank | :rule => {}
@@ -147,18 +203,19 @@ fn Reader.read_opener(edit self, line: Line, depth: Int) -> Bool {
   true
 }
 
+// Each step sees the line only if no earlier one has taken it, so their order says which rule wins.
 fn Reader.read_line(edit self, take line: Line) {
+  // 1. Two things end containers before the line is matched against them: a blank line after an
+  // empty item, and code or a definition below a line of hidden pairs.
   if @is_item_empty and line.is_blank() { _ = @containers.pop() }
-
   @is_item_empty = false
-
-  @end_at_hidden(line)
+  @break_below_hidden(line)
   var depth = line.enter(@containers)
-  if @open is :paragraph and line.start >= @formula_end and may_end_paragraph(line) {
-    @follow_formula(line)
-  }
 
-  if line.start < @formula_end { return @read_formula(line) }
+  // 2. A formula's line may look like any block, so formulas come before Markdown's own rules.
+  if @read_in_formula(line) { return }
+
+  // 3. The open block may take the line, if it's still in all of that block's containers.
   if depth == @containers.size {
     if @read_verbatim(line) { return }
     if @open is :paragraph and @read_underline(line) { return }
@@ -166,6 +223,7 @@ fn Reader.read_line(edit self, take line: Line) {
     @open = :nothing
   }
 
+  // 4. The line may open containers of its own.
   while line.open_container(@open is :paragraph and depth == @containers.size) is some(container) {
     @containers.truncate(depth)
     @containers.push(container)
@@ -174,7 +232,9 @@ fn Reader.read_line(edit self, take line: Line) {
     @is_item_empty = container is :item(_) and line.rest().is_empty()
   }
 
-  @track_hidden(line, depth)
+  // 5. Only now is it known which containers a line of hidden pairs is in, for step 1 of a later
+  // line. What's left then opens a block, or else is a paragraph's line or a table's row.
+  @hidden.track(line, @containers[..depth])
   if not @read_opener(line, depth) {
     // A paragraph's later lines may leave out their containers' markers.
     if @open is :paragraph and not syntax.starts_footnote(line.rest()) { return @extend(line) }
@@ -188,7 +248,7 @@ fn Reader.read_line(edit self, take line: Line) {
 fn Reader.unclosed(self) -> Int? {
   if not @containers.is_empty() { return none }  // Unindented text ends the container.
   match @open {
-    :fence(start, _) | :math(start) => start
+    :fence(start, _) | :display(start) => start
     :html(some(_)) => @blocks[@blocks.size - 1].start
     :nothing | :paragraph | :rows | :html(none) => none
   }

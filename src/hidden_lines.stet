@@ -1,5 +1,52 @@
-// Finds code and link definitions below a line that has only template tags or hidden comments.
-part of blocks
+// Tells the block reader about lines that have only template tags or hidden comments. Like an HTML
+// comment, such a line ends its paragraph and the containers that it isn't in. But it only does so
+// above code or a link definition, since a sentence goes on after it.
+import ./formulas
+import ./lines { Container, Line }
+import ./lookahead { Scope, Searcher }
+import ./pairs
+import ./syntax
+
+// A hidden pair that's still open at the end of such a line, which began in `containers`.
+data OpenPair { closer: Text, containers: List<Container> }
+
+pub type HiddenLines {
+  // If the last line with any text had only hidden pairs, the containers that they began in.
+  last_in: List<Container>? = none,
+  open: OpenPair? = none,
+  // Where, in the note, the last code span or HTML comment ends that was followed to a later line.
+  span_end: Int = 0,
+  searcher: Searcher = Searcher(),
+}
+
+pub fn HiddenLines.new() -> HiddenLines { HiddenLines {} }
+
+// Returns the closer of the hidden pair that's still open, if one is.
+pub fn HiddenLines.awaited_closer(self) -> Str? {
+  if @open is some(pair) { pair.closer[..] } else { none }
+}
+
+// Takes note of the line if it has only hidden pairs. It's in `containers`.
+pub fn HiddenLines.track(edit self, line: Line, containers: [Container]) {
+  var rest = line.rest(), began_in: List<Container>? = none
+  if @open is some(pair) and rest.cut_bytes(pair.closer).1 is some(after) {
+    rest = after
+    began_in = @open.take()?.containers
+  } else if rest.is_empty() or line.is_indented_as_code() {
+    return
+  }
+
+  contents = pairs.contents(rest)
+  if contents is :other { return }
+  own = began_in else copy containers
+  if contents is :hidden_until(closer) {
+    @open = OpenPair { closer, containers: own }
+  } else {
+    @last_in = own
+  }
+}
+
+pub fn HiddenLines.forget_last(edit self) { @last_in = none }
 
 const before_text = ascii_set(" \t>")
 
@@ -9,48 +56,26 @@ fn starts_code_or_definition(line: Line) -> Bool {
   syntax.after_label(inner.rest(), 0) is some(end) and inner.rest().get(end) == ':'
 }
 
-// Says whether the line at `start` is in one of the last paragraph's code spans or HTML comments.
-fn Reader.is_in_span(edit self, start: Int) -> Bool {
+// If the line starts code or a definition, and the last one with any text had only hidden pairs,
+// returns the containers that those began in. Only one line with text gets to ask.
+pub fn HiddenLines.take_break(edit self, line: Line) -> List<Container>? {
+  if @last_in is none or line.rest().trim_start_chars(before_text).is_empty() { return none }
+  containers = try @last_in.take()
+  if starts_code_or_definition(line.inside(containers)) { containers } else { none }
+}
+
+// Says whether the line at `start` is in a code span or an HTML comment that opens after `from`, in
+// the paragraph above it. `text` is the whole note.
+pub fn HiddenLines.is_in_span(
+  edit self,
+  text: [u8],
+  containers: [Container],
+  from: Int,
+  start: Int,
+) -> Bool {
   if start < @span_end { return true }
-  closer = formulas.open_span(@unquoted[max(@followed, @span_end)..start]) else return false
-  @span_end = @closer_below(start, closer) else return false
+  closer = formulas.open_span(text[max(from, @span_end)..start]) else return false
+  scope = Scope { text, containers, hidden_closer: @open?.closer }
+  @span_end = @searcher.after_closer(scope, start, closer) else return false
   true
-}
-
-// Notices a line that has only hidden pairs. It's in `depth` containers.
-fn Reader.track_hidden(edit self, line: Line, depth: Int) {
-  var rest = line.rest(), began_in: List<Container>? = none
-  if @open_hidden is some((closer, _)) and rest.cut_bytes(closer).1 is some(after) {
-    rest = after
-    began_in = @open_hidden.take()?.1
-  } else if rest.is_empty() or line.is_indented_as_code() {
-    return
-  }
-
-  contents = pairs.contents(rest)
-  if contents is :other { return }
-  containers = began_in else copy @containers[..depth]
-  if contents is :hidden_until(closer) {
-    @open_hidden = (closer, containers)
-  } else {
-    @hidden_in = containers
-  }
-}
-
-// Like an HTML comment, a line of hidden pairs ends its paragraph and the containers that it isn't
-// in. But it only does so above code or a definition, since a sentence goes on after it.
-fn Reader.end_at_hidden(edit self, line: Line) {
-  if @hidden_in is none or line.rest().trim_start_chars(before_text).is_empty() { return }
-  containers = @hidden_in.take() else return
-  var inside = line
-  _ = inside.enter(containers)
-  if not starts_code_or_definition(inside) or @open is not :nothing | :paragraph | :rows { return }
-  if @open is :paragraph {
-    if @is_in_span(line.at) { return }
-    @follow_formula(inside)
-    if line.at < @formula_end { return }
-  }
-
-  @containers = containers
-  @open = :nothing
 }

@@ -87,6 +87,12 @@ pub fn Line.enter(edit self, containers: [Container]) -> Int {
   depth
 }
 
+// Returns what's left after those.
+pub fn Line.inside(take self, containers: [Container]) -> Line {
+  _ = @enter(containers)
+  self
+}
+
 pub fn Line.open_container(edit self, is_in_paragraph: Bool) -> Container? {
   if @enter_quote() { return :quote }
   if @is_indented_as_code() or not list_starts.has(try @rest().first()) { return none }
