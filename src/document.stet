@@ -4,7 +4,7 @@ import ./dollars
 import ./elements { NoteTags }
 import ./extensions
 import ./inline { Inline, Link, Role }
-import ./pairs { Mask }
+import ./masking { Mask }
 import ./ranges
 
 // A paragraph, a heading, a table's row, or HTML that has links.
@@ -108,9 +108,9 @@ fn Document.add(edit self, block: Block, text: Str, live: [u8], take found: Inli
 // Reads the text from `start`, which is just after any front matter.
 pub fn parse(text: Str, start: Int) -> Document {
   // No byte of a template tag or a hidden comment is shown, and none of a formula is prose.
-  claim obeys(result.roles, pairs.mask(text, start))
+  claim obeys(result.roles, masking.mask(text, start))
 
-  mask = pairs.mask(text, start)
+  mask = masking.mask(text, start)
   var layout = blocks.layout(mask?.text else text, start)
   var scans = inline.scan_blocks(edit layout)
   live = dollars.live_text(layout, scans)

@@ -18,7 +18,7 @@ fn live_text(text: [u8]) -> List<u8> {
 
 // Returns the first opener of each kind that isn't closed in the text, in order.
 pub fn unclosed(text: [u8]) -> List<Opener> {
-  kinds = Kind.all.filter(kind => kind.is_formula)
+  kinds = Kind.all.filter(kind => not kind.is_hidden)
   if not text.contains("$$") and not kinds.any(kind => text.contains(kind.opener)) { return [] }
 
   start = syntax.after_definitions(text, 0)
@@ -30,7 +30,7 @@ pub fn unclosed(text: [u8]) -> List<Opener> {
 
   // A longer run, as in a restaurant's `$$$`, isn't followed.
   if math.open_display is some(at) and live[at..].span("$").size == 2 {
-    around = Kind.all.first_where(kind => not kind.is_formula and live[..at].contains(kind.opener))
+    around = Kind.all.first_where(kind => kind.is_hidden and live[..at].contains(kind.opener))
     found.push(Opener { start: start + at, closer: "$$", hidden_closer: around?.closer })
   }
 

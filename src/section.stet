@@ -5,8 +5,8 @@ import ./blocks
 import ./excerpt
 import ./front_matter
 import ./markers { Marker, end_marker, start_marker }
+import ./masking
 import ./note
-import ./pairs
 import ./syntax
 
 const heading = "## Linked from"
@@ -134,7 +134,7 @@ fn markers_in_use(text: Str) -> List<Marker> {
   start = front_matter.parse(text).end
   found = markers.find(text, blocks.layout(text, start).blocks)
   if found.is_empty() { return [] }
-  mask = pairs.mask(text, start) else return found
+  mask = masking.mask(text, start) else return found
   hidden = markers.sections(found).filter(range => mask.limits[range.start] == :hidden)
   found.filter(marker => not hidden.any(range => range.has(marker.start)))
 }

@@ -185,7 +185,7 @@ test "what's typed below a section comes back below the note" (above: Scraps, be
   (own, typed) = ("Above\n{text_of(above)}\n", "Below{text_of(below)}")
   if can_have_section(own) {
     // What's typed may close a hidden comment around the section, which then stays whole.
-    is_hidden = pairs.mask("{own}\n<!-- -->\n{typed}", 0) is some(mask)
+    is_hidden = masking.mask("{own}\n<!-- -->\n{typed}", 0) is some(mask)
       and mask.limits[own.size + 1] == :hidden
     saved = attach(own, entries) + typed
     expect own_text(saved) == if is_hidden { saved } else { "{own}\n{typed}" }
