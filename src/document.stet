@@ -1,9 +1,9 @@
 // A Markdown text as a reader sees it: passages of visible words, with their links.
 import ./blocks { Block, Kind }
-import ./dollars
 import ./elements { NoteTags }
 import ./extensions
 import ./inline { Inline, Link, Role }
+import ./live_text
 import ./masking { Mask }
 import ./ranges
 
@@ -113,7 +113,7 @@ pub fn parse(text: Str, start: Int) -> Document {
   mask = masking.mask(text, start)
   var layout = blocks.layout(mask?.text else text, start)
   var scans = inline.scan_blocks(edit layout)
-  live = dollars.live_text(layout, scans)
+  live = live_text.of_note(layout, scans)
   protect_elements(layout, edit scans)
 
   unclosed = if mask is some(masked) { masked.unclosed } else { layout.unclosed }

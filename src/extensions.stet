@@ -1,7 +1,7 @@
-// Finds what plain Markdown calls prose but a link would break: tags, bare addresses, math and
-// character references.
+// Finds what plain Markdown calls prose but a link would break: tags, bare addresses, dollar
+// formulas and character references.
 import unicode
-import ./dollars
+import ./formulas
 import ./inline { Inline, Role }
 import ./syntax { space }
 
@@ -65,10 +65,10 @@ fn hide_leading_marker(text: [u8], edit found: Inline) {
   }
 }
 
-// Protects them all, and returns the tags. `live` is the same block of `dollars.live_text`.
+// Protects them all, and returns the tags. `live` is the same block's live text.
 pub fn protect(text: Str, live: [u8], edit found: Inline) -> List<Text> {
   protect_addresses(text, edit found)
-  for formula in dollars.find(live).closed { found.fix(formula.start, formula.end) }
+  for formula in formulas.find_dollars(live).closed { found.fix(formula.start, formula.end) }
   hide_leading_marker(text, edit found)
 
   var tags = List<Text>()

@@ -1,8 +1,8 @@
 // Tells the block reader about lines that have only template tags or hidden comments. Like an HTML
 // comment, such a line ends its paragraph and the containers that it isn't in. But it only does so
 // above code or a link definition, since a sentence goes on after it.
-import ./formulas
 import ./lines { Container, Line }
+import ./live_text
 import ./lookahead { Scope, Searcher }
 import ./pairs
 import ./syntax
@@ -64,6 +64,12 @@ pub fn HiddenLines.take_break(edit self, line: Line) -> List<Container>? {
   if starts_code_or_definition(line.inside(containers)) { containers } else { none }
 }
 
+// Returns the closer of a code span or an HTML comment that may go on after some lines.
+fn awaited_span_closer(text: [u8]) -> Text? {
+  live = live_text.of_lines(text)
+  if live.contains("<!--") { "-->" } else if live.has('`') { "`" } else { none }
+}
+
 // Says whether the line at `start` is in a code span or an HTML comment that opens after `from`, in
 // the paragraph above it. `text` is the whole note.
 pub fn HiddenLines.is_in_span(
@@ -74,7 +80,7 @@ pub fn HiddenLines.is_in_span(
   start: Int,
 ) -> Bool {
   if start < @span_end { return true }
-  closer = formulas.open_span(text[max(from, @span_end)..start]) else return false
+  closer = awaited_span_closer(text[max(from, @span_end)..start]) else return false
   scope = Scope { text, containers, hidden_closer: @open?.closer }
   @span_end = @searcher.after_closer(scope, start, closer) else return false
   true

@@ -1,9 +1,10 @@
 // A first reading of a note, as plain Markdown, which says where another dialect's marks can count.
 import ./blocks
-import ./dollars
 import ./elements { NoteTags }
 import ./extensions
+import ./formulas
 import ./inline
+import ./live_text
 import ./markers
 import ./ranges { NoteRange }
 import ./syntax
@@ -13,7 +14,8 @@ pub type Ground =
   | kept  // A link, an address or markup. A mark in it counts, but doesn't make the rest prose.
   // Indented code. A closer in it counts in that way, but an opener can't leave its line.
   | indented
-  | literal  // Other code, `$` math, an HTML comment or front matter. A mark in it means nothing.
+  // Other code, a dollar formula, an HTML comment or front matter. A mark in it means nothing.
+  | literal
 
 // `ground` has an item for each byte of the text. `ends` has the end of each block, and of each
 // line of indented code, in order.
@@ -37,11 +39,11 @@ pub fn Survey.new(text: Str, start: Int) -> Survey {
   ranges.fill(edit ground, tags.links(), :kept)
   ranges.fill(edit ground, layout.indented, :indented)
   ranges.fill(edit ground, tags.code(), :literal)
-  live = dollars.live_text(layout, scans)
+  live = live_text.of_note(layout, scans)
   for index, block in layout.blocks {
     edit own = ground[block.start..block.end]
     ranges.fill(edit own, scans[index].literals, :literal)
-    ranges.fill(edit own, dollars.find(live[block.start..block.end]).closed, :literal)
+    ranges.fill(edit own, formulas.find_dollars(live[block.start..block.end]).closed, :literal)
   }
 
   // The marks in a section were only quoted from other notes.
