@@ -131,13 +131,12 @@ fn Reader.break_below_hidden(edit self, line: Line) {
 
 // Returns true if the line belongs to an open block whose contents aren't Markdown.
 fn Reader.read_verbatim(edit self, line: Line) -> Bool {
-  rest = line.rest().trim_end()
   is_last = match @open {
     :nothing | :paragraph | :rows => return false
     :fence(_, fence) => line.closes(fence)
     :display(_) => return @read_display(line)
-    :html(some(closer)) => rest.lower_ascii().contains(closer)
-    :html(none) => rest.is_empty()
+    :html(some(closer)) => line.rest().lower_ascii().contains(closer)
+    :html(none) => line.rest().trim_end().is_empty()
   }
 
   if @open is :html(_) { @extend(line) }

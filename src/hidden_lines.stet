@@ -28,11 +28,12 @@ pub fn HiddenLines.awaited_closer(self) -> Str? {
 
 // Takes note of the line if it has only hidden pairs. It's in `containers`.
 pub fn HiddenLines.track(edit self, line: Line, containers: [Container]) {
+  if line.rest().is_empty() { return }
   var rest = line.rest(), began_in: List<Container>? = none
   if @open is some(pair) and rest.cut_bytes(pair.closer).1 is some(after) {
     rest = after
     began_in = @open.take()?.containers
-  } else if rest.is_empty() or line.is_indented_as_code() {
+  } else if line.is_indented_as_code() {
     return
   }
 

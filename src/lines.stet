@@ -18,7 +18,7 @@ pub type Opening =
 
 const space_or_tab = ascii_set(" \t")
 const digits = ascii_set("0123456789")
-const list_starts = ascii_set("-+*0123456789")
+const container_starts = ascii_set(">-+*0123456789")
 const tag_name = ascii_set_where(c => c is 'a'..='z' | '0'..='9' | '-')
 const code_indent = 4
 
@@ -93,10 +93,13 @@ pub fn Line.inside(take self, containers: [Container]) -> Line {
   self
 }
 
-pub fn Line.open_container(edit self, is_in_paragraph: Bool) -> Container? {
-  if @enter_quote() { return :quote }
-  if @is_indented_as_code() or not list_starts.has(try @rest().first()) { return none }
+// Moves past the marker of a container that the line opens. Most lines are turned away at once.
+pub inline fn Line.open_container(edit self, is_in_paragraph: Bool) -> Container? {
+  if @is_indented_as_code() or not container_starts.has(try @rest().first()) { return none }
+  if @enter_quote() { :quote } else { @open_item(is_in_paragraph) }
+}
 
+fn Line.open_item(edit self, is_in_paragraph: Bool) -> Container? {
   // After the same marker, the line is known not to be a rule, and asking again would be quadratic.
   if @text[..@at].trim_end().last() != @rest().first() and is_rule(@rest()) { return none }
   size = try list_marker_size(@rest(), is_in_paragraph)

@@ -22,7 +22,7 @@ fn Walk.stops_at(self, line: Line, has_markers: Bool, may_pass_blank: Bool) -> B
   if line.rest().is_empty() { return not may_pass_blank }
 
   // Code and a linked-from section are never taken in.
-  if line.innermost().fence()?.mark == '`' { return true }
+  if line.rest().has('`') and line.innermost().fence()?.mark == '`' { return true }
   if line.rest().starts_with(markers.start_marker) { return true }
 
   // Otherwise a stray mark in a hidden comment would expose that comment.
@@ -45,6 +45,7 @@ fn Walk.next(edit self, may_pass_blank: Bool) -> Line? {
 
 // Returns the tilde fence that's open below the line, given the one that's `open` above it.
 fn tildes_below(line: Line, open: Fence?) -> Fence? {
+  if not line.rest().has('~') { return open }
   inner = line.innermost()
   if open is some(fence) and inner.closes(fence) { none } else { inner.fence() else open }
 }

@@ -15,9 +15,17 @@ pub fn Range.has(self, at: Int) -> Bool { @start <= at < @end }
 // Visits what the ranges cover, in order, as parts that don't overlap. So the work stays linear,
 // however deeply they nest.
 pub fn for_each_part<Origin>(ranges: [Range<Origin>], visit: fn(Int, Int)) {
-  if ranges.is_empty() { return }
+  is_in_order = every i in 1..ranges.size { ranges[i - 1].start <= ranges[i].start }
+  if is_in_order {
+    visit_sorted(ranges, visit)
+  } else {
+    visit_sorted(ranges.sorted_by(range => range.start), visit)
+  }
+}
+
+fn visit_sorted<Origin>(ranges: [Range<Origin>], visit: fn(Int, Int)) {
   var done = 0
-  for range in ranges.sorted_by(each => each.start) {
+  for range in ranges {
     if range.end <= done { continue }
     visit(max(range.start, done), range.end)
     done = range.end
@@ -27,7 +35,7 @@ pub fn for_each_part<Origin>(ranges: [Range<Origin>], visit: fn(Int, Int)) {
 // Sets each item that the ranges cover. `items` has one for each byte of their note or block.
 pub fn fill<T: Plain, Origin>(edit items: [T], ranges: [Range<Origin>], value: T) {
   for_each_part(ranges, (start, end) => {
-    for edit item in items[start..end] { item = value }
+    for at in start..end { items[at] = value }
   })
 }
 
