@@ -176,11 +176,20 @@ fn needs_divider(above: Str, below: Str) -> Bool {
     or (is_numbered(first) and syntax.with_line_feeds(above).lines().any(is_numbered))
 }
 
+fn leading_space(text: Str) -> Str { text[..text.size - text.trim_start().size] }
+
 fn without_gap(before: Str, ending: Str) -> Str {
   // All that can go is one empty line at the end.
   claim result == before or (result.ends_with("\n") and result.bytes + ending.bytes == before.bytes)
 
   if before.ends_with("\n{ending}") { before.trim_suffix(ending) } else { before }
+}
+
+// Puts one text below another, with a blank line between them, and perhaps a divider too.
+fn stack(above: Str, below: Str, ending: Str, is_divided: Bool) -> Text {
+  gap = if above.is_empty() { "" } else { ending }
+  between = if is_divided { "{divider}{ending}{ending}" } else { "" }
+  "{above}{gap}{between}{below}"
 }
 
 // Joins the text before a section to what the user has typed after it.
@@ -201,9 +210,31 @@ fn rejoin(before: Str, after: Str, ending: Str) -> Text {
   above = without_gap(before, ending)
   below = after.trim_prefix(ending)
   if below.lines().all(line => line.is_blank()) { return above }
-  gap = if above.is_empty() { "" } else { ending }
-  between = if needs_divider(above, below) { "{divider}{ending}{ending}" } else { "" }
-  "{above}{gap}{between}{below}"
+  stack(above, below, ending, is_divided: needs_divider(above, below))
+}
+
+spec fn keeps_sides(text: [u8], before: [u8], after: [u8]) -> Bool {
+  text.starts_with(before) and text.ends_with(after) and text.size >= before.size + after.size
+}
+
+// Does what `rejoin` does, for a note that's left alone, and so keeps every byte of `after`. That
+// makes the three differences that are noted here.
+fn rejoin_exactly(before: Str, after: Str, ending: Str) -> Text {
+  claim keeps_sides(result, without_gap(before, ending), after)
+
+  above = without_gap(before, ending)
+  below = after.trim_prefix(ending)
+
+  // Blank lines at the end of the note stay.
+  if after.trim().is_empty() { return above + after }
+
+  // An indented line that only looks blank, such as a no-break space, can join a list too.
+  is_indented = leading_space(after).last_bytes(1) is " " | "\t"
+  is_divided = needs_divider(above, below) or (is_indented and not above.is_empty())
+
+  // A blank line at the top of the note stays.
+  if above.is_empty() and not is_divided { return after }
+  stack(above, below, ending, is_divided)
 }
 
 // Takes out the linked-from section. Notes that were merged may have several.
@@ -215,30 +246,6 @@ pub fn detach(text: Str) -> Parts {
   }
 
   Parts { own, doubts: spans.flat_map(span => span.doubts) }
-}
-
-fn leading_space(text: Str) -> Str { text[..text.size - text.trim_start().size] }
-
-spec fn keeps_sides(text: [u8], before: [u8], after: [u8]) -> Bool {
-  text.starts_with(before) and text.ends_with(after) and text.size >= before.size + after.size
-}
-
-// Joins the text on the two sides of a section, as `rejoin` does, but keeps every byte of `after`.
-fn close_up(before: Str, after: Str, ending: Str) -> Text {
-  claim keeps_sides(result, without_gap(before, ending), after)
-
-  above = without_gap(before, ending)
-  if after.trim().is_empty() { return above + after }
-  gap = if above.is_empty() { "" } else { ending }
-  below = after.trim_prefix(ending)
-
-  // A line that only looks blank, such as a no-break space, can join a list too.
-  is_indented = leading_space(after).last_bytes(1) is " " | "\t"
-  if needs_divider(above, below) or (is_indented and not above.is_empty()) {
-    return "{above}{gap}{divider}{ending}{ending}{below}"
-  }
-
-  if after.starts_with(ending) { above + after } else { "{above}{gap}{after}" }
 }
 
 // Returns a section with these entries, and with the indent and the line endings of `stale`.
@@ -264,7 +271,7 @@ fn refresh_span(text: Str, span: Span, entries: [Entry]) -> Text {
   claim keeps_the_rest(result, text, span, entries.is_empty())
 
   (before, stale, after) = (text[..span.start], text[span.start..span.end], text[span.end..])
-  if entries.is_empty() { return close_up(before, after, line_ending(stale)) }
+  if entries.is_empty() { return rejoin_exactly(before, after, line_ending(stale)) }
   before + rewrite(stale, entries) + after
 }
 
