@@ -43,14 +43,14 @@ Options is cli.Cli {
 }
 
 // Returns what was done. If a note can't be saved, other notes may have been told of links that it
-// doesn't have, so the run starts over and leaves that note as it is.
+// doesn't have, so the run starts over and doesn't write that note.
 fn link_folder(top: Path, skipped: [Rule], unlink: Bool) -> Plan {
   _lock = io.lock("{top}/")
   var saved = Map<Text, Change>(), unsaved = List<Problem>()
   loop {
-    frozen = Set.of(unsaved.map(problem => problem.path))
+    unsavable = Set.of(unsaved.map(problem => problem.path))
     found = folder.load(top)
-    planned = plan.make(found.files, found.rules + skipped, frozen, unlink)
+    planned = plan.make(found.files, found.rules + skipped, unsavable, unlink)
     folder.settle(top, found.files)
     for change in planned.changes {
       folder.save(top, change) catch e {
@@ -67,7 +67,7 @@ fn link_folder(top: Path, skipped: [Rule], unlink: Bool) -> Plan {
       }
     }
 
-    if unsaved.size == frozen.size {
+    if unsaved.size == unsavable.size {
       return Plan { ..planned, changes: saved.values(), problems: unsaved + planned.problems }
     }
   }

@@ -56,11 +56,11 @@ pub type Scope = note(Page) | folder_of(Page)
 // A rule's name is spelled as it's mentioned, or else in capitals. A `leave` ignores it.
 pub data Rule { kind: rules.Kind, name: Name, is_in_capitals: Bool, scope: Scope }
 
-// A `frozen` note is one that couldn't be saved.
+// Saving the `unsavable` note has failed, so the run doesn't write it.
 pub data Run {
   skipped: Name? = none,
   rules: List<Rule> = [],
-  frozen: Page? = none,
+  unsavable: Page? = none,
   unlink: Bool = false,
 }
 
@@ -121,7 +121,9 @@ fn Run.leaves(self, sheet: Sheet) -> Bool {
   @rules.any(rule => rule.kind == :leave and rule.covers(sheet))
 }
 
-fn Run.may_edit(self, sheet: Sheet) -> Bool { @frozen?.stem != sheet.stem and not @leaves(sheet) }
+fn Run.may_edit(self, sheet: Sheet) -> Bool {
+  @unsavable?.stem != sheet.stem and not @leaves(sheet)
+}
 
 fn Run.refuses(self, writer: Sheet, name: Name) -> Bool {
   applying =
@@ -312,6 +314,6 @@ pub fn Folder.run(edit self, run: Run) {
 
     // A note that's left alone gains no section, but any section lists just those that link there.
     sheet.parts.truncate(sheet.parts.size - sheet.below_section.size)
-    if run.frozen?.stem != sheet.stem and sheet.section != "" { sheet.section = sections[i] }
+    if run.unsavable?.stem != sheet.stem and sheet.section != "" { sheet.section = sections[i] }
   }
 }

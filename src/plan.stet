@@ -13,14 +13,15 @@ import ./wrapping
 // `path` is relative to the folder of notes.
 pub data File { path: Text, text: Text }
 
-pub data Link { words: Text, target: Text }
+// A link that a run adds or removes, as the report words it. `target` is a note's path.
+pub data ReportedLink { words: Text, target: Text }
 
 pub data Change {
   path: Text,
   before: Text,
   after: Text,
-  removed: List<Link>,
-  links: List<Link>,
+  removed: List<ReportedLink>,
+  links: List<ReportedLink>,
   // How many notes its linked-from section lists.
   source_count: Int,
 }
@@ -39,14 +40,26 @@ pub data Plan {
   problems: List<Problem> = [],
 }
 
-// A note with its new links in it. It `is_refused` if they were left out, since they would have
-// changed how it reads, and it `is_left` if a `leave` rule covers it.
+// A run neither adds links to a note nor takes them out, unless it's `editable`.
+type Standing =
+  | editable
+  | left_alone  // A `leave` rule covers it, so only a section that it already has is refreshed.
+  | unsavable   // Saving it has failed in this run, so `make` plans no change to it at all.
+
+// A note that's both counts as left alone, since that also decides what's reported about it.
+fn standing(path: Str, rulebook: Rulebook, unsavable: Set<Text>) -> Standing {
+  if rulebook.leaves(path) { return :left_alone }
+  if unsavable.has(path) { :unsavable } else { :editable }
+}
+
+// A note with its new links in it. `links_withheld` says that they were left out, since they
+// would have changed how it reads.
 data Linked {
   note: Note,
-  links: List<Link> = [],
+  links: List<ReportedLink> = [],
   ties: List<Tie> = [],
-  is_refused: Bool = false,
-  is_left: Bool = false,
+  links_withheld: Bool = false,
+  is_left_alone: Bool = false,
 }
 
 fn words_at(writer: Note, start: Int, end: Int) -> Text {
@@ -60,12 +73,12 @@ spec fn matches_its_text(held: Note) -> Bool {
 }
 
 // A note without its refused links.
-data Cleared { note: Note, removed: List<Link> = [] }
+data Cleared { note: Note, removed: List<ReportedLink> = [] }
 
-fn unlink_note(all: Collection, index: Int, rulebook: Rulebook, frozen: Set<Text>) -> Cleared {
+fn unlink_note(all: Collection, index: Int, rulebook: Rulebook, unsavable: Set<Text>) -> Cleared {
   spec own = all.notes[index]
-  spec is_kept = frozen.has(own.path) or rulebook.leaves(own.path)
-  claim if not is_kept and unlinker.unlink(all, index, rulebook) is some(done) {
+  spec is_editable = not unsavable.has(own.path) and not rulebook.leaves(own.path)
+  claim if is_editable and unlinker.unlink(all, index, rulebook) is some(done) {
     identical(result.note, done.note)
   } else {
     identical(result.note, own)
@@ -75,9 +88,9 @@ fn unlink_note(all: Collection, index: Int, rulebook: Rulebook, frozen: Set<Text
   claim if matches_its_text(own) { matches_its_text(result.note) }
 
   writer = all.notes[index]
-  if frozen.has(writer.path) or rulebook.leaves(writer.path) { return Cleared { note: writer } }
+  if standing(writer.path, rulebook, unsavable) != :editable { return Cleared { note: writer } }
   unlinked = unlinker.unlink(all, index, rulebook) else return Cleared { note: writer }
-  removed = unlinked.removed.map(link => Link {
+  removed = unlinked.removed.map(link => ReportedLink {
     words: words_at(writer, link.wrap.start, link.wrap.end),
     target: all.notes[link.target].path,
   })
@@ -86,12 +99,12 @@ fn unlink_note(all: Collection, index: Int, rulebook: Rulebook, frozen: Set<Text
 }
 
 // The notes that are to be linked, and the links that each has lost.
-data Remaining { all: Collection, removed: List<List<Link>> }
+data Remaining { all: Collection, removed: List<List<ReportedLink>> }
 
 fn remaining(
   take all: Collection,
   rulebook: Rulebook,
-  frozen: Set<Text>,
+  unsavable: Set<Text>,
   unlink: Bool,
 ) -> Remaining {
   claim if not unlink { identical(result.all, old all) }
@@ -100,18 +113,18 @@ fn remaining(
     result.all.notes[i].path == own.path
       and (if matches_its_text(own) { matches_its_text(result.all.notes[i]) })
       and if unlink {
-        identical(result.all.notes[i], unlink_note(old all, i, rulebook, frozen).note)
+        identical(result.all.notes[i], unlink_note(old all, i, rulebook, unsavable).note)
       }
   }
 
   if not unlink {
-    removed = List.filled(all.notes.size, List<Link>())
+    removed = List.filled(all.notes.size, List<ReportedLink>())
     return Remaining { all, removed }
   }
 
-  var notes = List<Note>(), removed = List<List<Link>>()
+  var notes = List<Note>(), removed = List<List<ReportedLink>>()
   for index in 0..all.notes.size {
-    cleared = unlink_note(all, index, rulebook, frozen)
+    cleared = unlink_note(all, index, rulebook, unsavable)
     notes.push(cleared.note)
     removed.push(cleared.removed)
   }
@@ -122,14 +135,14 @@ fn remaining(
 fn link_note(all: Collection, index: Int, rulebook: Rulebook) -> Linked {
   spec own = all.notes[index]
   spec proposed = linker.propose(all, index, rulebook).links
-  claim if result.is_refused or proposed.is_empty() {
+  claim if result.links_withheld or proposed.is_empty() {
     identical(result.note, own)
   } else {
     result.note.text.bytes == wrapping.wrapped(own.text, linker.wraps(all, index, proposed))
       and identical(result.note, Note(own.path, result.note.text))
   }
 
-  claim result.note.path == own.path and not result.is_left
+  claim result.note.path == own.path and not result.is_left_alone
   claim if matches_its_text(own) { matches_its_text(result.note) }
 
   writer = all.notes[index]
@@ -143,9 +156,9 @@ fn link_note(all: Collection, index: Int, rulebook: Rulebook) -> Linked {
 
   if proposal.links.is_empty() { return Linked { note: writer, ties } }
   linked = linker.with_links(all, index, proposal.links)
-    else return Linked { note: writer, ties, is_refused: true }
+    else return Linked { note: writer, ties, links_withheld: true }
 
-  links = proposal.links.map(link => Link {
+  links = proposal.links.map(link => ReportedLink {
     words: words_at(writer, link.start, link.end),
     target: all.notes[link.target].path,
   })
@@ -153,10 +166,10 @@ fn link_note(all: Collection, index: Int, rulebook: Rulebook) -> Linked {
   Linked { note: linked, links, ties }
 }
 
-fn link_notes(all: Collection, rulebook: Rulebook, frozen: Set<Text>) -> List<Linked> {
+fn link_notes(all: Collection, rulebook: Rulebook, unsavable: Set<Text>) -> List<Linked> {
   claim result.size == all.notes.size
   claim every i, own in all.notes {
-    if frozen.has(own.path) or rulebook.leaves(own.path) {
+    if unsavable.has(own.path) or rulebook.leaves(own.path) {
       identical(result[i].note, own)
     } else {
       identical(result[i], link_note(all, i, rulebook))
@@ -165,17 +178,16 @@ fn link_notes(all: Collection, rulebook: Rulebook, frozen: Set<Text>) -> List<Li
 
   claim every i, own in all.notes {
     result[i].note.path == own.path
-      and result[i].is_left == rulebook.leaves(own.path)
+      and result[i].is_left_alone == rulebook.leaves(own.path)
       and if matches_its_text(own) { matches_its_text(result[i].note) }
   }
 
   List.filled_by(all.notes.size, index => {
     own = all.notes[index]
-    is_left = rulebook.leaves(own.path)
-    if is_left or frozen.has(own.path) {
-      Linked { note: own, is_left }
-    } else {
-      link_note(all, index, rulebook)
+    match standing(own.path, rulebook, unsavable) {
+      :editable => link_note(all, index, rulebook)
+      :left_alone => Linked { note: own, is_left_alone: true }
+      :unsavable => Linked { note: own }
     }
   })
 }
@@ -259,14 +271,14 @@ fn sources(all: Collection, linked: [Linked]) -> List<List<Backlink>> {
 // Returns the start of a block that's still open, if the note's section would have to follow it.
 // A note that's left alone has nothing put at its end.
 fn Linked.blocked_at(self) -> Int? {
-  if @is_left { none } else { @note.document.unclosed }
+  if @is_left_alone { none } else { @note.document.unclosed }
 }
 
 // Returns what a note's linked-from section should list.
 fn entries(linked: [Linked], index: Int, incoming: [Backlink]) -> List<section.Entry> {
   spec here = linked[index].note
   claim result.size
-    == if linked[index].is_left or here.document.unclosed is none { incoming.size } else { 0 }
+    == if linked[index].is_left_alone or here.document.unclosed is none { incoming.size } else { 0 }
 
   // Each entry names its own source, and has that note's address.
   claim every i, each in result {
@@ -282,21 +294,21 @@ fn entries(linked: [Linked], index: Int, incoming: [Backlink]) -> List<section.E
 // Returns what a file should hold. A note that's left alone gains no section, but one that it
 // already has mustn't go on listing the wrong notes.
 fn finished(file: File, draft: Linked, listed: [section.Entry]) -> Text {
-  claim if draft.is_left {
+  claim if draft.is_left_alone {
     section.refresh(file.text, listed) returns fresh and result == fresh
   } else {
     result == section.attach(draft.note.text, listed)
   }
 
-  claim if draft.is_left and section.has_none(file.text) { result == file.text }
+  claim if draft.is_left_alone and section.has_none(file.text) { result == file.text }
 
-  if not draft.is_left { return section.attach(draft.note.text, listed) }
+  if not draft.is_left_alone { return section.attach(draft.note.text, listed) }
   section.refresh(file.text, listed) catch _ { panic("a damaged section has stopped the run") }
 }
 
 spec fn falls_short(draft: Linked, incoming: [Backlink]) -> Bool {
-  draft.is_refused
-    or (not draft.is_left and draft.note.document.unclosed is not none and incoming.size > 0)
+  draft.links_withheld
+    or (not draft.is_left_alone and draft.note.document.unclosed is not none and incoming.size > 0)
 }
 
 fn problems_in(linked: [Linked], incoming: [List<Backlink>]) -> List<Problem> {
@@ -310,7 +322,7 @@ fn problems_in(linked: [Linked], incoming: [List<Backlink>]) -> List<Problem> {
   var problems = List<Problem>()
   for index, each in linked {
     Note { path, text, .. } = each.note
-    if each.is_refused {
+    if each.links_withheld {
       problems.push(Problem { path, message: "not linked, since that would change how it reads" })
     }
 
@@ -323,17 +335,17 @@ fn problems_in(linked: [Linked], incoming: [List<Backlink>]) -> List<Problem> {
   problems
 }
 
-// `frozen` has the paths of notes that have to stay as they are, so only the links that they
+// `unsavable` has the paths of notes that this run has failed to save, so only the links that they
 // already have count.
 pub fn make(
   files: [File],
   given: [Rule] = [],
-  frozen: Set<Text> = Set(),
+  unsavable: Set<Text> = Set(),
   unlink: Bool = false,
 ) -> Plan {
   spec read = own_notes(files)
-  spec cleared = remaining(read, Rulebook(given), frozen, unlink).all
-  spec drafts = link_notes(cleared, Rulebook(given), frozen)
+  spec cleared = remaining(read, Rulebook(given), unsavable, unlink).all
+  spec drafts = link_notes(cleared, Rulebook(given), unsavable)
   spec lists = sources(cleared, drafts)
   claim succeeds == (own_notes(files) succeeds)
 
@@ -351,7 +363,7 @@ pub fn make(
   // A file's draft is what's left, with each proposed link and no other change.
   claim if succeeds {
     drafts.size == files.size and every i, own in cleared.notes {
-      if frozen.has(own.path) or drafts[i].is_left or drafts[i].is_refused {
+      if unsavable.has(own.path) or drafts[i].is_left_alone or drafts[i].links_withheld {
         drafts[i].note.text == own.text
       } else {
         proposed = linker.propose(cleared, i, Rulebook(given)).links
@@ -370,7 +382,7 @@ pub fn make(
 
   // The notes that are left alone are just those that the rules say.
   claim if succeeds {
-    every i, file in files { drafts[i].is_left == Rulebook(given).leaves(file.path) }
+    every i, file in files { drafts[i].is_left_alone == Rulebook(given).leaves(file.path) }
   }
 
   // Such a note is never changed unless it already has a section, and then only by refreshing that.
@@ -393,7 +405,7 @@ pub fn make(
         change.path == file.path
           and change.before == file.text
           and change.after == finished(file, drafts[i], entries(drafts, i, lists[i]))
-          and not frozen.has(file.path)
+          and not unsavable.has(file.path)
       }
     }
   }
@@ -401,7 +413,7 @@ pub fn make(
   // Each file that isn't yet its draft and section is changed.
   claim if succeeds {
     every i, file in files {
-      frozen.has(file.path)
+      unsavable.has(file.path)
         or file.text == finished(file, drafts[i], entries(drafts, i, lists[i]))
         or any change in result.changes { change.path == file.path }
     }
@@ -417,13 +429,13 @@ pub fn make(
   }
 
   rulebook = Rulebook(given)
-  Remaining { all, removed } = remaining(own_notes(files), rulebook, frozen, unlink)
+  Remaining { all, removed } = remaining(own_notes(files), rulebook, unsavable, unlink)
   too_common = all.too_common.keys().sorted()
-  linked = link_notes(all, rulebook, frozen)
+  linked = link_notes(all, rulebook, unsavable)
   incoming = sources(all, linked)
   var changes = List<Change>()
   for index, file in files {
-    if frozen.has(file.path) { continue }
+    if unsavable.has(file.path) { continue }
     listed = entries(linked, index, incoming[index])
     after = finished(file, linked[index], listed)
     if after == file.text { continue }

@@ -2,9 +2,9 @@ import random
 import ./model { Edit, Folder, Name, Page, Part, Run, Tag }
 
 fn applied(files: [File], run: Run = Run {}) -> List<File> {
-  var frozen = Set<Text>()
-  if run.frozen is some(page) { frozen.add(page.path()) }
-  changes = make(files, run.given(), frozen, run.unlink).changes
+  var unsavable = Set<Text>()
+  if run.unsavable is some(page) { unsavable.add(page.path()) }
+  changes = make(files, run.given(), unsavable, run.unlink).changes
   files.map(file => File {
     path: file.path,
     text: changes.first_where(change => change.path == file.path)?.after else file.text,
@@ -161,14 +161,14 @@ fn busy_step(edit rng: random.Rng) -> Step {
 
   match rng.below(38) {
     0 | 1 => :run(Run {})
-    2 => :run(Run { skipped: name, frozen: page })
+    2 => :run(Run { skipped: name, unsavable: page })
     3 => :by_hand(:add_five_notes(name))
     4 => :by_hand(:delete_or_create(page))
     5..=7 => :by_hand(:erase(page, u8(rng.below(256))))
     8..=11 => :by_hand(:write_below_section(page, part))
     12 | 13 => :run(Run { rules: some_rules(edit rng) })
     14 | 15 => :run(Run { rules: some_rules(edit rng), unlink: true })
-    16 => :run(Run { skipped: name, frozen: page, unlink: true })
+    16 => :run(Run { skipped: name, unsavable: page, unlink: true })
     17..=19 => {
       given = some_rules(edit rng) + [leaving(page), leaving(other, with_folder: true)]
       :run(Run { rules: given, unlink: rng.below(2) == 0 })
@@ -257,7 +257,7 @@ test "any jumble that's left alone stays as it is, and its links still count" (
   given = [Rule { kind: :leave, scope: "Mars.md" }, Rule { kind: :skip, name: "Mars rover" }]
   planned = make(files, given, unlink: each(false, true))
   expect planned.problems == [] and planned.changes.all(change => change.path != "Mars.md")
-  expect planned.changes == make(files, frozen: Set.of([files[1].path])).changes
+  expect planned.changes == make(files, unsavable: Set.of([files[1].path])).changes
 }
 
 test "in any jumble that's left alone, a stale section is put right in one run" (
