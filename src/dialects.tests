@@ -1,43 +1,9 @@
 // Whole runs on notes that have marks from other dialects than plain Markdown.
 import random
 import ./plan { File }
+import ./runs { Outcome, after_clean_run, expect_one_link, other_notes, outcome }
+import ./samples { Container, pick, random_jumble }
 import ./section
-
-const others: List<File> = [
-  File { path: "Mars.md", text: "Red.\n" },
-  File { path: "Venus.md", text: "Hot.\n" },
-  File { path: "Mercury (planet).md", text: "Small. #space\n" },
-  File { path: "Mercury (element).md", text: "Liquid. #chemistry\n" },
-]
-
-// Returns the files after a run, which has to go well and leave nothing for a second.
-fn after_run(files: [File]) -> List<File> {
-  planned = plan.make(files)
-  saved = files.map(file => File {
-    path: file.path,
-    text: planned.changes.first_where(change => change.path == file.path)?.after else file.text,
-  })
-
-  expect planned.problems == [] and plan.make(saved).changes == []
-  saved
-}
-
-// What a run makes of A.md, and the entries that it gives the other notes.
-data Outcome { text: Text, entries: List<Text> = [] }
-
-fn outcome(text: Str) -> Outcome {
-  saved = after_run([File { path: "A.md", text }] + others)
-  lines = saved[1..].flat_map(file => file.text.lines().map(line => Text(line)))
-  Outcome { text: saved[0].text, entries: lines.filter(line => line.starts_with("- ")) }
-}
-
-// Only the word that's spelled "Mars" is to be linked.
-fn expect_one_link(text: Str, sentence: Str = "We saw Mars rise.") {
-  expect outcome(text) == Outcome {
-    text: text.replace("Mars", "[Mars](Mars.md)"),
-    entries: ["- [A](A.md): {sentence}"],
-  }
-}
 
 test "template code is left alone, and the text between two tags is prose" {
   paragraphs: List<Str> = [
@@ -72,10 +38,6 @@ const scraps: List<Text> = [
   + `[[Venus]] [it](Venus.md) é. [ * <code> www. {{ }} {% %} <% %> %% \( \)`.words()
     .map(word => Text(word))
 
-fn jumble(edit rng: random.Rng) -> Text {
-  List.filled_by(rng.below(12), _ => scraps[rng.below(scraps.size)]).join("")
-}
-
 // In these, @ stands for what's hidden.
 const settings: List<Text> = [
   "We saw @ Mars and Mercury rise. See [r].\n\nMars again.",
@@ -88,8 +50,8 @@ const settings: List<Text> = [
 test "whatever is hidden, a run goes as it does with an empty HTML comment" (seed: u32) {
   var rng = random.new(seed)
   for (opener, closer) in hiding_marks {
-    hidden = "{opener} {jumble(edit rng).replace(closer, "x")} {closer}"
-    setting = settings[rng.below(settings.size)]
+    hidden = "{opener} {random_jumble(edit rng, scraps, 12).replace(closer, "x")} {closer}"
+    setting = pick(edit rng, settings)
     plain = outcome(setting.replace("@", "<!-- -->"))
     expect outcome(setting.replace("@", hidden))
       == Outcome { ..plain, text: plain.text.replace("<!-- -->", hidden) }
@@ -106,7 +68,7 @@ test "a pair whose later lines are indented still acts as an empty HTML comment"
   ]
   for (opener, closer) in hiding_marks {
     lines = List.filled_by(rng.below(3) + 1, _ => {
-      words = jumble(edit rng).replace(closer, "x").words().list().join(" ")
+      words = random_jumble(edit rng, scraps, 12).replace(closer, "x").words().list().join(" ")
       "\n\n{pick(edit rng, ["    ", "\t", "          "])}{words}"
     })
 
@@ -235,11 +197,11 @@ test "formulas are kept and all else is prose, among signs that are no math" (se
   formulas: List<Str> = ["$x + MARS + y$", "$2 MARS$", "$$ MARS $$", "$$MARS$$5", "$MARS `$` y$"]
   var text = "So"
   for _ in 0..rng.below(8) {
-    shelter = dollar_shelters[rng.below(dollar_shelters.size)]
+    shelter = pick(edit rng, dollar_shelters)
     text += match rng.below(5) {
-      0 => " {formulas[rng.below(formulas.size)]}"
+      0 => " {pick(edit rng, formulas)}"
       1 => if rng.below(2) == 0 { " ($5)" } else { " US$6" }
-      else => " " + shelter.replace("@", dollar_signs[rng.below(dollar_signs.size)])
+      else => " " + shelter.replace("@", pick(edit rng, dollar_signs))
     }
   }
 
@@ -319,7 +281,7 @@ fn section_with(sentence: Str) -> Text {
 test "a section that quotes marks is refreshed, whatever marks are above it" {
   own = each("Red.\n", "Red \{\{ \{% <% %% \\( \\[\n")
   quoted = each(`{{< ref "Mars" >}}`, `Hi %% Mars %% <% a %> {% b %} }} {{`, `\( Mars \) [a]`)
-  saved = after_run([
+  saved = after_clean_run([
     File { path: "A.md", text: "Hi %% secret [Mars](Mars.md) plan %% there.\n" },
     File { path: "Mars.md", text: "{own}\n{section_with(quoted)}" },
   ])
@@ -338,8 +300,8 @@ test "a hidden section is the note's own, whatever it quotes, and the real one i
       own = "{opener}\n{above}{section_with(quoted)}{closer}\n"
       diary = File { path: "A.md", text: "See [[Mars]].\n" }
       stale = File { path: "Mars.md", text: "{own}\n{section_with(quoted)}" }
-      expect after_run([diary, stale, others[1]])
-        == [diary, File { ..stale, text: "{own}\n{section_with("See Mars.")}" }, others[1]]
+      expect after_clean_run([diary, stale, other_notes[1]])
+        == [diary, File { ..stale, text: "{own}\n{section_with("See Mars.")}" }, other_notes[1]]
     }
   }
 }
@@ -356,8 +318,8 @@ const formula_scraps: List<Text> = [" MARS ", " VENUS ", "\nx", " `\\) \\]` ", `
 test "whatever is in a formula stays as it is, and the prose between two is linked" (seed: u32) {
   var rng = random.new(seed)
   for (opener, closer) in formula_marks {
-    terms = List.filled_by(rng.below(10), _ => formula_scraps[rng.below(formula_scraps.size)])
-    formula = "{opener}{terms.join("")} {closer}"
+    terms = random_jumble(edit rng, formula_scraps, 10)
+    formula = "{opener}{terms} {closer}"
     for lead in ["", "> ", "- "] {
       text = "{lead}{formula} and Mars and {formula}"
       expect outcome(text).text == text.replace("Mars", "[Mars](Mars.md)")
@@ -393,11 +355,6 @@ const formula_lines: List<Text> = [
   `\$ MARS \\`,
 ]
 
-// What starts a container's first line, and what starts the others.
-const containers: List<(Text, Text)> = [("", ""), ("> ", "> "), ("- ", "  "), ("> 1. ", ">    ")]
-
-fn pick<T: Copy>(edit rng: random.Rng, choices: [T]) -> T { choices[rng.below(choices.size)] }
-
 // Returns a formula of several lines, with whatever comes before it on its first.
 fn tall_formula(edit rng: random.Rng) -> Text {
   (opener, closer) = pick(edit rng, all_formula_marks)
@@ -411,11 +368,11 @@ fn tall_formula(edit rng: random.Rng) -> Text {
 
 test "a formula ends at its closer, whatever its lines start with" (seed: u32) {
   var rng = random.new(seed)
-  for (first, rest) in containers {
+  for container in Container.all {
     after = pick(edit rng, ["\n\n", "\n", " (1). ", ". "])
     own =
       "{tall_formula(edit rng)}{after}See [it](Venus.md).\n\n{tall_formula(edit rng)}\n\nOn Mars."
-    text = (first + own.replace("\n", "\n{rest}")).replace("\n", pick(edit rng, ["\n", "\r\n"]))
+    text = container.around(own).replace("\n", pick(edit rng, ["\n", "\r\n"]))
     done = outcome(text)
     expect done.text == text.replace("Mars", "[Mars](Mars.md)")
     expect done.entries.size == 2 and done.entries.all(entry => entry.starts_with("- [A]("))

@@ -1,3 +1,5 @@
+import ./samples { jumble }
+
 // Returns the parts of a text that may become links.
 fn prose(text: Str) -> Text {
   roles = parse(text, 0).roles
@@ -66,8 +68,7 @@ test "any five lines of formulas, tags and code are read as blocks in order" {
 }
 
 test "any text can be read" (picks: List<u8>) {
-  parts = picks.map(pick => fragments[Int(pick) % fragments.size])
-  text = parts.join("") + " [é](a.md) " + parts.reversed().join("")
+  text = jumble(picks, fragments) + " [é](a.md) " + jumble(picks.reversed(), fragments)
   for passage in parse(text, 0).passages {
     for link in passage.links { expect passage.shown.slice(link.start, link.end) is not none }
   }

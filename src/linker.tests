@@ -1,5 +1,6 @@
 import random
 import ./inline
+import ./samples { random_jumble }
 
 fn library(text: Str) -> Collection {
   Collection([
@@ -123,7 +124,7 @@ test "a new link changes no tag, and nothing but its own words stops or starts b
 ) {
   var rng = random.new(seed)
   for _ in 0..10 {
-    all = library(List.filled_by(rng.below(12), _ => scraps[rng.below(scraps.size)]).join(""))
+    all = library(random_jumble(edit rng, scraps, 12))
     links = propose(all, 0, Rulebook([])).links
     before = all.notes[0].document
     after = (with_links(all, 0, links) else panic("the check failed")).document

@@ -1,14 +1,12 @@
 import random
 import ./model { Edit, Folder, Name, Page, Part, Run, Tag }
+import ./runs
+import ./samples { jumble, pick }
 
-fn applied(files: [File], run: Run = Run {}) -> List<File> {
+fn after_run(files: [File], run: Run = Run {}) -> List<File> {
   var unsavable = Set<Text>()
   if run.unsavable is some(page) { unsavable.add(page.path()) }
-  changes = make(files, run.given(), unsavable, run.unlink).changes
-  files.map(file => File {
-    path: file.path,
-    text: changes.first_where(change => change.path == file.path)?.after else file.text,
-  })
+  runs.applied(files, make(files, run.given(), unsavable, run.unlink))
 }
 
 fn files_of(notes: [(Str, Str)]) -> List<File> { notes.map(((path, text)) => File { path, text }) }
@@ -20,7 +18,7 @@ fn listed(file: File) -> List<Text> {
 }
 
 test "a section lists the notes that link here in any way, and no others" {
-  files = applied(files_of([
+  files = after_run(files_of([
     ("Mars.md", "[[Mars]]"),
     ("a/Plain.md", "# Plain *words*\nOne. We saw **Mars** rise. Mars set."),
     ("Wiki.md", "- [ ] Visit [[mars#Moons|the moons]]"),
@@ -35,7 +33,7 @@ test "a section lists the notes that link here in any way, and no others" {
 }
 
 test "what's in a section never counts as a link, a mention or a tag" {
-  once = applied(files_of([
+  once = after_run(files_of([
     ("Diary.md", "Mars, Venus, `[[Venus]]` #space"),
     ("Mars.md", "Mercury\n"),
     ("Venus.md", ""),
@@ -47,23 +45,23 @@ test "what's in a section never counts as a link, a mention or a tag" {
   // Even a section whose links and tags aren't escaped.
   var edited = copy once
   edited[1].text = once[1].text.replace("\\", "")
-  expect applied(edited) == once
+  expect after_run(edited) == once
   expect listed(once[0]) == [] and listed(once[2]).size == 1 and listed(once[3]) == []
 }
 
 test "a section follows its links as they change, and goes with the last one" {
-  var files = applied(files_of([("Diary.md", "Mars"), ("Mars.md", "Red.\n")]))
+  var files = after_run(files_of([("Diary.md", "Mars"), ("Mars.md", "Red.\n")]))
   files[0].text = "I like [Mars](Mars.md)."
   files[1].text += "Added to my diary.\n"
-  files = applied(files)
+  files = after_run(files)
   expect files[1].text.starts_with("Red.\n\nAdded to my [diary](Diary.md).\n\n<!--")
   expect listed(files[1]) == ["- [Diary](Diary.md): I like Mars."]
 
-  expect applied(files[1..])[0].text == "Red.\n\nAdded to my [diary](Diary.md).\n"
+  expect after_run(files[1..])[0].text == "Red.\n\nAdded to my [diary](Diary.md).\n"
 }
 
 test "a typed link to a note that doesn't link here stops the run" {
-  var files = applied(files_of([("Diary.md", "Mars"), ("Mars.md", "Red.\n"), ("Venus.md", "")]))
+  var files = after_run(files_of([("Diary.md", "Mars"), ("Mars.md", "Red.\n"), ("Venus.md", "")]))
   mine = each(
     "- [Venus](Venus.md)",
     "- [*Venus*](Venus.md): next",
@@ -76,7 +74,7 @@ test "a typed link to a note that doesn't link here stops the run" {
 }
 
 test "a link with no words gets an entry that the next run accepts" {
-  files = applied(files_of([("Diary.md", "[![](p.png)](Mars.md)"), ("Mars.md", "")]))
+  files = after_run(files_of([("Diary.md", "[![](p.png)](Mars.md)"), ("Mars.md", "")]))
   expect listed(files[1]) == ["- [Diary](Diary.md): …"]
   expect make(files).changes == []
 }
@@ -90,7 +88,7 @@ test "a section is never written into code that isn't closed" {
 }
 
 test "a note that's left alone keeps its section above a block that isn't closed" {
-  var files = applied(files_of([("Diary.md", "Mars"), ("Mars.md", "Red.\n")]))
+  var files = after_run(files_of([("Diary.md", "Mars"), ("Mars.md", "Red.\n")]))
   files[1].text += "```\ncode"
   expect make(files, [Rule { kind: :leave, scope: "Mars.md" }]) == Plan { note_count: 2 }
 }
@@ -113,10 +111,10 @@ fn expect_like_model(history: [Step]) {
     match step {
       :by_hand(change) => folder.apply(change)
       :run(run) => {
-        files = applied(folder.files(), run)
+        files = after_run(folder.files(), run)
         folder.run(run)
         expect files == folder.files()
-        expect applied(files, run) == files
+        expect after_run(files, run) == files
       }
     }
   }
@@ -125,8 +123,6 @@ fn expect_like_model(history: [Step]) {
 }
 
 test "matches the model" (history: History) { expect_like_model(history) }
-
-fn pick<T: Copy>(edit rng: random.Rng, choices: [T]) -> T { choices[rng.below(choices.size)] }
 
 fn some_rules(edit rng: random.Rng) -> List<model.Rule> {
   List.filled_by(rng.below(8), _ => {
@@ -192,18 +188,16 @@ const scraps: List<Text> = [
 
 type Jumble = List<u8> where it.size <= 60
 
-fn jumbled(picks: Jumble) -> Text { picks.map(pick => scraps[Int(pick) % scraps.size]).join("") }
-
 test "in any jumble of Markdown, only links are added, and only once" (a: Jumble, b: Jumble) {
   files = files_of([
-    ("1.md", jumbled(a)),
-    ("Mars.md", jumbled(b)),
+    ("1.md", jumble(a, scraps)),
+    ("Mars.md", jumble(b, scraps)),
     ("Mars rover.md", ""),
     ("北京.md", "Mars"),
   ])
   expect make(files).problems.all(problem => problem.message.contains("never closed"))
 
-  once = applied(files)
+  once = after_run(files)
   expect make(once).changes == []
 
   // A heading gives the note a title, and so perhaps a section, with a blank line before it.
@@ -231,9 +225,9 @@ fn beside_mars(text: Str) -> List<File> {
 fn own_text(file: File) -> Text { section.detach(file.text).own }
 
 test "in any jumble, unlinking gives back the very bytes that were linked" (a: Jumble, b: Jumble) {
-  text = "{jumbled(a)} Mars, Mars rover {jumbled(b)}\n"
-  linked = applied(beside_mars(text))
-  partly = applied(linked, Run { skipped: :mars, unlink: true })
+  text = "{jumble(a, scraps)} Mars, Mars rover {jumble(b, scraps)}\n"
+  linked = after_run(beside_mars(text))
+  partly = after_run(linked, Run { skipped: :mars, unlink: true })
   expect own_text(partly[0]) == own_text(linked[0]).replace("[Mars](Mars.md)", "Mars")
 
   no_rover = model.Rule {
@@ -244,15 +238,15 @@ test "in any jumble, unlinking gives back the very bytes that were linked" (a: J
   }
 
   refusing = Run { skipped: :mars, rules: [no_rover] }
-  wholly = applied(linked, Run { ..refusing, unlink: true })
-  expect own_text(wholly[0]) == text and wholly == applied(beside_mars(text), refusing)
+  wholly = after_run(linked, Run { ..refusing, unlink: true })
+  expect own_text(wholly[0]) == text and wholly == after_run(beside_mars(text), refusing)
 }
 
 test "any jumble that's left alone stays as it is, and its links still count" (
   a: Jumble,
   b: Jumble,
 ) {
-  text = "{jumbled(a)} [Mars rover](Mars%20rover.md), Diary {jumbled(b)}"
+  text = "{jumble(a, scraps)} [Mars rover](Mars%20rover.md), Diary {jumble(b, scraps)}"
   files = files_of([("Diary.md", "[[Mars.md]]"), ("Mars.md", text), ("Mars rover.md", "")])
   given = [Rule { kind: :leave, scope: "Mars.md" }, Rule { kind: :skip, name: "Mars rover" }]
   planned = make(files, given, unlink: each(false, true))
@@ -266,17 +260,17 @@ test "in any jumble that's left alone, a stale section is put right in one run" 
 ) {
   stale =
     section.attach("", [section.Entry { title: "Gone", address: "Gone.md", sentence: "Old." }])
-  (above, below) = ("{jumbled(a)}\n", jumbled(b))
+  (above, below) = ("{jumble(a, scraps)}\n", jumble(b, scraps))
   text = "{above}\n{stale}{below}"
 
   // An open block may take in a marker, which stops the run, or the whole section.
   if (section.detach(text) catch _ { return }).own == text { return }
   diary = each("", "[[Mars]]")
   run = Run { rules: [leaving(:mars)], unlink: true }
-  once = applied(files_of([("Diary.md", diary), ("Mars.md", text), ("Mars rover.md", "")]), run)
+  once = after_run(files_of([("Diary.md", diary), ("Mars.md", text), ("Mars rover.md", "")]), run)
   expect once[1].text.starts_with(above) and once[1].text.ends_with(below)
   expect not once[1].text.contains("Gone") and once[1].text.contains("[Diary]") == (diary != "")
-  expect applied(once, run) == once
+  expect after_run(once, run) == once
 }
 
 test "in any jumble of typed links, unlinking again changes nothing" (seed: u32) {
@@ -296,15 +290,15 @@ test "in any jumble of typed links, unlinking again changes nothing" (seed: u32)
 
     run = Run { skipped: :mars, unlink: true }
     text = parts.join("")
-    once = applied(beside_mars(text), run)
-    expect applied(once, run) == once
+    once = after_run(beside_mars(text), run)
+    expect after_run(once, run) == once
     expect once[0].text.count("rover.md") >= text.count("rover.md")
   }
 }
 
 // Returns what a note called "R&D" lists, when the only other note has this text.
 fn listed_for(text: Str) -> List<Text> {
-  listed(applied(files_of([("Diary.md", text), ("R&D.md", "")]))[1])
+  listed(after_run(files_of([("Diary.md", text), ("R&D.md", "")]))[1])
 }
 
 test "a link that any viewer shows is listed" {
@@ -355,15 +349,15 @@ test "in HTML, only an anchor's own address is a link" {
 }
 
 test "a section that an editor has indented is still the section" {
-  once = applied(files_of([("Diary.md", "Mars"), ("Mars.md", "")]))
+  once = after_run(files_of([("Diary.md", "Mars"), ("Mars.md", "")]))
   var edited = copy once
   edited[1].text = once[1].text.lines().map(line => "  {line}\n").join("")
-  expect applied(edited) == once
+  expect after_run(edited) == once
 }
 
 test "however a section is indented, its entries never count, and an even one is refreshed" {
   own = each("", "Red.\n", "- Red.\n")
-  once = applied(files_of([("Diary.md", "Mars"), ("Mars.md", own)]))
+  once = after_run(files_of([("Diary.md", "Mars"), ("Mars.md", own)]))
   indents: List<Str> = ["", " ", "  ", "   "]
   for outer in indents {
     for inner in indents {
@@ -373,7 +367,7 @@ test "however a section is indented, its entries never count, and an even one is
           + once[1].text[own.size..].lines()
             .map(line => "{if line.starts_with("<!--") { outer } else { inner }}{line}{ending}")
             .join("")
-        again = applied(edited) catch _ {
+        again = after_run(edited) catch _ {
           expect inner != outer
           continue
         }
@@ -386,18 +380,18 @@ test "however a section is indented, its entries never count, and an even one is
 }
 
 test "the entry for a link with no words goes when the link does" {
-  var files = applied(files_of([("Diary.md", "[![](p.png)](Mars.md)"), ("Mars.md", "")]))
+  var files = after_run(files_of([("Diary.md", "[![](p.png)](Mars.md)"), ("Mars.md", "")]))
   files[0].text = ""
-  expect applied(files)[1].text == ""
+  expect after_run(files)[1].text == ""
 }
 
 test "whatever a run lists, the next one can take out again" (a: Jumble, b: Jumble) {
   link = each("[](Mars.md)", "[ ](Mars.md)", "[[Mars|]]", "<a href=Mars.md>", "[[Mars]]")
   gap = each(" ", "\n\n")
-  text = jumbled(a) + gap + link + gap + jumbled(b)
-  var files = applied(files_of([("1.md", text), ("Mars.md", "")]))
+  text = jumble(a, scraps) + gap + link + gap + jumble(b, scraps)
+  var files = after_run(files_of([("1.md", text), ("Mars.md", "")]))
   files[0].text = ""
-  expect applied(files)[1].text == ""
+  expect after_run(files)[1].text == ""
 }
 
 test "an entry quotes one sentence, and no markup" {

@@ -1,3 +1,5 @@
+import ./samples { jumble }
+
 const entries: List<Entry> = [
   Entry { title: "A [b]", address: "a.md", sentence: "See [[c]] #d." },
   Entry { title: "E", address: "e.md", sentence: "" },
@@ -144,8 +146,6 @@ const scraps: List<Text> = [
 
 type Scraps = List<u8> where it.size <= 20
 
-fn text_of(picks: Scraps) -> Text { picks.map(pick => scraps[Int(pick) % scraps.size]).join("") }
-
 // The plan gives no section to a note that ends in an open block.
 fn can_have_section(own: Str) -> Bool { note.Note("a.md", own).document.unclosed is none }
 
@@ -173,16 +173,16 @@ test "any note comes back, whatever its section quotes" (
   listed = List.filled_by(quoted.size, i => Entry {
     title: quoted[i].0.words().list().join(" "),
     address: addresses.between("a/b.md", "{i}-{quoted[i].0.replace("/", "")}.md"),
-    sentence: "A {quoted[i].1}{text_of(picks)}".words().list().join(" "),
+    sentence: "A {quoted[i].1}{jumble(picks, scraps)}".words().list().join(" "),
   })
 
-  expect own_text(text_of(picks)) == text_of(picks)
-  expect_round_trip(text_of(picks), entries + listed)
+  expect own_text(jumble(picks, scraps)) == jumble(picks, scraps)
+  expect_round_trip(jumble(picks, scraps), entries + listed)
   expect detach(attach("", listed)).doubts == []
 }
 
 test "what's typed below a section comes back below the note" (above: Scraps, below: Scraps) {
-  (own, typed) = ("Above\n{text_of(above)}\n", "Below{text_of(below)}")
+  (own, typed) = ("Above\n{jumble(above, scraps)}\n", "Below{jumble(below, scraps)}")
   if can_have_section(own) {
     // What's typed may close a hidden comment around the section, which then stays whole.
     is_hidden = masking.mask("{own}\n<!-- -->\n{typed}", 0) is some(mask)
@@ -289,7 +289,7 @@ test "refreshing keeps each byte around a section, and how it reads" (
   above: Scraps,
   below: Scraps,
 ) {
-  (own, typed) = ("Above\n{text_of(above)}\n", text_of(below))
+  (own, typed) = ("Above\n{jumble(above, scraps)}\n", jumble(below, scraps))
   saved = attach(own, entries[1..]) + typed
 
   // An open block or a hidden comment may take in one marker, or make the section the user's text.

@@ -1,12 +1,8 @@
 // Code and existing links are never touched. These tests know where those are without asking the
 // program's own Markdown reader, so they notice if it takes them for prose.
 import random
-import ./plan { File }
-
-fn linked(text: Str) -> Text {
-  changes = plan.make([File { path: "1.md", text }, File { path: "Mars.md", text: "" }]).changes
-  changes.first_where(change => change.path == "1.md")?.after else text
-}
+import ./runs { linked }
+import ./samples { Container, indented, pick, random_jumble }
 
 const inline_scraps: List<Text> = [
   " Mars ", " Mars ", "Mars", " ", "`", "`", "``", "```", "\\", "*", "_", "[", "]", "$", "é",
@@ -16,10 +12,6 @@ const all_scraps: List<Text> = inline_scraps + [
   "\n", "\n", "\n\n", "\r\n", "    ", "\t", "> ", "- ", "1. ", "# ", "~~~", "---", "-|-", "](", ")",
   "<a>", "<!--", "-->",
 ]
-
-fn jumble(edit rng: random.Rng, scraps: [Text]) -> Text {
-  List.filled_by(rng.below(16), _ => scraps[rng.below(scraps.size)]).join("")
-}
 
 // CommonMark's rule, for a paragraph with no HTML or addresses: a run of backticks opens code if a
 // run of the same size follows it. A backslash only escapes outside code.
@@ -50,7 +42,7 @@ expect code_spans("a `b` ``c ` d`` \\`e ``` `f\\`") == ["`b`", "``c ` d``", "`f\
 test "in a jumbled paragraph, the code stays as it was" (seed: u32) {
   var rng = random.new(seed)
   for _ in 0..10 {
-    text = "So {jumble(edit rng, inline_scraps)}\nand {jumble(edit rng, inline_scraps)}"
+    text = "So " + List.filled_by(2, _ => random_jumble(edit rng, inline_scraps, 16)).join("\nand ")
     expect code_spans(linked(text)) == code_spans(text)
   }
 }
@@ -67,12 +59,11 @@ type Shelter =
   | reference
   | wiki
 
-fn indented(text: Str, first: Str, rest: Str) -> Text { first + text.replace("\n", "\n{rest}") }
-
 // Returns code or a link, with a mention among scraps that can't end it early.
 fn sheltered(edit rng: random.Rng, shelter: Shelter) -> Text {
-  lines = "{jumble(edit rng, all_scraps)}\n\nMars {jumble(edit rng, all_scraps)}."
-  line = "{jumble(edit rng, inline_scraps)} Mars {jumble(edit rng, inline_scraps)}"
+  blocks = List.filled_by(2, _ => random_jumble(edit rng, all_scraps, 16))
+  lines = blocks.join("\n\nMars ") + "."
+  line = List.filled_by(2, _ => random_jumble(edit rng, inline_scraps, 16)).join(" Mars ")
   words = line.split_in(ascii_set("`[]\\")).join("")
   ticks = "`".repeat(lines.count("`") + line.count("`") + 3)
   tildes = "~".repeat(lines.count("~") + 3)
@@ -90,23 +81,16 @@ fn sheltered(edit rng: random.Rng, shelter: Shelter) -> Text {
   }
 }
 
-table Container | first: Str | rest: Str {
-  top           | ""         | ""
-  quote         | "> "       | "> "
-  item          | "- "       | "  "
-  nested        | "> 10. "   | ">     "
-}
-
 test "jumbled code and links stay as they were, and the prose after them is linked" (seed: u32) {
   var rng = random.new(seed)
   for shelter in Shelter.all {
-    container = Container.all[rng.below(Container.all.size)]
-    kept = indented(sheltered(edit rng, shelter), container.first, container.rest)
+    container = pick(edit rng, Container.all)
+    kept = container.around(sheltered(edit rng, shelter))
 
     // The end of a quote closes whatever the jumble in it has opened.
-    above = indented(jumble(edit rng, all_scraps), "> ", "> ")
-    text =
-      "# Diary\n{above}\n\n## Here\n{kept}\n\nThen Mars.\n## Below\n{jumble(edit rng, all_scraps)}"
+    above = Container.quote.around(random_jumble(edit rng, all_scraps, 16))
+    below = random_jumble(edit rng, all_scraps, 16)
+    text = "# Diary\n{above}\n\n## Here\n{kept}\n\nThen Mars.\n## Below\n{below}"
     expect linked(text).contains("## Here\n{kept}\n\nThen [Mars](Mars.md).\n")
   }
 }
@@ -152,7 +136,7 @@ test "display math ends where it's closed, however it's laid out" {
   closer = each("\n$$", " b$$", "\n$$.", " b$$,", "\n$$ (1)")
   body = each("Mars", "+ Mars\n=\n> Mars")
   for container in Container.all {
-    math = indented("{opener}{body}{closer}", container.first, container.rest)
+    math = container.around("{opener}{body}{closer}")
     kept = "{math}\n\n~~~\necho $$\nMars\n~~~\n\n{math}\n\n$$\nMars\n$$"
     expect linked("{kept}\n\nThen Mars.") == "{kept}\n\nThen [Mars](Mars.md)."
   }
@@ -171,7 +155,7 @@ test "code is left alone where lines end in a lone CR" {
 test "the kind of line ending makes no difference to what's linked" (seed: u32) {
   var rng = random.new(seed)
   for shelter in Shelter.all {
-    parts = [jumble(edit rng, all_scraps), sheltered(edit rng, shelter)]
+    parts = [random_jumble(edit rng, all_scraps, 16), sheltered(edit rng, shelter)]
     text = "---\nseen:\n- Mars\n---\nSo\n\n{parts.join("\n")}".replace("\r", "")
     for ending in ["\r\n", "\r"] {
       expect linked(text.replace("\n", ending)) == linked(text).replace("\n", ending)
