@@ -1,5 +1,6 @@
 // Helpers that make up texts for the other tests.
 import random
+import ./section
 
 pub fn pick<T: Copy>(edit rng: random.Rng, choices: [T]) -> T { choices[rng.below(choices.size)] }
 
@@ -25,3 +26,16 @@ pub table Container | first: Str | rest: Str {
 }
 
 pub fn Container.around(self, text: Str) -> Text { indented(text, @first, @rest) }
+
+// The opener and the closer of each template tag and hidden comment.
+pub const hiding_marks: List<(Text, Text)> = [
+  (`{{`, `}}`),
+  (`{%`, `%}`),
+  ("<%", "%>"),
+  ("%%", "%%"),
+]
+
+// Returns a linked-from section that quotes a sentence of A.md.
+pub fn section_with(sentence: Str) -> Text {
+  section.attach("", [section.Entry { title: "A", address: "A.md", sentence }])
+}

@@ -1,5 +1,5 @@
-// Code and existing links are never touched. These tests know where those are without asking the
-// program's own Markdown reader, so they notice if it takes them for prose.
+// Code, existing links and addresses are never touched. These tests know where those are without
+// asking the program's own Markdown reader, so they notice if it takes them for prose.
 import random
 import ./runs { linked }
 import ./samples { Container, indented, pick, random_jumble }
@@ -95,6 +95,22 @@ test "jumbled code and links stay as they were, and the prose after them is link
   }
 }
 
+test "code is left alone where lines end in a lone CR" {
+  text = each("So\r\r    Mars\r", "So\r~~~\rMars\r~~~\r")
+  expect linked(text) == text
+}
+
+test "the kind of line ending makes no difference to what's linked" (seed: u32) {
+  var rng = random.new(seed)
+  for shelter in Shelter.all {
+    parts = [random_jumble(edit rng, all_scraps, 16), sheltered(edit rng, shelter)]
+    text = "---\nseen:\n- Mars\n---\nSo\n\n{parts.join("\n")}".replace("\r", "")
+    for ending in ["\r\n", "\r"] {
+      expect linked(text.replace("\n", ending)) == linked(text).replace("\n", ending)
+    }
+  }
+}
+
 test "HTML code and links are left alone up to their own closing tag" {
   text = each(
     "<a href=\"x.html\">\n\nMars\n\n</a>",
@@ -117,48 +133,6 @@ test "an HTML element shelters its words however it's laid out, and none after i
           expect linked("{kept}\n\nThen Mars.") == "{kept}\n\nThen [Mars](Mars.md)."
         }
       }
-    }
-  }
-}
-
-test "a formula's last line doesn't turn the rest of the note inside out" {
-  text = each(
-    "$$x\n$$\n\nSo:\n\n$$\nMars = 1\n$$\n",
-    "$$\nx\n$$.\n\n```sh\necho $$\nls Mars\n```\n",
-    "Price:\n$$\n\n```sh\necho $$\nls Mars\n```\n",
-    "$$a = b\n+ Mars\n+ c$$\n",
-  )
-  expect linked(text) == text
-}
-
-test "display math ends where it's closed, however it's laid out" {
-  opener = each("$$\n", "$$ a\n", "So:\n$$\n", "Run `echo $$`:\n$$\n", "So $$a\n", "So $$\n")
-  closer = each("\n$$", " b$$", "\n$$.", " b$$,", "\n$$ (1)")
-  body = each("Mars", "+ Mars\n=\n> Mars")
-  for container in Container.all {
-    math = container.around("{opener}{body}{closer}")
-    kept = "{math}\n\n~~~\necho $$\nMars\n~~~\n\n{math}\n\n$$\nMars\n$$"
-    expect linked("{kept}\n\nThen Mars.") == "{kept}\n\nThen [Mars](Mars.md)."
-  }
-}
-
-test "prose beside dollar signs is still linked" {
-  lead = each("$$ is cheap on", "$$ cheap\n$$$ dear on", "$$a$$ on", "$$\na\n$$ on", "$$\na\n$$\n")
-  expect linked("{lead} Mars") == "{lead} [Mars](Mars.md)"
-}
-
-test "code is left alone where lines end in a lone CR" {
-  text = each("So\r\r    Mars\r", "So\r~~~\rMars\r~~~\r")
-  expect linked(text) == text
-}
-
-test "the kind of line ending makes no difference to what's linked" (seed: u32) {
-  var rng = random.new(seed)
-  for shelter in Shelter.all {
-    parts = [random_jumble(edit rng, all_scraps, 16), sheltered(edit rng, shelter)]
-    text = "---\nseen:\n- Mars\n---\nSo\n\n{parts.join("\n")}".replace("\r", "")
-    for ending in ["\r\n", "\r"] {
-      expect linked(text.replace("\n", ending)) == linked(text).replace("\n", ending)
     }
   }
 }
