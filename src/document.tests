@@ -44,7 +44,7 @@ test "a table's row is prose unless its code is in doubt" {
   expect prose("a | `b`\n-|-\n` c | d `e`") == "a"
 }
 
-test "tags" {
+test "a tag starts a word in prose, and isn't a number" {
   expect parse("#a b#c #1 `#d` #e/f-g, #é\n\n    #h", 0).tags == ["a", "e/f-g", "é"]
 }
 

@@ -49,7 +49,7 @@ test "brackets are left alone even if they aren't a link" {
   expect seen("[a [b] c] d [e](f g.md) h[^note] [ i") == "[A [B] C] d [E](F G.MD) h [ i"
 }
 
-test "HTML" {
+test "HTML tags and comments are hidden, and a line break is a space" {
   expect seen(`a<br>b <i title="c">d</i> <A href=x>e</A> <!-- f --> <x:g> 1 < h`)
     == "a    b d e  X:G 1 < h"
 }

@@ -42,7 +42,7 @@ test "a mention may be wrapped or emphasized" {
   expect linked("(**Mars**) “_北京_”") == "(**[Mars](Mars.md)**) “_[北京](北京.md)_”"
 }
 
-test "what's left alone" {
+test "a mention isn't linked in code, markup or a link, or where a bracket would disturb it" {
   text = each(
     "`Mars`",
     "```\nMars\n```",

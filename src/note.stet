@@ -79,7 +79,7 @@ test "the title comes from the front matter, an opening heading or the file's na
   expect Note("x/a.b.MD", each("", "d\n# C", "## C", "#")).title == "a.b"
 }
 
-test "names" {
+test "a note goes by its title, its file's name, its bare name and its aliases" {
   expect Note("hg.md", "---\naliases: [Quicksilver]\n---\n# Mercury (element)").names
     == ["Mercury (element)", "hg", "Mercury", "Quicksilver"]
 }

@@ -22,12 +22,12 @@ test "a path limits the rules below it, up to the next path" {
 
 expect parsed("") == []
 
-test "any other line is refused" {
+test "a line that's no rule, path or comment is refused" {
   line = each("skip", "exact  ", "Skip Rust", "skipRust", "Rust", "[Bike", "[", "[Bike] skip Rust")
   expect parsed("\n{line}") fails Unusable { problems: [Problem { line: some(2), .. }] }
 }
 
-test "so is a path that's no note or folder" {
+test "a path that's no note or folder is refused" {
   path = each("", ".", "./", "/", "..", "/Bike", "Bike//", "bike", "Bik", "Old", "Shed", "Shed.md/")
   expect parsed("[{path}]\nskip Rust") fails Unusable { problems: [Problem { line: some(1), .. }] }
 }

@@ -1,3 +1,5 @@
+// The tests go from writing a section, through finding it and taking it out, to refreshing it in
+// place.
 import ./samples { jumble }
 
 const entries: List<Entry> = [
@@ -9,7 +11,54 @@ const written = attach("", entries)
 
 fn own_text(text: Str) -> Text { detach(text).own }
 
-test "the section's lines" {
+fn line_at_fault(text: Str) -> Int? {
+  _ = detach(text) catch found { return found.line }
+  none
+}
+
+fn reading(text: Str) -> List<(blocks.Kind, Text)> {
+  note.Note("a.md", text).document.passages.map(passage => (passage.block.kind, passage.shown))
+}
+
+// What may open, close or continue a block, and so could hide a marker or move it.
+const scraps: List<Text> = [
+  "",
+  "a",
+  "é",
+  " ",
+  "    ",
+  "\t",
+  "\n",
+  "\r\n",
+  "\r",
+  "\u{feff}",
+  "> ",
+  "- ",
+  "1.",
+  "# ",
+  "---\n",
+  "+++\n",
+  "```",
+  "~~~\n",
+  "$$\n",
+  "<div>",
+  "<pre>",
+  "</pre>",
+  "<!--",
+  "-->",
+  "a|b\n-|-\n",
+  "[a]:",
+  "\\",
+  "%%",
+  heading,
+  "- [E](e.md): e\n",
+  "> {start_marker}\n",
+  "`{end_marker}`",
+]
+
+type Scraps = List<u8> where it.size <= 20
+
+test "a section has its markers, a heading and a line for each entry" {
   expect attach("Own.", entries).lines() == [
     "Own.",
     "",
@@ -24,35 +73,12 @@ test "the section's lines" {
   expect attach("Own.\r\n", entries) == attach("Own.\n", entries).replace("\n", "\r\n")
 }
 
-test "taking the section out gives back the note" {
-  own = each(
-    "",
-    "\n",
-    "a\n",
-    "a\r\n",
-    "a\r\nb\n",
-    "a\n\n\n",
-    "- a\n",
-    "> ```\n> a\n",
-    "<div>\n",
-    "---\na: b\n---\n",
-  )
-  expect own_text(attach(own, entries)) == own
-}
-
-test "text after the section is the note's own" {
-  expect own_text("a\n\n{written}{each("", "\n")}b\n") == "a\n\nb\n"
-  expect own_text("{written}\n    b\n") == "    b\n"
-  expect own_text("a\n{written}b\n\n{written}") == "a\n\nb\n"
-  expect own_text("- a\n\n{written}\n    code\n") == "- a\n\n<!-- -->\n\n    code\n"
-}
-
 test "a section that's quoted or in code is the note's own" {
   text = each("```\n{written}```\n", written.lines().map(line => "> {line}\n").join(""))
   expect own_text(text) == text
 }
 
-test "so is one in HTML code" {
+test "a section in HTML code is the note's own" {
   (opener, closer) = each(("<pre>", "</pre>"), ("<pre>", ""), ("<div><code>", "</code></div>"))
   text = "{opener}\n{written.replace("\n\n", "\n")}{closer}"
   expect own_text(text) == text
@@ -101,50 +127,58 @@ test "a link that the command never writes is the user's line" {
   }
 }
 
-test "so is a second line for one note" {
+test "a second entry for one note is the user's line" {
   expect own_text(written.replace("- [E]", "- [A](a.md): my thoughts\n- [E]")) fails Damage {
     line: 5,
     fault: :foreign_line,
   }
 }
 
-// What may open, close or continue a block, and so could hide a marker or move it.
-const scraps: List<Text> = [
-  "",
-  "a",
-  "é",
-  " ",
-  "    ",
-  "\t",
-  "\n",
-  "\r\n",
-  "\r",
-  "\u{feff}",
-  "> ",
-  "- ",
-  "1.",
-  "# ",
-  "---\n",
-  "+++\n",
-  "```",
-  "~~~\n",
-  "$$\n",
-  "<div>",
-  "<pre>",
-  "</pre>",
-  "<!--",
-  "-->",
-  "a|b\n-|-\n",
-  "[a]:",
-  "\\",
-  "%%",
-  heading,
-  "- [E](e.md): e\n",
-  "> {start_marker}\n",
-  "`{end_marker}`",
-]
+test "words typed anywhere but in an entry are kept, or stop the run" {
+  saved = attach(each("Own.\n", "Own.\r\n"), entries)
+  typed = each("mine", "\nmine\n", "\n- [[mine]]\n", "\n    mine\n", "\n<!-- mine -->\n")
+  for at in 0..=saved.size {
+    line_so_far = saved[..at].cut_last('\n').1 else saved[..at]
 
-type Scraps = List<u8> where it.size <= 20
+    // Words that are added to an entry belong to the command.
+    if typed == "mine" and line_so_far.starts_with("- [") { continue }
+    own = own_text(saved[..at] + typed + saved[at..]) catch _ { continue }
+    expect own.contains("mine") and own.replace(typed, "").starts_with("Own.")
+  }
+}
+
+test "with HTML typed above a marker, mending the line that's named mends the section" {
+  html = each("<img src=x>", "<div>", "</details>", "<p>a</p>\nb", "<a name=x>", "<p><tt>a</tt>")
+  for ending in ["\n", " \n", "\r\n", "\r"] {
+    for indent in ["", "  "] {
+      for body in [written, written.replace("\n\n", "\n")] {
+        lines = body.lines().map(line => indent + line)
+        typed = html.lines().map(line => Text(line))
+        expect line_at_fault((typed + lines).join(ending)) == typed.size + 1
+        expect line_at_fault((typed + [""] + lines).join(ending)) is none
+
+        last = lines.size - 1
+        expect line_at_fault((lines[..last] + typed + lines[last..]).join(ending)) == last + 1
+      }
+    }
+  }
+}
+
+test "taking the section out gives back the note" {
+  own = each(
+    "",
+    "\n",
+    "a\n",
+    "a\r\n",
+    "a\r\nb\n",
+    "a\n\n\n",
+    "- a\n",
+    "> ```\n> a\n",
+    "<div>\n",
+    "---\na: b\n---\n",
+  )
+  expect own_text(attach(own, entries)) == own
+}
 
 // The plan gives no section to a note that ends in an open block.
 fn can_have_section(own: Str) -> Bool { note.Note("a.md", own).document.unclosed is none }
@@ -181,6 +215,13 @@ test "any note comes back, whatever its section quotes" (
   expect detach(attach("", listed)).doubts == []
 }
 
+test "text after the section is the note's own" {
+  expect own_text("a\n\n{written}{each("", "\n")}b\n") == "a\n\nb\n"
+  expect own_text("{written}\n    b\n") == "    b\n"
+  expect own_text("a\n{written}b\n\n{written}") == "a\n\nb\n"
+  expect own_text("- a\n\n{written}\n    code\n") == "- a\n\n<!-- -->\n\n    code\n"
+}
+
 test "what's typed below a section comes back below the note" (above: Scraps, below: Scraps) {
   (own, typed) = ("Above\n{jumble(above, scraps)}\n", "Below{jumble(below, scraps)}")
   if can_have_section(own) {
@@ -192,24 +233,9 @@ test "what's typed below a section comes back below the note" (above: Scraps, be
   }
 }
 
-test "words typed anywhere but in an entry are kept, or stop the run" {
-  saved = attach(each("Own.\n", "Own.\r\n"), entries)
-  typed = each("mine", "\nmine\n", "\n- [[mine]]\n", "\n    mine\n", "\n<!-- mine -->\n")
-  for at in 0..=saved.size {
-    line_so_far = saved[..at].cut_last('\n').1 else saved[..at]
-    if typed == "mine" and line_so_far.starts_with("- [") { continue }  // Rule 7's exception.
-    own = own_text(saved[..at] + typed + saved[at..]) catch _ { continue }
-    expect own.contains("mine") and own.replace(typed, "").starts_with("Own.")
-  }
-}
-
 test "text that's moved up doesn't become front matter, or get other numbers" {
   expect front_matter.parse(own_text("{written}\n---\nMine.\n\n---\n")).end == 0
   expect own_text("1. a\n2. b\n\n{written}\n1. c\n") == "1. a\n2. b\n\n<!-- -->\n\n1. c\n"
-}
-
-fn reading(text: Str) -> List<(blocks.Kind, Text)> {
-  note.Note("a.md", text).document.passages.map(passage => (passage.block.kind, passage.shown))
 }
 
 test "what's typed below a section reads as it would have with a comment in the section's place" {
@@ -220,28 +246,6 @@ test "what's typed below a section reads as it would have with a comment in the 
       expect reading(own_text(saved)) == reading(saved.replace(written, "<!-- -->\n"))
     }
   }
-}
-
-test "with HTML typed above a marker, mending the line that's named mends the section" {
-  html = each("<img src=x>", "<div>", "</details>", "<p>a</p>\nb", "<a name=x>", "<p><tt>a</tt>")
-  for ending in ["\n", " \n", "\r\n", "\r"] {
-    for indent in ["", "  "] {
-      for body in [written, written.replace("\n\n", "\n")] {
-        lines = body.lines().map(line => indent + line)
-        typed = html.lines().map(line => Text(line))
-        expect line_at_fault((typed + lines).join(ending)) == typed.size + 1
-        expect line_at_fault((typed + [""] + lines).join(ending)) is none
-
-        last = lines.size - 1
-        expect line_at_fault((lines[..last] + typed + lines[last..]).join(ending)) == last + 1
-      }
-    }
-  }
-}
-
-fn line_at_fault(text: Str) -> Int? {
-  _ = detach(text) catch found { return found.line }
-  none
 }
 
 test "refreshing adds no section, and changes none that's up to date" {
@@ -270,7 +274,7 @@ test "a section with nothing to list goes, and blank lines that were typed below
   expect refresh(attach(own, entries) + typed, []) == own + typed
 }
 
-test "the text on its two sides doesn't run together" {
+test "the text on the two sides of a section that goes doesn't run together" {
   expect refresh("a\n{each("", "\n")}{written}b", []) == "a\n\nb"
   expect refresh("a\n\n{written}\u{feff}", []) == "a\n\n\u{feff}"
   code = each("    code", "    \u{feff}")
