@@ -63,6 +63,41 @@ test "a run links the notes, and no other files" with scenarios {
   })
 }
 
+test "each section gets one link to a note, by the longest name or an alias" with scenarios {
+  text = "Today the Mars rover left Mars. The Mars rover is slow.\n\n"
+    + "## Later\n\nThe red planet rose. Mars set.\n"
+  files: List<(Str, Str)> = [
+    ("Diary.md", text),
+    ("Mars.md", "---\naliases: [Red planet]\n---\nRed.\n"),
+    ("Mars rover.md", "Six wheels.\n"),
+    ("Today.md", "Busy.\n"),
+  ]
+  with_folder(files, () => {
+    expect run_command("notes") == printed("""
+      Diary.md: "Mars rover" -> Mars rover.md
+      Diary.md: "Mars" -> Mars.md
+      Diary.md: "red planet" -> Mars.md
+      Mars rover.md: linked from 1 note
+      Mars.md: linked from 1 note
+      Too common to link: today
+      Added 3 links and changed 3 of 4 notes.
+      """)
+  })
+}
+
+test "a wiki link or an anchor is listed and needs no other link, unless it's code" with scenarios {
+  files: List<(Str, Str)> = [
+    ("N1.md", "Mars is near. See [[mars#Moons|the moons]].\n"),
+    ("N2.md", "Mars is near. See <a href=\"Mars.md\">it</a>.\n"),
+    ("N3.md", "Type `[[Mars]]` there.\n"),
+    ("Mars.md", "Red.\n"),
+  ]
+  with_folder(files, () => {
+    expect run_command("notes")
+      == printed("Mars.md: linked from 2 notes\nAdded 0 links and changed 1 of 4 notes.")
+  })
+}
+
 test "a section lists notes of either extension, in order of path" with scenarios {
   with_notes(() => {
     paths: List<Str> = ["a-b.MD", "a.markdown", "a/b.md", "ab.md"]
@@ -72,6 +107,24 @@ test "a section lists notes of either extension, in order of path" with scenario
       .filter_map(line => line.cut('(').1.map(rest => Text(rest.cut(')').0)))
     expect listed.join(" ") == paths.join(" ")
     expect run_command("notes").stdout.ends_with("changed 0 of 9 notes.\n")
+  })
+}
+
+test "code that's typed below a section moves up without joining a list" with scenarios {
+  files: List<(Str, Str)> = [
+    ("Diary.md", "We saw [Mars](Mars.md).\n"),
+    ("Mars.md", quoting_diary("- Red.", "We saw Mars.") + "\n    VENUS in code\n\nNear Venus.\n"),
+    ("Venus.md", "Hot.\n"),
+  ]
+  with_folder(files, () => {
+    expect run_command("notes") == printed("""
+      Mars.md: "Venus" -> Venus.md
+      Mars.md: linked from 1 note
+      Venus.md: linked from 1 note
+      Added 1 link and changed 2 of 3 notes.
+      """)
+    own = "- Red.\n\n<!-- -->\n\n    VENUS in code\n\nNear [Venus](Venus.md)."
+    expect read_file("notes/Mars.md") == quoting_diary(own, "We saw Mars.")
   })
 }
 
@@ -96,6 +149,21 @@ test "a wrong command line exits with 2, and a folder that isn't one with 1" wit
     expect run_command(
       each("missing", "missing -n", "notes/Diary.md", "notes/Diary.md -n")
     ).exit_code == 1
+  })
+}
+
+test "a note that ends in open code is reported, and the others are still linked" with scenarios {
+  unclosed = "Red.\n\n```\nnever closed\n"
+  with_folder([("Diary.md", "We saw Mars.\n"), ("Mars.md", unclosed)], () => {
+    message = "Mars.md:3: this block is never closed, so a linked-from section can't follow it"
+    expect run_command("notes") == CommandResult {
+      exit_code: 1,
+      stdout: "Diary.md: \"Mars\" -> Mars.md\nAdded 1 link and changed 1 of 2 notes.\n",
+      stderr: "linknotes: {message}\n",
+    }
+
+    expect read_file("notes/Diary.md") == "We saw [Mars](Mars.md).\n"
+    expect read_file("notes/Mars.md") == unclosed
   })
 }
 
@@ -125,6 +193,16 @@ test "a line of mine in a section stops the run before it changes anything" with
     expect run_command("notes") == CommandResult { exit_code: 1, stderr: "linknotes: {message}\n" }
     expect read_file("notes/space/Mars.md") == damaged
     expect read_file("notes/Diary.md") == diary
+  })
+}
+
+test "a line of mine stops the run in a section with no entries too" with scenarios {
+  damaged =
+    "Red.\n\n<!-- linked-from:start -->\n## Linked from\n\nMy own line.\n<!-- linked-from:end -->\n"
+  with_folder([("Diary.md", "We saw Mars.\n"), ("Mars.md", damaged)], () => {
+    message = "Mars.md:6: this line would be lost: move it out of the linked-from section"
+    expect run_command("notes") == CommandResult { exit_code: 1, stderr: "linknotes: {message}\n" }
+    expect read_file("notes/Diary.md") == "We saw Mars.\n" and read_file("notes/Mars.md") == damaged
   })
 }
 

@@ -136,6 +136,20 @@ test "an old section in a note that's left alone stays true, until it goes for g
   })
 }
 
+test "when a section goes from a note that's left alone, one blank line parts its sides"
+    with scenarios {
+  files: List<(Str, Str)> = [
+    (".linknotes", "[Mars.md]\nleave\n"),
+    ("Diary.md", "Dull.\n"),
+    ("Mars.md", quoting_diary("Red.", "We saw Mars.") + "\nFor my diary.\n"),
+  ]
+  with_folder(files, () => {
+    expect run_command("notes")
+      == printed("Mars.md: linked from 0 notes\nAdded 0 links and changed 1 of 2 notes.")
+    expect read_file("notes/Mars.md") == "Red.\n\nFor my diary.\n"
+  })
+}
+
 test "a line of mine in a section stops the run, even in a note that's left alone" with scenarios {
   with_old_section(() => {
     damaged = quoting_diary("Labels.", "A sketch.\nMine.")

@@ -25,6 +25,26 @@ test "tags that share only a word don't settle a tie" with scenarios {
   })
 }
 
+test "a tag's emoji and signs are part of it, and TOML's tags count" with scenarios {
+  files: List<(Str, Str)> = [
+    ("Mercury (planet).md", "Small. #status/🟢 #C\n"),
+    ("Mercury (element).md", "+++\n[taxonomies]\ntags = ['chemistry']\n+++\nLiquid.\n"),
+    ("N1.md", "Mercury is here. #status/🔴 #C++\n"),
+    ("N2.md", "Mercury is here. #status/🟢\n"),
+    ("N3.md", "Mercury is here. #Chemistry\n"),
+  ]
+  with_folder(files, () => {
+    expect run_command("notes") == printed("""
+      Mercury (element).md: linked from 1 note
+      Mercury (planet).md: linked from 1 note
+      N2.md: "Mercury" -> Mercury (planet).md
+      N3.md: "Mercury" -> Mercury (element).md
+      N1.md:1: "Mercury" stays unlinked: it could be Mercury (element).md or Mercury (planet).md
+      Added 2 links and changed 4 of 5 notes.
+      """)
+  })
+}
+
 test "a link's parenthesis doesn't hide a bare address from the next run" with scenarios {
   mended = "Rust,[a](www.x and [Mars](Mars.md)\n"
   files: List<(Str, Str)> = [
@@ -155,5 +175,27 @@ test "a formula ends at its next closer, but not in another item or row" with sc
       Sum.md: linked from 1 note
       Added 4 links and changed 6 of 6 notes.
       """)
+  })
+}
+
+test "a price, a touching formula, an indented closer or a fence exposes nothing" with scenarios {
+  texts: List<(Str, Str)> = [
+    ("N1.md", "Pay $5 for ($x + MARS + y$) on Mars.\n"),
+    ("N2.md", "So $x$$y + MARS + z$ holds on Mars.\n"),
+    ("N3.md", "%% aside\n\n    more %% MARS\n\nWe saw Mars.\n"),
+    ("N4.md", "So $$ on Mars\n~~~\necho $$\nMARS\n~~~\n"),
+  ]
+  with_folder(texts + [("Mars.md", "Red.\n")], () => {
+    expect run_command("notes") == printed("""
+      Mars.md: linked from 4 notes
+      N1.md: "Mars" -> Mars.md
+      N2.md: "Mars" -> Mars.md
+      N3.md: "Mars" -> Mars.md
+      N4.md: "Mars" -> Mars.md
+      Added 4 links and changed 5 of 5 notes.
+      """)
+    for (name, text) in texts {
+      expect read_file("notes/{name}") == text.replace("Mars", "[Mars](Mars.md)")
+    }
   })
 }
