@@ -90,8 +90,9 @@ There are six pairs: the hidden ones, `{{ }}`, `{% %}`, `<% %>` and `%% %%`, and
   opens no formula that would pass the end of its paragraph.
 - A lone `$$` with no closer in reach is a formula up to a backtick fence, or to the end of its
   item, quote or note.
-- To keep rule 8, any other `$$` in a hidden pair opens no formula that runs out of it into another
-  block, if that pair starts a line, or starts in the same paragraph.
+- To keep rule 8, a `$$` in a hidden pair opens no formula that runs out of it into another block,
+  if that pair starts a line, or starts in the same paragraph. A `$$` that's alone on its line is
+  the exception.
 
 ### `.linknotes` and `--unlink`
 - `skip`, `exact` and `leave` are in lower case, and NAME is the rest of the line. `exact` compares
